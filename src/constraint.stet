@@ -1,0 +1,67 @@
+// What a rule comes to once its arithmetic is worked out, in whole numbers and in cents:
+//
+//     weight * price of the target  >=  base + each input's weight * its price
+//
+// Weights are positive, so a rule that could push downward can't be written in this form.
+import ./money { Cents }
+
+pub type Weight = Int where it > 0
+
+// A multiple of one product's price.
+pub data Term { product: Size, weight: Weight }
+
+// One that has no target is a ceiling. Its left side is 0, so it has nothing to push.
+pub data Constraint { target: Term?, base: Int, inputs: List<Term> }
+
+pub spec fn Term.value(self, prices: [Cents]) -> Int { @weight * (prices.get(@product) else 0) }
+
+pub spec fn Constraint.exact_demand(self, prices: [Cents]) -> Int {
+  @base + @inputs.sum(input => input.value(prices))
+}
+
+pub spec fn Constraint.holds(self, prices: [Cents]) -> Bool {
+  @exact_demand(prices) <= if @target is some(target) { target.value(prices) } else { 0 }
+}
+
+pub spec fn is_at_most(low: [Cents], high: [Cents]) -> Bool {
+  low.size == high.size and every product in 0..low.size { low[product] <= high[product] }
+}
+
+// Raising prices never makes a rule ask for less.
+pub proof fn never_pushes_down(constraint: Constraint, low: [Cents], high: [Cents]) {
+  require is_at_most(low, high)
+
+  claim constraint.exact_demand(low) <= constraint.exact_demand(high)
+}
+
+// The right side. It fits in an i128 for any prices, provided that the weights' total fits in an
+// Int.
+fn Constraint.demand(self, prices: [Cents]) -> i128 {
+  claim result == @exact_demand(prices)
+
+  var total = i128(@base)
+  for input in @inputs { total += i128(input.weight) * prices[input.product] }
+  total
+}
+
+pub type Verdict =
+  | met
+  | needs(product: Size, price: i128)  // The target has to rise to at least this price.
+  | over_ceiling
+
+pub fn Constraint.check(self, prices: [Cents]) -> Verdict {
+  claim (result is :met) == @holds(prices)
+  claim if result is :over_ceiling { @target is none }
+  claim if result is :needs(product, price) {
+    @target is some(target)
+      and product == target.product
+      and product < prices.size
+      and prices[product] < price
+      and (price - 1) * target.weight < @exact_demand(prices) <= price * target.weight
+  }
+
+  demand = @demand(prices)
+  target = @target else return if demand <= 0 { :met } else { :over_ceiling }
+  if demand <= i128(target.weight) * prices[target.product] { return :met }
+  :needs(target.product, (demand - 1) / target.weight + 1)
+}
