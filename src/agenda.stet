@@ -1,0 +1,82 @@
+// The rules that are due to be checked, and the order to check them in.
+//
+// The order can't change the settled prices. It's chosen to keep the work and the chains short: a
+// rule waits until its inputs have settled, unless they're in a loop with it, and the rules of a
+// loop take turns.
+import graph
+import ./sheet { Sheet }
+
+data Entry { stage: Int, turn: Int, rule: Size }
+
+fn goes_first(a: Entry, b: Entry) -> Bool { (a.stage, a.turn) < (b.stage, b.turn) }
+
+pub type Agenda {
+  stages: List<Int>,
+  readers: List<List<Size>>,  // For each product, the rules that have it as an input.
+  pub readonly is_due: List<Bool>,
+  queue: Heap<Entry>,
+  turns: Int = 0,
+}
+
+// Every rule starts out due.
+pub fn Agenda.new(sheet: Sheet) -> Agenda {
+  var agenda = Agenda {
+    stages: stages(sheet),
+    readers: List.filled(sheet.products.size, List<Size>()),
+    is_due: List.filled(sheet.rules.size, false),
+    queue: Heap(),
+  }
+
+  for rule in turn_order(sheet) {
+    for input in sheet.rules[rule].constraint.inputs { agenda.readers[input.product].push(rule) }
+    agenda.add(rule)
+  }
+
+  agenda
+}
+
+// A rise can only break the rules that have that product as an input.
+pub fn Agenda.add_readers(edit self, product: Size) {
+  for at in 0..@readers[product].size { @add(@readers[product][at]) }
+}
+
+fn Agenda.add(edit self, rule: Size) {
+  if @is_due[rule] { return }
+  @is_due[rule] = true
+  @queue.push(Entry { stage: @stages[rule], turn: @turns, rule }, goes_first)
+  @turns += 1
+}
+
+pub fn Agenda.next(edit self) -> Size? {
+  entry = try @queue.pop(goes_first)
+  @is_due[entry.rule] = false
+  entry.rule
+}
+
+// Rules take their turns in the order of their text, so that where they stand in the file
+// can't decide which one gets the credit for a push. Ceilings go last, to see all that's asked.
+fn turn_order(sheet: Sheet) -> List<Size> {
+  var order = List.filled_by(sheet.rules.size, rule => Size(rule))
+  order.sort_by(at => (sheet.rules[at].constraint.target is none, sheet.rules[at].text[..]))
+  order
+}
+
+// Products that push each other share a stage, which comes after those of their other inputs. A
+// rule has the latest stage of the products that it names.
+fn stages(sheet: Sheet) -> List<Int> {
+  var pushed_by = List.filled(sheet.products.size, List<Int>())
+  for rule in sheet.rules {
+    target = rule.constraint.target else continue
+    for input in rule.constraint.inputs { pushed_by[target.product].push(input.product) }
+  }
+
+  // The components are numbered in the order of a search, which mustn't follow the rules' order.
+  for edit inputs in pushed_by { inputs.sort() }
+  labels = graph.Graph.of_lists(pushed_by).strongly_connected_components().labels
+
+  sheet.rules.map(rule => {
+    var stage = if rule.constraint.target is some(target) { Int(labels[target.product]) } else { 0 }
+    for input in rule.constraint.inputs { stage = max(stage, Int(labels[input.product])) }
+    stage
+  })
+}

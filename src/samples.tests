@@ -1,0 +1,55 @@
+// Small generated sheets, which are few enough in their prices to be searched exhaustively.
+import ./constraint { Constraint, Term }
+import ./ladder { Ladder, Run }
+import ./sheet { Product, Rule, Sheet }
+
+pub type Which = Int where 0 <= it <= 2
+pub type Factor = Int where 1 <= it <= 3
+pub type Offset = Int where -12 <= it <= 4
+pub type Foot = Int where 0 <= it <= 4
+
+pub data Rungs { foot: Foot, step: Factor }
+pub data Part { product: Which, factor: Factor }
+
+pub type Shape =
+  | floor(Part, Foot)
+  | gap(Part, Part, Offset)
+  | bundle(Part, Part, Part, Offset)
+  | cap(Part, Part, Foot)
+
+pub data Sample { rungs: [Rungs; 3], shapes: List<Shape> }
+
+pub const top = 20
+
+fn Part.term(self) -> Term { Term { product: @product, weight: @factor } }
+
+fn Shape.constraint(self) -> Constraint {
+  match self {
+    :floor(a, base) => Constraint { target: a.term(), base: base * 4, inputs: [] }
+    :gap(a, b, base) => Constraint { target: a.term(), base, inputs: [b.term()] }
+    :bundle(a, b, c, base) => Constraint {
+      target: a.term(),
+      base: base - 10,
+      inputs: [b.term(), c.term()],
+    }
+    :cap(a, b, room) => Constraint {
+      target: none,
+      base: -20 - room * 10,
+      inputs: [a.term(), b.term()],
+    }
+  }
+}
+
+pub fn Sample.sheet(self) -> Sheet {
+  var sheet = Sheet { products: [], rules: [] }
+  for at, Rungs { foot, step } in @rungs {
+    ladder = Ladder { name: "ladder{at}", runs: [Run { first: foot, step, limit: top }] }
+    sheet.products.push(Product { name: "product{at}", ladder: Frozen.of(ladder) })
+  }
+
+  for at, shape in @shapes {
+    sheet.rules.push(Rule { line: at + 1, text: "{shape}", constraint: shape.constraint() })
+  }
+
+  sheet
+}
