@@ -1,0 +1,158 @@
+// Reads a whole pricing file. Its lines may come in any order, so that takes several passes. Each
+// reports all the mistakes that it finds, and the next only runs if there were none.
+import graph
+import ./constraint { Constraint }
+import ./expression { Expression }
+import ./formula { Formula }
+import ./ladder { Ladder }
+import ./sheet { Product, Rule, Sheet }
+import ./statement { Statement }
+import ./tokens { Mistake }
+import ./translate
+
+// A line that isn't blank, without its comment and with single spaces.
+pub data Line { number: Int, text: Text }
+pub data BadLine { line: Line, message: Text }
+pub type Refusal = bad_lines(List<BadLine>) | no_products
+
+data Parsed { line: Line, statement: Statement }
+data Definition { line: Line, expression: Expression }
+
+// What the file's names stand for. Ladders have names of their own, apart from these.
+type Scope {
+  products: List<Product> = [],
+  definitions: Map<Text, Definition> = Map(),
+  formulas: Map<Text, Formula> = Map(),
+}
+
+pub fn load(text: Str) -> Sheet {
+  file = parse_lines(text)
+  var scope = declare(file)
+  if scope.products.is_empty() { fail Refusal.no_products }
+  pass(file, (_, statement) => scope.check_names(statement))
+  scope.evaluate_definitions()
+
+  var rules = List<Rule>()
+  pass(file, (line, statement) => {
+    for constraint in scope.constraints(statement) {
+      rules.push(Rule { line: line.number, text: line.text, constraint })
+    }
+  })
+
+  Sheet { products: scope.products, rules }
+}
+
+fn parse_lines(text: Str) -> List<Parsed> {
+  var file = List<Parsed>(), bad_lines = List<BadLine>()
+  for index, written in text.trim_prefix("\u{feff}").lines() {
+    line = Line { number: index + 1, text: written.cut('#').0.words().list().join(" ") }
+    if line.text.is_empty() { continue }
+    file.push(Parsed { line, statement: statement.parse(line.text) }) catch mistake {
+      bad_lines.push(BadLine { line, message: mistake.message })
+    }
+  }
+
+  if not bad_lines.is_empty() { fail Refusal.bad_lines(bad_lines) }
+  file
+}
+
+fn pass(file: [Parsed], visit: fn(Line, Statement) fails Mistake) {
+  var bad_lines = List<BadLine>()
+  for Parsed { line, statement } in file {
+    visit(line, statement) catch mistake {
+      bad_lines.push(BadLine { line, message: mistake.message })
+    }
+  }
+
+  if not bad_lines.is_empty() { fail Refusal.bad_lines(bad_lines) }
+}
+
+fn declare(file: [Parsed]) -> Scope {
+  var ladders = Map<Text, Frozen<Ladder>>()
+  pass(file, (_, statement) => {
+    :ladder(ladder) = statement else return
+    if ladders.has(ladder.name) { fail declared_twice(ladder.name) }
+    ladders[ladder.name] = Frozen.of(ladder)
+  })
+
+  var scope = Scope {}
+  pass(file, (line, statement) => match statement {
+    :value(name, expression) => {
+      if scope.has(name) { fail declared_twice(name) }
+      scope.definitions[name] = Definition { line, expression }
+    }
+    :products(names, ladder_name) => {
+      ladder = ladders.get(ladder_name)
+        else fail Mistake { message: "there's no ladder named {ladder_name}" }
+      for name in names { scope.add_product(Product { name, ladder }) }
+    }
+    :ladder(_) | :rule(..) | :margin(..) => {}
+  })
+
+  scope
+}
+
+fn declared_twice(name: Str) -> Mistake { Mistake { message: "{name} is declared twice" } }
+
+fn Scope.has(self, name: Str) -> Bool { @definitions.has(name) or @formulas.has(name) }
+
+fn Scope.add_product(edit self, take product: Product) {
+  if @has(product.name) { fail declared_twice(product.name) }
+  @formulas[product.name] = Formula.price_of(@products.size)
+  @products.push(product)
+}
+
+fn Scope.check_names(self, statement: Statement) {
+  names = match statement {
+    :value(_, expression) => expression.names()
+    :rule(left, _, right) => left.names() + right.names()
+    :margin(price, _, rate, cost) => price.names() + rate.names() + cost.names()
+    :ladder(_) | :products(..) => return
+  }
+
+  unknown = names.first_where(name => not @has(name)) else return
+  fail Mistake { message: "there's no product or value named {unknown}" }
+}
+
+// This stops at the first mistake, since later values may depend on that one.
+fn Scope.evaluate_definitions(edit self) {
+  for name in @definition_order() {
+    definition = @definitions[name]
+    @formulas[name] = formula.evaluate(definition.expression, @formulas) catch mistake {
+      fail refusal(definition.line, mistake.message)
+    }
+  }
+}
+
+fn Scope.definition_order(self) -> List<Text> {
+  var uses = List<(Text, Text)>()
+  for name, definition in @definitions {
+    for used in definition.expression.names() {
+      if @definitions.has(used) { uses.push((name, used)) }
+    }
+  }
+
+  match graph.dependency_order(@definitions.keys(), uses) {
+    :sorted(names) => names
+    :cycle(names) => fail refusal(
+      @definitions[names[0]].line,
+      "{names[0]} is defined by itself: {names.join(" uses ")} uses {names[0]}",
+    )
+  }
+}
+
+fn refusal(line: Line, message: Str) -> Refusal { :bad_lines([BadLine { line, message }]) }
+
+fn Scope.constraints(self, statement: Statement) -> List<Constraint> {
+  match statement {
+    :rule(left, comparison, right) =>
+      translate.rule(@evaluate(left), comparison, @evaluate(right), @products)
+    :margin(price, comparison, rate, cost) =>
+      translate.margin(@evaluate(price), comparison, @evaluate(rate), @evaluate(cost), @products)
+    :ladder(_) | :value(..) | :products(..) => []
+  }
+}
+
+fn Scope.evaluate(self, expression: Expression) -> Formula {
+  formula.evaluate(expression, @formulas)
+}

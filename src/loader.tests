@@ -1,0 +1,60 @@
+import ./constraint { Term }
+
+const start = "ladder shelf = 0.99, 1.99\nproduct a, b on shelf\n"
+
+fn mistakes_in(text: Str) -> List<Text> {
+  _ = load(text) catch :bad_lines(lines) {
+    return lines.map(bad => "{bad.line.number}: {bad.message}")
+  }
+
+  []
+}
+
+test "a name may be used above the line that declares it" {
+  sheet = load("b  >=\tstep  # why\r\n\nlet step = a + gap\nlet gap = 0.30\n{start}")
+  expect sheet.products.map(product => product.name) == ["a", "b"]
+  expect sheet.rules == [
+    Rule {
+      line: 1,
+      text: "b >= step",
+      constraint: Constraint {
+        target: Term { product: 1, weight: 1 },
+        base: 30,
+        inputs: [Term { product: 0, weight: 1 }],
+      },
+    },
+  ]
+}
+
+expect load("\u{feff}{start}").products.size == 2
+expect load(each("", "# nothing\n", "ladder shelf = 0.99")) fails :no_products
+
+test "every mistake of a pass is reported" {
+  expect mistakes_in("{start}a >=\na >= b\nlet = 1")
+    == ["3: expected a number or a name at the end", "5: expected a name, but found `=`"]
+  expect mistakes_in("{start}a >= c\nlet x = y\nmargin a >= 5% over shelf") == [
+    "3: there's no product or value named c",
+    "4: there's no product or value named y",
+    "5: there's no product or value named shelf",
+  ]
+
+  expect mistakes_in("{start}a >= 1 / 0\nlet rest = 5.00 - a\nb >= rest") == [
+    "3: this divides by zero",
+    "5: this rule could push downward: as b rises, it asks less of a",
+  ]
+}
+
+test "a name stands for one thing" {
+  expect mistakes_in("{start}ladder shelf = 1.00") == ["3: shelf is declared twice"]
+  expect mistakes_in("{start}{each("let a = 1", "product a on shelf")}")
+    == ["3: a is declared twice"]
+  expect mistakes_in("let a = 1\n{start}") == ["3: a is declared twice"]
+  expect mistakes_in("{start}product c on top") == ["3: there's no ladder named top"]
+}
+
+test "a value that can't be worked out is refused, even if no rule uses it" {
+  expect mistakes_in("{start}let x = x + 1") == ["3: x is defined by itself: x uses x"]
+  expect mistakes_in("{start}let x = y\nlet y = x")
+    == ["3: x is defined by itself: x uses y uses x"]
+  expect mistakes_in("{start}let x = y\nlet y = 1 / 0") == ["4: this divides by zero"]
+}
