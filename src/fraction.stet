@@ -32,7 +32,7 @@ fn quotient(dividend: Integer, divisor: Integer) -> Integer {
 
 pub fn Fraction.sign(self) -> Int { @numerator.sign() }
 
-pub fn Fraction.negated(self) -> Fraction { Fraction { ..self, numerator: @numerator.neg() } }
+pub fn Fraction.negated(take self) -> Fraction { Fraction { ..self, numerator: @numerator.neg() } }
 
 pub fn Fraction.plus(self, other: Fraction) -> Fraction {
   reduced(
