@@ -35,11 +35,13 @@ fn run(options: Options) -> Exit {
 }
 
 fn print_outcome(sheet: Sheet) -> Exit {
-  match solver.settle(sheet) {
-    :settled(prices) => {
-      print(report.price_list(sheet, prices))
-      return :settled
-    }
+  outcome = solver.settle(sheet, :ends_of_loops)
+  conflict = outcome.conflict else {
+    print(report.price_list(sheet, outcome.prices))
+    return :settled
+  }
+
+  match conflict {
     :over_ceiling(rule) => print(report.over_ceiling(sheet, rule))
     :off_ladder(_, product, need) => print(report.off_ladder(sheet, product, need))
   }

@@ -1,32 +1,46 @@
 // Starts every product at the foot of its ladder, and raises whichever prices break a rule.
 import ./agenda { Agenda }
+import ./history { Detail, History, Link }
 import ./money { Cents }
-import ./sheet { Product, Sheet }
+import ./sheet { Product, Rule, Sheet }
 
-pub type Outcome =
-  | settled(prices: List<Cents>)
-  | over_ceiling(rule: Size)
-  | off_ladder(rule: Size, product: Size, need: i128)
+// The rule that couldn't be met.
+pub type Conflict = over_ceiling(rule: Size) | off_ladder(rule: Size, product: Size, need: i128)
 
-pub fn settle(sheet: Sheet) -> Outcome {
+// If there's a conflict, the prices are where they stood when it came up.
+pub data Outcome { prices: List<Cents>, history: History, conflict: Conflict? }
+
+pub fn settle(sheet: Sheet, detail: Detail) -> Outcome {
   var prices = sheet.products.map(product => product.ladder.lowest())
+  var history = History.new(prices.size, detail)
   var agenda = Agenda.new(sheet)
   while agenda.next() is some(rule) {
-    match sheet.rules[rule].constraint.check(prices) {
+    constraint = sheet.rules[rule].constraint
+    match constraint.check(prices) {
       :met => {}
-      :over_ceiling => return :over_ceiling(rule)
+      :over_ceiling => return Outcome { prices, history, conflict: :over_ceiling(rule) }
       :needs(product, need) => {
-        price =
-          lowest_from(sheet.products[product], need) else return :off_ladder(rule, product, need)
+        price = lowest_from(sheet.products[product], need)
+          else return Outcome { prices, history, conflict: :off_ladder(rule, product, need) }
+        history.record(rule, history.inputs(constraint, prices), need, product, price)
         prices[product] = price
         agenda.add_readers(product)
       }
     }
   }
 
-  :settled(prices)
+  Outcome { prices, history, conflict: none }
 }
 
 fn lowest_from(product: Product, need: i128) -> Cents? {
   product.ladder.lowest_from(try Cents.of(need))
+}
+
+pub fn Outcome.chain_behind(self, product: Size) -> List<Link> {
+  @history.chain([@history.reading(product, @prices)])
+}
+
+// The chain behind the inputs of a rule, such as the one that couldn't be met.
+pub fn Outcome.chain_into(self, rule: Rule) -> List<Link> {
+  @history.chain(@history.inputs(rule.constraint, @prices))
 }

@@ -1,7 +1,6 @@
 import ./constraint { Constraint, Term }
 import ./ladder { Ladder, Run }
-import ./samples { Sample }
-import ./sheet { Rule }
+import ./samples { Part, Sample }
 
 fn is_met(constraint: Constraint, prices: [Int]) -> Bool {
   left = if constraint.target is some(term) { term.weight * prices[term.product] } else { 0 }
@@ -31,8 +30,9 @@ fn lowest_by_search(sample: Sample) -> List<Int>? {
 }
 
 fn settled_prices(sheet: Sheet) -> List<Int>? {
-  :settled(prices) = settle(sheet) else return none
-  prices.map(price => Int(price))
+  outcome = settle(sheet, :ends_of_loops)
+  if outcome.conflict is not none { return none }
+  outcome.prices.map(price => Int(price))
 }
 
 test "the solver finds what an exhaustive search does" (sample: Sample, count: samples.Foot) {
@@ -56,5 +56,87 @@ test "a need that's too large for any price is off the ladder" {
     rules: [Rule { line: 1, text: "a >= 2 * b", constraint }],
   }
 
-  expect settle(sheet) == :off_ladder(0, 0, i128(top) * 2)
+  expect settle(sheet, :ends_of_loops).conflict == :off_ladder(0, 0, i128(top) * 2)
+}
+
+// Follows a chain as a reader would, checks each link against the ones above it, and returns the
+// prices that it ends with.
+fn replay(sheet: Sheet, chain: [Link], detail: Detail) -> List<Int?> {
+  var shown = List<Int?>.filled(sheet.products.size, none)
+  for link in chain {
+    match link {
+      :start(reading) => {
+        expect shown[reading.product] is none
+        expect reading.price == sheet.products[reading.product].ladder.runs[0].first
+        shown[reading.product] = reading.price
+      }
+      :skip(reading, count) => {
+        expect detail == :ends_of_loops and count > 0
+        expect shown[reading.product] is some(before) and before + count <= reading.price
+        shown[reading.product] = reading.price
+      }
+      :push(push) => {
+        constraint = sheet.rules[push.rule].constraint
+        target = constraint.target else panic("a ceiling can't push")
+        demand = demand_of(constraint, shown)
+        expect push.raised.product == target.product
+        expect push.need == demand.ceil_div(target.weight)
+
+        rungs = sheet.products[target.product].ladder.runs[0]
+        var price = rungs.first
+        while price * target.weight < demand { price += rungs.step }
+        expect push.raised.price == price and price > (shown[target.product] else rungs.first)
+        shown[target.product] = price
+      }
+    }
+  }
+
+  shown
+}
+
+fn demand_of(constraint: Constraint, shown: [Int?]) -> Int {
+  constraint.base + constraint.inputs.sum(input => {
+    input.weight * (shown[input.product] else panic("the chain leaves out an input"))
+  })
+}
+
+fn check_chains(sheet: Sheet, detail: Detail) {
+  outcome = settle(sheet, detail)
+  for product, price in outcome.prices {
+    expect replay(sheet, outcome.chain_behind(product), detail)[product] == price
+  }
+
+  conflict = outcome.conflict else return
+  (:over_ceiling(at) | :off_ladder(at, _, _)) = conflict
+  rule = sheet.rules[at]
+  demand = demand_of(rule.constraint, replay(sheet, outcome.chain_into(rule), detail))
+  match rule.constraint.target {
+    none => expect conflict is :over_ceiling(_) and demand > 0
+    some(target) => {
+      expect conflict == :off_ladder(at, target.product, demand.ceil_div(target.weight))
+      expect demand > target.weight * sheet.products[target.product].ladder.highest()
+    }
+  }
+}
+
+test "each link of a chain follows from the ones above it" (sample: Sample) {
+  check_chains(sample.sheet(), each(Detail.all))
+}
+
+// The first two products each have to be a cent above the other.
+fn with_loop(sample: Sample) -> Sheet {
+  (a, b) = (Part { product: 0, factor: 1 }, Part { product: 1, factor: 1 })
+  Sample { ..sample, shapes: sample.shapes + [:gap(a, b, 1), :gap(b, a, 1)] }.sheet()
+}
+
+test "so does each link of a loop that runs away" (sample: Sample, count: samples.Which) {
+  short = Sample { ..sample, shapes: sample.shapes.first_items(count) }
+  check_chains(with_loop(short), each(Detail.all))
+}
+
+test "the middle of a long loop is skipped" {
+  sheet = with_loop(Sample { rungs: [samples.Rungs { foot: 0, step: 1 }; 3], shapes: [] })
+  expect settle(sheet, :every_push).chain_behind(1).size == 21
+  expect settle(sheet, :ends_of_loops).chain_behind(1).count(link => link is :skip(..)) == 1
+  check_chains(sheet, :ends_of_loops)
 }
