@@ -36,17 +36,14 @@ fn run(options: Options) -> Exit {
 
 fn print_outcome(sheet: Sheet) -> Exit {
   outcome = solver.settle(sheet, :ends_of_loops)
-  conflict = outcome.conflict else {
-    print(report.price_list(sheet, outcome.prices))
-    return :settled
+  if outcome.conflict is some(conflict) {
+    print(report.conflict(sheet, outcome, conflict))
+    return :conflict
   }
 
-  match conflict {
-    :over_ceiling(rule) => print(report.over_ceiling(sheet, rule))
-    :off_ladder(_, product, need) => print(report.off_ladder(sheet, product, need))
-  }
-
-  :conflict
+  print(report.price_list(sheet, outcome.prices))
+  for product in 0..sheet.products.size { print("\n" + report.reasons(sheet, outcome, product)) }
+  :settled
 }
 
 fn print(lines: Str) { Console.print(lines.trim_suffix("\n")) }
