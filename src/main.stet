@@ -1,5 +1,6 @@
 import cli
 import io
+import ./history { Detail }
 import ./loader { Refusal }
 import ./report
 import ./sheet { Sheet }
@@ -14,9 +15,12 @@ table Exit | code: u8 {
 // Finds the lowest permitted prices that meet every rule in a pricing file.
 data Options {
   file: cli.FileOrDash,  // the pricing file, or - for standard input
-}
+  list: Bool,            // print the settled list without its chains
+  why: List<Text>,       // print the chain behind only this product, which may be repeated
+  every_push: Bool,      // don't skip the middle of a long loop
+} where not list or why.is_empty(), "--list leaves out the chains that --why asks for"
 
-Options is cli.Cli { file as "FILE" }
+Options is cli.Cli { file as "FILE", why as "--why PRODUCT" }
 
 fn main() -> u8 {
   options = cli.read<Options>("prices") catch e { return cli.report(e) }
@@ -31,18 +35,35 @@ fn run(options: Options) -> Exit {
 
   text = bytes.utf8() else return refuse("{name}: this isn't UTF-8 text")
   sheet = loader.load(text) catch refusal { return refuse(explain(refusal, name)) }
-  print_outcome(sheet)
+  explained = products_to_explain(sheet, options) catch UnknownProduct(unknown) {
+    return refuse("prices: --why: there's no product named {unknown.name}")
+  }
+
+  print_outcome(sheet, explained, if options.every_push { :every_push } else { :ends_of_loops })
 }
 
-fn print_outcome(sheet: Sheet) -> Exit {
-  outcome = solver.settle(sheet, :ends_of_loops)
+data UnknownProduct { name: Text }
+
+fn products_to_explain(sheet: Sheet, options: Options) -> List<Size> {
+  if options.list { return [] }
+  if options.why.is_empty() {
+    return List.filled_by(sheet.products.size, product => Size(product))
+  }
+
+  options.why.map(name => {
+    sheet.products.find_where(product => product.name == name) else fail UnknownProduct { name }
+  })
+}
+
+fn print_outcome(sheet: Sheet, explained: [Size], detail: Detail) -> Exit {
+  outcome = solver.settle(sheet, detail)
   if outcome.conflict is some(conflict) {
     print(report.conflict(sheet, outcome, conflict))
     return :conflict
   }
 
   print(report.price_list(sheet, outcome.prices))
-  for product in 0..sheet.products.size { print("\n" + report.reasons(sheet, outcome, product)) }
+  for product in explained { print("\n" + report.reasons(sheet, outcome, product)) }
   :settled
 }
 

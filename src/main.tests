@@ -112,6 +112,27 @@ test "a loop that runs away stops at the first ceiling, and its middle is skippe
   })
 }
 
+test "--every-push shows the whole of a loop" with scenarios {
+  with_tool(() => {
+    chain = run_command("- --every-push", input: runaway).stdout
+    expect chain.count("rises to") == 1001 and not chain.contains("climbs")
+  })
+}
+
+test "--list and --why choose the chains" with scenarios {
+  with_tool(() => {
+    list = "store    0.99\npremium  1.49\nmini     0.49\n"
+    chain = "Why mini is 0.49:\n  mini  starts at  0.49  the foot of ladder shelf\n"
+    expect run_command("in --list") == CommandResult { stdout: list }
+    expect run_command("in --why mini") == CommandResult { stdout: "{list}\n{chain}" }
+    expect run_command("in --why mini --why store").stdout.count("Why") == 2
+    expect run_command("in --why beans")
+      == refused("prices: --why: there's no product named beans\n")
+    expect run_command("in --list --why mini").exit_code == 2
+    expect run_command("- --list", input: runaway) == run_command("-", input: runaway)
+  })
+}
+
 test "input that's refused prints no prices" with scenarios {
   with_tool(() => {
     expect run_with("store >= 3.00 - mini\nmini >= 1 / 0") == refused("""
