@@ -13,7 +13,7 @@ import ./translate
 // A line that isn't blank, without its comment and with single spaces.
 pub data Line { number: Int, text: Text }
 pub data BadLine { line: Line, message: Text }
-pub type Refusal = bad_lines(List<BadLine>) | no_products
+pub type Refusal = bad_lines(List<BadLine>) | no_products | bad_change(change: Text, message: Text)
 
 data Parsed { line: Line, statement: Statement }
 data Definition { line: Line, expression: Expression }
@@ -25,8 +25,15 @@ type Scope {
   formulas: Map<Text, Formula> = Map(),
 }
 
-pub fn load(text: Str) -> Sheet {
-  file = parse_lines(text)
+// Each change, such as "beans=0.71", takes the place of that value's `let`.
+pub fn load(text: Str, changes: [Text] = []) -> Sheet {
+  var file = parse_lines(text)
+  for change in changes {
+    apply_change(edit file, change) catch mistake {
+      fail Refusal.bad_change(change, mistake.message)
+    }
+  }
+
   var scope = declare(file)
   if scope.products.is_empty() { fail Refusal.no_products }
   pass(file, (_, statement) => scope.check_names(statement))
@@ -54,6 +61,14 @@ fn parse_lines(text: Str) -> List<Parsed> {
 
   if not bad_lines.is_empty() { fail Refusal.bad_lines(bad_lines) }
   file
+}
+
+fn apply_change(edit file: [Parsed], change: Str) {
+  replacement = statement.parse("let {change}")
+  :value(name, _) = replacement else panic("a line that starts with `let` declares a value")
+  edit parsed = file.first_where(it => it.statement is :value(declared, _) and declared == name)
+    else fail Mistake { message: "the file has no `let {name}`" }
+  parsed = Parsed { line: Line { ..parsed.line, text: "--set {change}" }, statement: replacement }
 }
 
 fn pass(file: [Parsed], visit: fn(Line, Statement) fails Mistake) {

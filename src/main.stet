@@ -15,12 +15,15 @@ table Exit | code: u8 {
 // Finds the lowest permitted prices that meet every rule in a pricing file.
 data Options {
   file: cli.FileOrDash,  // the pricing file, or - for standard input
+  set: List<Text>,       // try another value for one of the file's lets, such as a cost
   list: Bool,            // print the settled list without its chains
-  why: List<Text>,       // print the chain behind only this product, which may be repeated
+  why: List<Text>,       // print the chain behind only this product
   every_push: Bool,      // don't skip the middle of a long loop
 } where not list or why.is_empty(), "--list leaves out the chains that --why asks for"
 
-Options is cli.Cli { file as "FILE", why as "--why PRODUCT" }
+Options is cli.Cli {
+  file as "FILE", set as "--set NAME=VALUE", why as "--why PRODUCT"
+}
 
 fn main() -> u8 {
   options = cli.read<Options>("prices") catch e { return cli.report(e) }
@@ -34,7 +37,7 @@ fn run(options: Options) -> Exit {
   }
 
   text = bytes.utf8() else return refuse("{name}: this isn't UTF-8 text")
-  sheet = loader.load(text) catch refusal { return refuse(explain(refusal, name)) }
+  sheet = loader.load(text, options.set) catch refusal { return refuse(explain(refusal, name)) }
   explained = products_to_explain(sheet, options) catch UnknownProduct(unknown) {
     return refuse("prices: --why: there's no product named {unknown.name}")
   }
@@ -72,6 +75,7 @@ fn print(lines: Str) { Console.print(lines.trim_suffix("\n")) }
 fn explain(refusal: Refusal, file_name: Str) -> Text {
   match refusal {
     :no_products => "{file_name}: there are no products to price"
+    :bad_change(change, message) => "prices: --set {change}: {message}"
     :bad_lines(lines) => lines
       .map(bad => "{file_name}:{bad.line.number}: {bad.message}\n    {bad.line.text}")
       .join("\n")

@@ -133,6 +133,21 @@ test "--list and --why choose the chains" with scenarios {
   })
 }
 
+test "--set tries another cost" with scenarios {
+  with_tool(() => {
+    expect run_command("in --set beans=0.70")
+      == run_command("-", input: family.replace("0.62", "0.70"))
+    expect run_command("in --list --set beans=9 --set beans=0.62*120%")
+      == CommandResult { stdout: "store    1.49\npremium  1.99\nmini     0.49\n" }
+    expect run_command("in --set store=1")
+      == refused("prices: --set store=1: the file has no `let store`\n")
+    expect run_command("in --set beans")
+      == refused("prices: --set beans: expected `=` at the end\n")
+    expect run_command("in --set beans=1/0")
+      == refused("in:2: this divides by zero\n    --set beans=1/0\n")
+  })
+}
+
 test "input that's refused prints no prices" with scenarios {
   with_tool(() => {
     expect run_with("store >= 3.00 - mini\nmini >= 1 / 0") == refused("""
