@@ -12,14 +12,36 @@ fn goes_first(a: Entry, b: Entry) -> Bool { (a.stage, a.turn) < (b.stage, b.turn
 
 pub type Agenda {
   stages: List<Int>,
-  readers: List<List<Size>>,  // For each product, the rules that have it as an input.
+  pub readonly readers: List<List<Size>>,  // For each product, the rules that have it as an input.
   pub readonly is_due: List<Bool>,
   queue: Heap<Entry>,
   turns: Int = 0,
 }
+  claim every rule, is_due in @is_due {
+    if is_due {
+      any entry in @queue.items() { entry.rule == rule }
+    }
+  }
+
+// Every rule is listed as a reader of each of its inputs.
+pub spec fn Agenda.covers(self, sheet: Sheet) -> Bool {
+  @is_due.size == sheet.rules.size
+    and every rule in 0..sheet.rules.size { lists(@readers, sheet, rule) }
+}
+
+spec fn lists(readers: [List<Size>], sheet: Sheet, rule: Int) -> Bool {
+  0 <= rule < sheet.rules.size and every input in sheet.rules[rule].constraint.inputs {
+    input.product < readers.size and readers[input.product].has(rule)
+  }
+}
+
+pub spec fn Agenda.size(self) -> Int { @queue.size }
 
 // Every rule starts out due.
 pub fn Agenda.new(sheet: Sheet) -> Agenda {
+  claim result.covers(sheet)
+  claim every is_due in result.is_due { is_due }
+
   var agenda = Agenda {
     stages: stages(sheet),
     readers: List.filled(sheet.products.size, List<Size>()),
@@ -27,20 +49,60 @@ pub fn Agenda.new(sheet: Sheet) -> Agenda {
     queue: Heap(),
   }
 
-  for rule in turn_order(sheet) {
-    for input in sheet.rules[rule].constraint.inputs { agenda.readers[input.product].push(rule) }
+  order = turn_order(sheet)
+  for turn, rule in order {
+    invariant agenda.is_due.size == sheet.rules.size
+    invariant every done in order[..turn] {
+      agenda.is_due[done] and lists(agenda.readers, sheet, done)
+    }
+
+    list_reader(edit agenda.readers, sheet, rule)
     agenda.add(rule)
   }
 
   agenda
 }
 
+fn list_reader(edit readers: [List<Size>], sheet: Sheet, rule: Size) {
+  claim lists(readers, sheet, rule)
+  claim every other in 0..sheet.rules.size {
+    if lists(old readers, sheet, other) { lists(readers, sheet, other) }
+  }
+
+  inputs = sheet.rules[rule].constraint.inputs
+  for at, input in inputs {
+    invariant every done in inputs[..at] {
+      done.product < readers.size and readers[done.product].has(rule)
+    }
+
+    invariant every product, before in old readers {
+      every other in before { readers[product].has(other) }
+    }
+
+    readers[input.product].push(rule)
+  }
+}
+
 // A rise can only break the rules that have that product as an input.
 pub fn Agenda.add_readers(edit self, product: Size) {
-  for at in 0..@readers[product].size { @add(@readers[product][at]) }
+  claim @readers == old @readers and @is_due.size == old @is_due.size
+  claim every rule, was_due in old @is_due {
+    if was_due or @readers[product].has(rule) { @is_due[rule] }
+  }
+
+  for at in 0..@readers[product].size {
+    invariant @readers == old @readers and @is_due.size == old @is_due.size
+    invariant every rule, was_due in old @is_due {
+      if was_due or @readers[product][..at].has(rule) { @is_due[rule] }
+    }
+
+    @add(@readers[product][at])
+  }
 }
 
 fn Agenda.add(edit self, rule: Size) {
+  claim @readers == old @readers and @is_due == (old @is_due).with_item_at(rule, true)
+
   if @is_due[rule] { return }
   @is_due[rule] = true
   @queue.push(Entry { stage: @stages[rule], turn: @turns, rule }, goes_first)
@@ -48,6 +110,12 @@ fn Agenda.add(edit self, rule: Size) {
 }
 
 pub fn Agenda.next(edit self) -> Size? {
+  claim @readers == old @readers
+  claim match result {
+    some(rule) => @is_due == (old @is_due).with_item_at(rule, false) and @size() < old @size()
+    none => @is_due == old @is_due and not @is_due.has(true)
+  }
+
   entry = try @queue.pop(goes_first)
   @is_due[entry.rule] = false
   entry.rule
@@ -56,6 +124,9 @@ pub fn Agenda.next(edit self) -> Size? {
 // Rules take their turns in the order of their text, so that where they stand in the file
 // can't decide which one gets the credit for a push. Ceilings go last, to see all that's asked.
 fn turn_order(sheet: Sheet) -> List<Size> {
+  claim every rule in result { rule < sheet.rules.size }
+  claim every rule in 0..sheet.rules.size { result.has(rule) }
+
   var order = List.filled_by(sheet.rules.size, rule => Size(rule))
   order.sort_by(at => (sheet.rules[at].constraint.target is none, sheet.rules[at].text[..]))
   order

@@ -1,5 +1,6 @@
 // Starts every product at the foot of its ladder, and raises whichever prices break a rule.
 import ./agenda { Agenda }
+import ./constraint { is_at_most }
 import ./history { Detail, History, Link }
 import ./money { Cents }
 import ./sheet { Product, Rule, Sheet }
@@ -11,10 +12,24 @@ pub type Conflict = over_ceiling(rule: Size) | off_ladder(rule: Size, product: S
 pub data Outcome { prices: List<Cents>, history: History, conflict: Conflict? }
 
 pub fn settle(sheet: Sheet, detail: Detail) -> Outcome {
+  // Every price is on its ladder, and the settled prices meet every rule.
+  claim if result.conflict is none { sheet.accepts(result.prices) }
+
+  // If any list meets the rules there's no conflict, and none of that list's prices is lower.
+  claim every other: List<Cents> {
+    if sheet.accepts(other) { result.conflict is none and is_at_most(result.prices, other) }
+  }
+
   var prices = sheet.products.map(product => product.ladder.lowest())
   var history = History.new(prices.size, detail)
   var agenda = Agenda.new(sheet)
   while agenda.next() is some(rule) {
+    invariant sheet.permits(prices) and agenda.covers(sheet)
+    invariant every at, each in sheet.rules { agenda.is_due[at] or each.constraint.holds(prices) }
+    invariant every other: List<Cents> {
+      if sheet.accepts(other) { is_at_most(prices, other) }
+    }
+
     constraint = sheet.rules[rule].constraint
     match constraint.check(prices) {
       :met => {}
