@@ -13,6 +13,12 @@ pub data Term { product: Size, weight: Weight }
 // One that has no target is a ceiling. Its left side is 0, so it has nothing to push.
 pub data Constraint { target: Term?, base: Int, inputs: List<Term> }
 
+// Whether it names only the first `count` products.
+pub fn Constraint.is_within(self, count: Size) -> Bool {
+  if @target is some(target) and target.product >= count { return false }
+  @inputs.all(input => input.product < count)
+}
+
 pub spec fn Term.value(self, prices: [Cents]) -> Int { @weight * (prices.get(@product) else 0) }
 
 pub spec fn Constraint.exact_demand(self, prices: [Cents]) -> Int {

@@ -10,6 +10,7 @@ pub data Rule { line: Int, text: Text, constraint: Constraint }
 
 // Constraints and lists of prices refer to a product by its position here.
 pub data Sheet { products: List<Product>, rules: List<Rule> }
+  where rules.all(rule => rule.constraint.is_within(products.size))
 
 pub spec fn Sheet.permits(self, prices: [Cents]) -> Bool {
   prices.size == @products.size

@@ -20,6 +20,8 @@ pub fn settle(sheet: Sheet, detail: Detail) -> Outcome {
     if sheet.accepts(other) { result.conflict is none and is_at_most(result.prices, other) }
   }
 
+  claim terminates
+
   var prices = sheet.products.map(product => product.ladder.lowest())
   var history = History.new(prices.size, detail)
   var agenda = Agenda.new(sheet)
@@ -29,6 +31,9 @@ pub fn settle(sheet: Sheet, detail: Detail) -> Outcome {
     invariant every other: List<Cents> {
       if sheet.accepts(other) { is_at_most(prices, other) }
     }
+
+    // Each turn raises a price, or else leaves one rule fewer to check.
+    decreases (headroom(prices), agenda.size())
 
     constraint = sheet.rules[rule].constraint
     match constraint.check(prices) {
@@ -45,6 +50,24 @@ pub fn settle(sheet: Sheet, detail: Detail) -> Outcome {
   }
 
   Outcome { prices, history, conflict: none }
+}
+
+spec fn headroom(prices: [Cents]) -> Int { prices.sum(price => Int.max_value() - price) }
+
+// Reordering the rules, or repeating some, changes neither the prices nor whether they settle.
+pub proof fn rule_order_is_ignored(a: Sheet, b: Sheet, detail: Detail) {
+  require a.products == b.products, has_rules_of(a, b), has_rules_of(b, a)
+
+  claim if settle(a, detail) returns first and settle(b, detail) returns second {
+    (first.conflict is none) == (second.conflict is none)
+      and (first.conflict is not none or first.prices == second.prices)
+  }
+}
+
+spec fn has_rules_of(sheet: Sheet, other: Sheet) -> Bool {
+  every wanted in other.rules {
+    any rule in sheet.rules { rule.constraint == wanted.constraint }
+  }
 }
 
 fn lowest_from(product: Product, need: i128) -> Cents? {
