@@ -51,7 +51,6 @@ pub fn Agenda.new(sheet: Sheet) -> Agenda {
 
   order = turn_order(sheet)
   for turn, rule in order {
-    invariant agenda.is_due.size == sheet.rules.size
     invariant every done in order[..turn] {
       agenda.is_due[done] and lists(agenda.readers, sheet, done)
     }
@@ -69,18 +68,7 @@ fn list_reader(edit readers: [List<Size>], sheet: Sheet, rule: Size) {
     if lists(old readers, sheet, other) { lists(readers, sheet, other) }
   }
 
-  inputs = sheet.rules[rule].constraint.inputs
-  for at, input in inputs {
-    invariant every done in inputs[..at] {
-      done.product < readers.size and readers[done.product].has(rule)
-    }
-
-    invariant every product, before in old readers {
-      every other in before { readers[product].has(other) }
-    }
-
-    readers[input.product].push(rule)
-  }
+  for input in sheet.rules[rule].constraint.inputs { readers[input.product].push(rule) }
 }
 
 // A rise can only break the rules that have that product as an input.
@@ -90,14 +78,7 @@ pub fn Agenda.add_readers(edit self, product: Size) {
     if was_due or @readers[product].has(rule) { @is_due[rule] }
   }
 
-  for at in 0..@readers[product].size {
-    invariant @readers == old @readers and @is_due.size == old @is_due.size
-    invariant every rule, was_due in old @is_due {
-      if was_due or @readers[product][..at].has(rule) { @is_due[rule] }
-    }
-
-    @add(@readers[product][at])
-  }
+  for at in 0..@readers[product].size { @add(@readers[product][at]) }
 }
 
 fn Agenda.add(edit self, rule: Size) {

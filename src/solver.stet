@@ -20,6 +20,7 @@ pub fn settle(sheet: Sheet, detail: Detail) -> Outcome {
     if sheet.accepts(other) { result.conflict is none and is_at_most(result.prices, other) }
   }
 
+  // Even rules that push each other in a loop come to an end.
   claim terminates
 
   var prices = sheet.products.map(product => product.ladder.lowest())
@@ -27,7 +28,11 @@ pub fn settle(sheet: Sheet, detail: Detail) -> Outcome {
   var agenda = Agenda.new(sheet)
   while agenda.next() is some(rule) {
     invariant sheet.permits(prices) and agenda.covers(sheet)
+
+    // A rule that isn't due is met, so the list is settled once none is due.
     invariant every at, each in sheet.rules { agenda.is_due[at] or each.constraint.holds(prices) }
+
+    // A push never overshoots: any list that meets the rule needs at least as much.
     invariant every other: List<Cents> {
       if sheet.accepts(other) { is_at_most(prices, other) }
     }
