@@ -1,0 +1,62 @@
+#!/bin/sh
+# Runs the built program, $PROGRAM, on inputs that are too large for the simulated tests.
+set -eu
+
+# Prices a file into `out`, and checks the exit code.
+run() {
+  expected_code=$1
+  shift
+  code=0
+  "$PROGRAM" "$@" > out 2> err || code=$?
+  if [ "$code" != "$expected_code" ]; then
+    echo "$*: expected exit code $expected_code, but got $code: $(head -c 500 err)"
+    exit 1
+  fi
+}
+
+expect_line() {
+  grep -qE -- "$1" out || { echo "expected '$1', but got: $(head -n 30 out)"; exit 1; }
+}
+
+# A whole store of 100,000 products, whose list is the same with the rules turned upside down.
+awk 'BEGIN {
+  print "ladder shelf = 0.09 to 99.99 ending 9"
+  for (i = 0; i < 25000; i++) print "product own" i ", twin" i ", brand" i ", pack" i " on shelf"
+}' > products
+awk 'BEGIN {
+  for (i = 0; i < 25000; i++) {
+    print "margin own" i " >= 30% over " (i % 900 + 1) " / 100"
+    print "margin pack" i " >= 40% over 4 * " (i % 900 + 1) " / 100"
+    print "twin" i " = own" i
+    print "brand" i " >= twin" i " + 0.30"
+    print "pack" i " / 4 <= own" i " * 90%"
+  }
+}' > rules
+cat products rules > store
+run 0 store
+expect_line '^brand59 +1\.49$'
+sed 's/line [0-9]*:/line:/' out > forward
+sort -r rules | cat products - > store
+run 0 store
+sed 's/line [0-9]*:/line:/' out | cmp - forward
+
+# One chain that's 100,000 pushes long.
+awk 'BEGIN {
+  print "ladder cents = 0.00 to 1000.00 by 0.01\nproduct p0 on cents"
+  for (i = 1; i <= 100000; i++) print "product p" i " on cents\np" i " > p" (i - 1)
+}' > chain
+run 0 chain --why p100000
+expect_line '^Why p100000 is 1000\.00:$'
+[ "$(grep -c 'rises to' out)" = 100000 ]
+
+# A loop that takes ten million pushes to run off its ladder still has a short explanation.
+printf 'ladder cents = 0.00 to 100000.00 by 0.01\nproduct a, b on cents\na > b\nb > a\n' > loop
+run 1 - < loop
+expect_line 'which stops at 100000\.00$'
+[ "$(wc -l < out)" -lt 30 ]
+
+# Output that's lost doesn't pass for a settled list.
+if [ -w /dev/full ] && "$PROGRAM" store --list > /dev/full 2> err; then
+  echo "a full disk went unreported"
+  exit 1
+fi
