@@ -4,12 +4,32 @@
 - **Is a cap on a total a downward push?** `a + b <= 5.00` leaves less room for `a` as `b` rises,
   but it never asks for a price to move. It's accepted as a ceiling, however it's written, so
   `a <= 5.00 - b` is too. A floor on a total, such as `a + b >= 5.00`, is refused.
+- **Is a margin a share of the price or of the cost?** It's taken as a share of the price, as grocers
+  use the word. A markup is written `price >= cost * 130%`.
 
 ## Rules that must always hold
 1. Every price that I'm given is a whole number of cents, and is on its product's ladder.
 2. The prices that I'm given meet every rule and every ceiling exactly. No rounding shaves a margin.
 3. No product costs more than it has to: no list that meets the rules has a lower price for it.
-4. I'm only told of a conflict if no list of prices could meet the rules, and I always get an answer.
+4. I'm only told of a conflict if no list of prices could meet the rules, and it never loops forever.
 5. Reordering my rules changes nothing but the line numbers.
 6. A rule that could push a price down as another rises is refused.
 7. The chain that I'm shown is what really happened: each push follows from the prices above it.
+
+## Other rules
+- Products are listed in the order that they're declared.
+- Only the first ceiling to break is reported, on standard output. No list is printed then, and
+  `--list` and `--why` make no difference.
+- A chain leaves out pushes that the price doesn't rest on. If two rules call for the same rung, the
+  first to be checked gets the credit, which goes by their text and not by their place in the file.
+- Mistakes go to standard error with their line numbers. Those in syntax are reported first, then
+  those in names, and then those in arithmetic and rules.
+- A name is letters, digits and underscores, doesn't start with a digit, and is case sensitive.
+  `ladder`, `let`, `product` and `margin` can't be names. Nothing may be declared twice.
+- A file with no products is refused. So are a rule that no price affects, a margin of 100% or more,
+  and an ending that no price in its range has.
+- A percentage times or divided by anything but a percentage is an amount, so `2 * 10%` is 0.20.
+- If `--set` names a value twice, the last one wins.
+- Numbers are never rounded to fit. A line is refused if a price, or a rule scaled to whole numbers,
+  doesn't fit in 64 bits, if a step of its arithmetic takes over 4,096 bits, or if its parentheses
+  nest 200 deep.
