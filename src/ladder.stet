@@ -18,6 +18,10 @@ pub fn Run.single(price: Cents) -> Run { Run { first: price, step: 1, limit: pri
 pub fn Run.with_ending(low: Cents, high: Cents, ending: Cents, period: Step) -> Run? {
   require ending < period
 
+  claim every price: Int {
+    (result is some(run) and run.has(price)) == (low <= price <= high and price % period == ending)
+  }
+
   distance = (ending - low).floor_mod(period)
   if distance > high - low { return none }
   Run { first: low + distance, step: period, limit: high }
@@ -35,7 +39,14 @@ fn Run.lowest_from(self, need: Cents) -> Cents? {
   @first + steps * @step
 }
 
-fn Run.highest(self) -> Cents { @limit - (@limit - @first) % @step }
+fn Run.highest(self) -> Cents {
+  claim @has(result)
+  claim every other: Int {
+    if @has(other) { other <= result }
+  }
+
+  @limit - (@limit - @first) % @step
+}
 
 // The runs may overlap, and come in any order.
 pub data Ladder { name: Text, runs: List<Run> } where runs.size > 0
@@ -70,5 +81,10 @@ pub fn Ladder.lowest(self) -> Cents {
 }
 
 pub fn Ladder.highest(self) -> Cents {
+  claim @permits(result)
+  claim every other: Int {
+    if @permits(other) { other <= result }
+  }
+
   @runs.map(run => run.highest()).max() else panic("a ladder has a run")
 }

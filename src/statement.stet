@@ -74,6 +74,13 @@ fn parse_comparison(edit tokens: Tokens) -> Comparison {
 }
 
 fn parse_ladder(edit tokens: Tokens) -> Statement {
+  // No stretch is lost, however many there are.
+  claim every parse_stretch(_) returned stretch {
+    if succeeds {
+      result is :ladder(ladder) and every run in stretch { ladder.runs.has(run) }
+    }
+  }
+
   name = tokens.name("a ladder's name")
   tokens.expect_sign("=")
   var runs = parse_stretch(edit tokens)
@@ -83,6 +90,11 @@ fn parse_ladder(edit tokens: Tokens) -> Statement {
 
 // One price, or a range with a step or with endings. The result is never empty.
 fn parse_stretch(edit tokens: Tokens) -> List<Run> {
+  // No ending is lost, however many there are.
+  claim every Run.with_ending(_) returned found {
+    if succeeds { found is some(run) and result.has(run) }
+  }
+
   low = parse_price(edit tokens)
   if not tokens.eat_keyword("to") { return [Run.single(low)] }
 

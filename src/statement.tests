@@ -25,6 +25,89 @@ test "a ladder is made of prices, steps and endings" {
   expect rungs("0.00 to 0.30 ending 09") == "0.09"
   expect rungs("1.00 to 20.00 ending 4.99 or 9.99") == "4.99 9.99 14.99 19.99"
   expect rungs("0.80 to 1.00 ending 9, 1.00 to 3.00 ending .99, 5.00") == "0.89 0.99 1.99 2.99 5.00"
+  expect rungs("0.00 to 1.50 ending .29 or .49 or .99") == "0.29 0.49 0.99 1.29 1.49"
+}
+
+// Generated ladders. The model judges an ending by how a price is printed, as README.md does.
+type Foot = Int where 0 <= it <= 300
+type Length = Int where 0 <= it <= 1200
+type Gap = Int where 1 <= it <= 150
+type Digit = Int where 0 <= it <= 9
+
+type Ending =
+  | last_digit(Digit)
+  | last_two(Digit, Digit)
+  | cents(Digit, Digit)
+  | dollar_and_cents(Digit, Digit, Digit)
+
+type Stretch =
+  | single(Foot)
+  | stepped(Foot, Length, Gap)
+  | endings(Foot, Length, Ending, more: List<Ending>)
+
+fn Ending.written(self) -> Text {
+  match self {
+    :last_digit(a) => "{a}"
+    :last_two(a, b) => "{a}{b}"
+    :cents(a, b) => ".{a}{b}"
+    :dollar_and_cents(a, b, c) => "{a}.{b}{c}"
+  }
+}
+
+fn dollars(cents: Int) -> Text { "{cents / 100}.{(cents % 100).zero_pad(2)}" }
+
+fn Stretch.written(self) -> Text {
+  match self {
+    :single(price) => dollars(price)
+    :stepped(low, length, gap) => "{dollars(low)} to {dollars(low + length)} by {dollars(gap)}"
+    :endings(low, length, first, more) => {
+      endings = [first.written()] + more.map(ending => ending.written())
+      "{dollars(low)} to {dollars(low + length)} ending {endings.join(" or ")}"
+    }
+  }
+}
+
+// It's none if one of the endings has no price in the range.
+fn Stretch.prices(self) -> List<Int>? {
+  var prices = List<Int>()
+  match self {
+    :single(price) => prices.push(price)
+    :stepped(low, length, gap) => for price in low..=low + length by gap { prices.push(price) }
+    :endings(low, length, first, more) => for ending in more + [first] {
+      count_before = prices.size
+      for price in low..=low + length {
+        if dollars(price).ends_with(ending.written()) { prices.push(price) }
+      }
+
+      if prices.size == count_before { return none }
+    }
+  }
+
+  prices
+}
+
+fn check_ladder(stretches: [Stretch]) {
+  definition = stretches.map(stretch => stretch.written()).join(", ")
+  var prices = Set<Int>()
+  for stretch in stretches {
+    more = stretch.prices() else {
+      expect mistake_in("ladder shelf = {definition}").starts_with("no price from")
+      return
+    }
+
+    prices.extend(more)
+  }
+
+  expect rungs(definition) == prices.keys().sorted().map(price => dollars(price)).join(" ")
+}
+
+test "a ladder has just the prices that it lists" (first: Stretch, more: List<Stretch>) {
+  check_ladder([first])
+  check_ladder(more.first_items(3) + [first])
+}
+
+test "every ending counts" (first: Ending, more: List<Ending>) {
+  check_ladder([:endings(0, 999, first, more)])  // This range has a price for any ending.
 }
 
 test "a doubtful ladder is refused" {
