@@ -29,6 +29,13 @@ pub spec fn Constraint.holds(self, prices: [Cents]) -> Bool {
   @exact_demand(prices) <= if @target is some(target) { target.value(prices) } else { 0 }
 }
 
+// The rule pushes this product, and `need` is the fewest whole cents that would meet it.
+pub spec fn Constraint.needs(self, prices: [Cents], product: Int, need: Int) -> Bool {
+  @target is some(target)
+    and product == target.product
+    and (need - 1) * target.weight < @exact_demand(prices) <= need * target.weight
+}
+
 pub spec fn is_at_most(low: [Cents], high: [Cents]) -> Bool {
   low.size == high.size and every product in 0..low.size { low[product] <= high[product] }
 }
@@ -59,11 +66,7 @@ pub fn Constraint.check(self, prices: [Cents]) -> Verdict {
   claim (result is :met) == @holds(prices)
   claim if result is :over_ceiling { @target is none }
   claim if result is :needs(product, price) {
-    @target is some(target)
-      and product == target.product
-      and product < prices.size
-      and prices[product] < price
-      and (price - 1) * target.weight < @exact_demand(prices) <= price * target.weight
+    @needs(prices, product, price) and product < prices.size and prices[product] < price
   }
 
   demand = @demand(prices)

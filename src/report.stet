@@ -19,8 +19,7 @@ pub fn reasons(sheet: Sheet, outcome: Outcome, product: Size) -> Text {
 }
 
 pub fn conflict(sheet: Sheet, outcome: Outcome, conflict: Conflict) -> Text {
-  (:over_ceiling(at) | :off_ladder(at, _, _)) = conflict
-  rule = sheet.rules[at]
+  rule = sheet.rules[conflict.rule()]
   var rows = outcome.chain_into(rule).map(link => link_row(sheet, link))
   ceiling = match conflict {
     :over_ceiling(_) => cite(rule)

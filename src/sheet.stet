@@ -21,3 +21,10 @@ pub spec fn Sheet.permits(self, prices: [Cents]) -> Bool {
 pub spec fn Sheet.accepts(self, prices: [Cents]) -> Bool {
   @permits(prices) and every rule in @rules { rule.constraint.holds(prices) }
 }
+
+// The same, but for the rules that are ceilings.
+pub spec fn Sheet.accepts_without_ceilings(self, prices: [Cents]) -> Bool {
+  @permits(prices) and every rule in @rules {
+    rule.constraint.target is none or rule.constraint.holds(prices)
+  }
+}

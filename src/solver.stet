@@ -8,6 +8,25 @@ import ./sheet { Product, Rule, Sheet }
 // The rule that couldn't be met.
 pub type Conflict = over_ceiling(rule: Size) | off_ladder(rule: Size, product: Size, need: i128)
 
+pub fn Conflict.rule(self) -> Size {
+  (:over_ceiling(rule) | :off_ladder(rule, _, _)) = self
+  rule
+}
+
+// These prices break the ceiling, or the rule needs more for them than the ladder has.
+pub spec fn Conflict.is_true_of(self, sheet: Sheet, prices: [Cents]) -> Bool {
+  if @rule() >= sheet.rules.size { return false }
+  constraint = sheet.rules[@rule()].constraint
+  match self {
+    :over_ceiling(_) => constraint.target is none and not constraint.holds(prices)
+    :off_ladder(_, product, need) => constraint.needs(prices, product, need)
+      and product < sheet.products.size
+      and every price: Int {
+        not sheet.products[product].ladder.permits(price) or price < need
+      }
+  }
+}
+
 // If there's a conflict, the prices are where they stood when it came up.
 pub data Outcome { prices: List<Cents>, history: History, conflict: Conflict? }
 
@@ -18,6 +37,18 @@ pub fn settle(sheet: Sheet, detail: Detail) -> Outcome {
   // If any list meets the rules there's no conflict, and none of that list's prices is lower.
   claim every other: List<Cents> {
     if sheet.accepts(other) { result.conflict is none and is_at_most(result.prices, other) }
+  }
+
+  // The ceiling that a conflict names is really broken.
+  claim if result.conflict is some(conflict) {
+    sheet.permits(result.prices) and conflict.is_true_of(sheet, result.prices)
+  }
+
+  // It's never blamed unfairly: it couldn't be met even if every other ceiling were dropped.
+  claim every other: List<Cents> {
+    if result.conflict is some(conflict) and sheet.accepts_without_ceilings(other) {
+      not sheet.rules[conflict.rule()].constraint.holds(other)
+    }
   }
 
   // Even rules that push each other in a loop come to an end.
@@ -34,7 +65,7 @@ pub fn settle(sheet: Sheet, detail: Detail) -> Outcome {
 
     // A push never overshoots: any list that meets the rule needs at least as much.
     invariant every other: List<Cents> {
-      if sheet.accepts(other) { is_at_most(prices, other) }
+      if sheet.accepts_without_ceilings(other) { is_at_most(prices, other) }
     }
 
     // Each turn raises a price, or else leaves one rule fewer to check.
