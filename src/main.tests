@@ -1,6 +1,7 @@
 // These tests run the real main on a simulated machine.
 import random
 import server/scenarios { CommandResult, run_command, write_file }
+import ./model
 
 const family = """
   ladder shelf = 0.49 to 4.99 ending .49 or .99
@@ -291,5 +292,52 @@ test "damaged input is priced or refused" (position: u16, new_byte: u8?) with sc
     expect result.exit_code <= 2
     expect (result.exit_code == 2) == result.stdout.is_empty()
     expect (result.exit_code == 2) != result.stderr.is_empty()
+  })
+}
+
+fn run_file(file: model.File) -> CommandResult { run_command("-", input: file.lines().join("\n")) }
+
+// The file is one of the values that are compared, so that a failure shows it.
+fn check_file(file: model.File) {
+  (lines, result) = (file.lines(), run_file(file))
+  refused_rules = file.refused_rules().map(rule => "    {rule.written()}")
+  quoted = result.stderr.lines().filter(line => line.starts_with(" "))
+  expect (lines, quoted.join("\n")) == (lines, refused_rules.join("\n"))
+  if not refused_rules.is_empty() {
+    expect result.exit_code == 2 and result.stdout.is_empty()
+    return
+  }
+
+  lists = file.lists_that_meet_the_rules()
+  expect (lines, result.exit_code) == (lines, if lists.is_empty() { 1 } else { 0 })
+  for product in 0..file.ladders.size {
+    lowest = lists.map(prices => prices[product]).min() else continue
+    expect (lines, result.stdout.lines()[product].words().list().join(" "))
+      == (lines, "{model.name_of(product)} {model.dollars(lowest)}")
+  }
+}
+
+test "a random file is priced or refused just as the model says" (seed: u64) with scenarios {
+  with_tool(() => check_file(model.random_file(seed)))
+}
+
+test "random files settle, conflict and are refused, each often enough" with scenarios {
+  with_tool(() => {
+    codes = List.filled_by(100, seed => run_file(model.random_file(u64(seed))).exit_code)
+    expect [0, 1, 2].all(wanted => codes.count(code => code == wanted) >= 10)
+  })
+}
+
+test "every input of a rule counts" with scenarios {
+  with_tool(() => {
+    input = """
+      ladder shelf = 0.09 to 9.99 ending 9
+      product a, b, c, d on shelf
+      a >= 1.00
+      b >= 1.00
+      c >= 1.00
+      d >= a + b + c
+      """
+    expect run_command("- --list", input: input).stdout == "a  1.09\nb  1.09\nc  1.09\nd  3.29\n"
   })
 }
