@@ -295,11 +295,14 @@ test "damaged input is priced or refused" (position: u16, new_byte: u8?) with sc
   })
 }
 
-fn run_file(file: model.File) -> CommandResult { run_command("-", input: file.lines().join("\n")) }
+fn run_file(file: model.File) -> CommandResult {
+  options = file.changes.map(change => " --set {change}").join("")
+  run_command("-{options}", input: file.lines().join("\n"))
+}
 
 // The file is one of the values that are compared, so that a failure shows it.
 fn check_file(file: model.File) {
-  (lines, result) = (file.lines(), run_file(file))
+  (lines, result) = (file.lines() + file.changes, run_file(file))
   refused_rules = file.refused_rules().map(rule => "    {rule.written()}")
   quoted = result.stderr.lines().filter(line => line.starts_with(" "))
   expect (lines, quoted.join("\n")) == (lines, refused_rules.join("\n"))

@@ -18,6 +18,7 @@ fn Ratio.minus(self, other: Ratio) -> Ratio {
 pub type Amount =
   | mills(Int)  // Tenths of a cent.
   | price(product: Int)
+  | named(Text, Amount)  // A `let`, and what it stands for.
   | plus(Amount, Amount)
   | minus(Amount, Amount)
   | times(Amount, Int)
@@ -28,6 +29,7 @@ fn Amount.at(self, prices: [Int]) -> Ratio {
   match self {
     :mills(mills) => Ratio { top: mills, bottom: 10 }
     :price(product) => Ratio { top: prices[product] }
+    :named(_, a) => a.at(prices)
     :plus(a, b) => a.at(prices).minus(b.at(prices).scaled(-1, 1))
     :minus(a, b) => a.at(prices).minus(b.at(prices))
     :times(a, factor) => a.at(prices).scaled(factor, 1)
@@ -42,6 +44,7 @@ fn Amount.written(self) -> Text {
     :mills(mills) =>
       "{if mills < 0 { "-" } else { "" }}{mills.abs() / 1000}.{(mills.abs() % 1000).zero_pad(3)}"
     :price(product) => name_of(product)
+    :named(name, _) => name
     :plus(a, b) => "{a.written()} + {b.written()}"
     :minus(a, b) => "{a.written()} - {b.operand()}"
     :times(a, factor) => "{factor} * {a.operand()}"
@@ -107,8 +110,12 @@ fn Rule.is_refused(self, product_count: Int) -> Bool {
 // The prices are in order.
 pub data Ladder { name: Text, written: Text, prices: List<Int> }
 
-// There's a ladder for each product, though some may be the same one.
-pub data File { declarations: List<Text>, ladders: List<Ladder>, rules: List<Rule> }
+pub data File {
+  declarations: List<Text> = [],
+  changes: List<Text> = [],    // For --set. The rules hold what their names stand for after these.
+  ladders: List<Ladder> = [],  // By product.
+  rules: List<Rule> = [],
+}
 
 pub fn File.lines(self) -> List<Text> { @declarations + @rules.map(rule => rule.written()) }
 
@@ -127,27 +134,30 @@ pub fn File.lists_that_meet_the_rules(self) -> List<List<Int>> {
 
 // Rules that are drawn blindly nearly always conflict. So each is made to come within a hair of
 // one list of prices, on either side, which also tries the rounding where it matters.
-type Writer { rng: Rng, aim: List<Int> = [] }
+type Writer { rng: Rng, file: File = File {}, aim: List<Int> = [], costs: List<Amount> = [] }
 
 pub fn random_file(seed: u64) -> File {
   var writer = Writer { rng: random.new(seed) }
-  var file = File { declarations: [], ladders: [], rules: [] }
   var ladders = List<Ladder>()
   for number in 0..writer.between(1, 3) {
     ladder = writer.ladder("ladder{number}")
-    file.declarations.push("ladder {ladder.name} = {ladder.written}")
+    writer.file.declarations.push("ladder {ladder.name} = {ladder.written}")
     ladders.push(ladder)
   }
 
   for product in 0..writer.between(2, 5) {
     ladder = writer.one_of(ladders)
-    file.declarations.push("product {name_of(product)} on {ladder.name}")
+    writer.file.declarations.push("product {name_of(product)} on {ladder.name}")
     writer.aim.push(writer.one_of(ladder.prices))
-    file.ladders.push(ladder)
+    writer.file.ladders.push(ladder)
   }
 
-  for _ in 0..writer.between(1, 8) { file.rules.push(writer.rule()) }
-  file
+  for _ in 0..writer.between(1, 8) {
+    rule = writer.rule()
+    writer.file.rules.push(rule)
+  }
+
+  writer.file
 }
 
 fn Writer.between(edit self, low: Int, high: Int) -> Int { low + @rng.below(high - low + 1) }
@@ -185,11 +195,37 @@ fn Writer.ladder(edit self, name: Str) -> Ladder {
   Ladder { name, written, prices: prices.sorted() }
 }
 
+// Declares a `let`, above or below those that it uses. Some are only right once --set changes them.
+fn Writer.named(edit self, take amount: Amount) -> Amount {
+  name = "value{@file.declarations.size}"
+  is_changed = @one_in(3)
+  if is_changed {
+    if @one_in(3) { @file.changes.push("{name}=5") }  // The last one wins.
+    @file.changes.push("{name}={amount.written().replace(" ", "")}")
+  }
+
+  at = @between(0, @file.declarations.size)
+  @file.declarations.insert(at, "let {name} = {if is_changed { "7" } else { amount.written() }}")
+  :named(name, amount)
+}
+
+// A cost is often one that another rule has, or is worked out from one.
+fn Writer.cost(edit self) -> Amount {
+  if @one_in(2) { return :mills(@between(0, 999)) }
+  if @costs.is_empty() or @one_in(3) {
+    cost = @named(:mills(@between(0, 999)))
+    @costs.push(cost)
+  }
+
+  @scaled(@one_of(@costs))
+}
+
 fn Writer.scaled(edit self, take amount: Amount) -> Amount {
-  match @between(1, 6) {
+  match @between(1, 7) {
     1 => :times(amount, @between(2, 4))
     2 => :divided(amount, @between(2, 6))
     3 => :percent(amount, @between(1, 30) * 5)
+    4 => @named(@scaled(amount))
     else => amount
   }
 }
@@ -201,7 +237,7 @@ fn Writer.rule(edit self) -> Rule {
   // One rule in five is a ceiling, with no price on its greater side.
   is_ceiling = @one_in(5)
   var greater: Amount = if is_ceiling { :mills(0) } else { @scaled(:price(products[0])) }
-  var lesser: Amount = :mills(@between(0, 999))
+  var lesser = @cost()
   input_count = @one_of([if is_ceiling { 1 } else { 0 }, 1, 1, 2, 3, 4])
   for product in products[1..].first_items(input_count) {
     input = @scaled(:price(product))
