@@ -2,6 +2,7 @@
 import random
 import server/scenarios { CommandResult, run_command, write_file }
 import ./model
+import ./reader
 
 const family = """
   ladder shelf = 0.49 to 4.99 ending .49 or .99
@@ -322,6 +323,15 @@ fn check_file(file: model.File) {
 
 test "a random file is priced or refused just as the model says" (seed: u64) with scenarios {
   with_tool(() => check_file(model.random_file(seed)))
+}
+
+test "each printed push follows from its rule and the rows above it" (seed: u64) with scenarios {
+  with_tool(() => {
+    var file = model.random_file(seed)
+    refused_rules = file.refused_rules()
+    file.rules.retain(rule => not refused_rules.has(rule))
+    reader.check_chains(file, run_file(file).stdout)
+  })
 }
 
 test "random files settle, conflict and are refused, each often enough" with scenarios {

@@ -99,6 +99,13 @@ pub fn Rule.leanings(self, product_count: Int) -> List<Int> {
   })
 }
 
+// The rule is broken, and a rise in this product would bring it nearer to being met.
+pub fn Rule.wants_more_for(self, product: Int, prices: [Int]) -> Bool {
+  excess = @excess(prices).top
+  left_is_short = excess < 0 or (excess == 0 and @sign.more)
+  not @is_met(prices) and @leanings(prices.size)[product] == if left_is_short { 1 } else { -1 }
+}
+
 // Some price has to matter, and no two may be able to stand in for each other.
 fn Rule.is_refused(self, product_count: Int) -> Bool {
   leanings = @leanings(product_count)
