@@ -334,6 +334,52 @@ test "each printed push follows from its rule and the rows above it" (seed: u64)
   })
 }
 
+test "reordering a random file's rules changes only line numbers" (seed: u64) with scenarios {
+  with_tool(() => {
+    file = model.random_file(seed)
+    var shuffled = copy file, rng = random.new(seed)
+    rng.shuffle(edit shuffled.rules)
+    (before, after) = (run_file(file), run_file(shuffled))
+    expect before.exit_code == after.exit_code
+    expect (file.lines(), without_line_numbers(before).stdout)
+      == (file.lines(), without_line_numbers(after).stdout)
+  })
+}
+
+// Rules that tie with each other, and often break several ceilings at once.
+type Letter = a | b | c | d | e
+data Ranking { higher: Letter, lower: Letter } where higher != lower
+
+fn check_orders(rules: [Text], seed: u64) {
+  start = "ladder shelf = 0.09 to 9.99 ending 9\nproduct a, b, c, d, e on shelf\n"
+  expected = without_line_numbers(run_command("-", input: start + rules.join("\n")))
+  var shuffled = rules.reversed(), rng = random.new(seed)
+  for _ in 0..3 {
+    expect without_line_numbers(run_command("-", input: start + shuffled.join("\n"))) == expected
+    rng.shuffle(edit shuffled)
+  }
+}
+
+test "the same ceiling is named whichever of two rules comes first" with scenarios {
+  with_tool(() => {
+    check_orders(["a >= b", "a >= c", "b >= 2", "c >= 2", "b <= 1", "c <= 1"], 0)
+  })
+}
+
+test "order never breaks a tie" (
+  rankings: List<Ranking>,
+  raised: Set<Letter>,
+  capped: Set<Letter>,
+  seed: u64,
+) with scenarios {
+  with_tool(() => {
+    floors = rankings.first_items(6).map(rule => "{rule.higher.name} >= {rule.lower.name}")
+      + raised.map(letter => "{letter.name} >= 2")
+    check_orders(floors, seed)
+    check_orders(floors + capped.map(letter => "{letter.name} <= 1"), seed)
+  })
+}
+
 test "random files settle, conflict and are refused, each often enough" with scenarios {
   with_tool(() => {
     codes = List.filled_by(100, seed => run_file(model.random_file(u64(seed))).exit_code)
