@@ -1,0 +1,142 @@
+// The rational numbers, for claims to say what arithmetic means. None of this is built.
+
+// It's in its lowest terms, so equal numbers are equal values.
+pub spec type Ratio { top: Int, bottom: Int }
+  claim @bottom > 0 and every smaller in 1..@bottom { not makes_whole(@top, @bottom, smaller) }
+
+spec fn makes_whole(top: Int, bottom: Int, factor: Int) -> Bool {
+  opaque
+  bottom > 0 and top * factor % bottom == 0
+}
+
+// The number `top / bottom`. Dividing by zero gives zero.
+pub spec fn of(top: Int, bottom: Int) -> Ratio {
+  opaque
+
+  claim if bottom != 0 { result.top * bottom == top * result.bottom }
+  claim if bottom == 0 { result.top == 0 }
+
+  if bottom == 0 { return Ratio { top: 0, bottom: 1 } }
+  if bottom < 0 { lowest_terms(-top, -bottom, 1) } else { lowest_terms(top, bottom, 1) }
+}
+
+// Tries each bottom in turn.
+spec fn lowest_terms(top: Int, bottom: Int, next: Int) -> Ratio {
+  require 1 <= next <= bottom, every smaller in 1..next { not makes_whole(top, bottom, smaller) }
+  decreases bottom - next
+  claim result.top * bottom == top * result.bottom
+
+  if not makes_whole(top, bottom, next) { return lowest_terms(top, bottom, next + 1) }
+  lowest_top = top * next / bottom
+  prove every smaller in 1..next { not makes_whole(lowest_top, next, smaller) } by {
+    same_multiples(lowest_top, next, top, bottom, smaller)
+  }
+
+  Ratio { top: lowest_top, bottom: next }
+}
+
+// Whether a multiple of a number is whole doesn't depend on how the number is written.
+proof fn same_multiples(a: Int, b: Int, c: Int, d: Int, factor: Int) {
+  require b > 0, d > 0, a * d == c * b
+  claim if makes_whole(a, b, factor) { makes_whole(c, d, factor) }
+
+  if a * factor % b == 0 {
+    whole = a * factor / b
+    prove a * factor == whole * b
+    prove c * factor * b == whole * d * b
+    prove c * factor == whole * d
+  }
+}
+
+pub spec fn whole(number: Int) -> Ratio { of(number, 1) }
+
+pub spec fn Ratio.plus(self, other: Ratio) -> Ratio {
+  opaque
+  of(@top * other.bottom + other.top * @bottom, @bottom * other.bottom)
+}
+
+pub spec fn Ratio.times(self, other: Ratio) -> Ratio {
+  opaque
+  of(@top * other.top, @bottom * other.bottom)
+}
+
+pub spec fn Ratio.negated(self) -> Ratio { @times(whole(-1)) }
+
+pub spec fn Ratio.minus(self, other: Ratio) -> Ratio { @plus(other.negated()) }
+
+pub spec fn Ratio.reciprocal(self) -> Ratio {
+  opaque
+  of(@bottom, @top)
+}
+
+pub spec fn Ratio.sign(self) -> Int { sign_of(@top) }
+
+pub spec fn Ratio.floor(self) -> Int {
+  opaque
+  @top.floor_div(@bottom)
+}
+
+pub spec fn sign_of(number: Int) -> Int {
+  if number < 0 { -1 } else if number > 0 { 1 } else { 0 }
+}
+
+proof fn is_unique(a: Ratio, b: Ratio) {
+  require a.top * b.bottom == b.top * a.bottom
+  claim a == b
+
+  prove makes_whole(a.top, a.bottom, b.bottom)
+  prove makes_whole(b.top, b.bottom, a.bottom)
+  prove a.bottom == b.bottom
+}
+
+// The school rules follow, for fractions that needn't be in their lowest terms.
+pub proof fn equal_ratios(a: Int, b: Int, c: Int, d: Int) {
+  require b != 0, d != 0, a * d == c * b
+  claim of(a, b) == of(c, d)
+
+  (x, y) = (of(a, b), of(c, d))
+  prove x.top * y.bottom * (b * d) == y.top * x.bottom * (b * d)
+  is_unique(x, y)
+}
+
+pub proof fn sum_of_ratios(a: Int, b: Int, c: Int, d: Int) {
+  require b != 0, d != 0
+  claim of(a, b).plus(of(c, d)) == of(a * d + c * b, b * d)
+
+  (x, y) = (of(a, b), of(c, d))
+  unfold x.plus(y)
+  equal_ratios(x.top * y.bottom + y.top * x.bottom, x.bottom * y.bottom, a * d + c * b, b * d)
+}
+
+pub proof fn product_of_ratios(a: Int, b: Int, c: Int, d: Int) {
+  require b != 0, d != 0
+  claim of(a, b).times(of(c, d)) == of(a * c, b * d)
+
+  (x, y) = (of(a, b), of(c, d))
+  unfold x.times(y)
+  equal_ratios(x.top * y.top, x.bottom * y.bottom, a * c, b * d)
+}
+
+pub proof fn reciprocal_of_ratio(a: Int, b: Int) {
+  require a != 0, b != 0
+  claim of(a, b).reciprocal() == of(b, a)
+
+  x = of(a, b)
+  unfold x.reciprocal()
+  equal_ratios(x.bottom, x.top, b, a)
+}
+
+pub proof fn sign_of_ratio(a: Int, b: Int) {
+  require b > 0
+  claim of(a, b).sign() == sign_of(a)
+}
+
+pub proof fn floor_of_ratio(a: Int, b: Int) {
+  require b > 0
+  claim of(a, b).floor() * b <= a < (of(a, b).floor() + 1) * b
+
+  x = of(a, b)
+  prove x.floor() * x.bottom <= x.top < (x.floor() + 1) * x.bottom
+  prove x.floor() * b * x.bottom <= a * x.bottom
+  prove a * x.bottom < (x.floor() + 1) * b * x.bottom
+}
