@@ -1,5 +1,6 @@
 // The arithmetic in a rule, as it's written.
 import ./fraction { Fraction }
+import ./ratio { Ratio }
 import ./tokens { Mistake, Tokens }
 
 pub type Expression =
@@ -10,6 +11,32 @@ pub type Expression =
   | reciprocal(Expression)
   | sum(List<Expression>)
   | multiple(List<Expression>)
+
+// What each name stands for. A price is in dollars.
+pub type Values = SpecMap<Text, Ratio>
+
+// What an expression means, by plain arithmetic.
+pub spec fn Expression.value(self, values: Values) -> Ratio {
+  match self {
+    :number(number) => number.value()
+    :percentage(percent) => percent.value().times(ratio.of(1, 100))
+    :name(name) => values.get(name) else ratio.whole(0)
+    :negated(inner) => inner.value(values).negated()
+    :reciprocal(inner) => inner.value(values).reciprocal()
+    :sum(parts) => sum_of_first(parts.size, parts, values)
+    :multiple(factors) => product_of_first(factors.size, factors, values)
+  }
+}
+
+pub spec fn sum_of_first(count: Int, parts: [Expression], values: Values) -> Ratio {
+  if not 0 < count <= parts.size { return ratio.whole(0) }
+  sum_of_first(count - 1, parts, values).plus(parts[count - 1].value(values))
+}
+
+pub spec fn product_of_first(count: Int, factors: [Expression], values: Values) -> Ratio {
+  if not 0 < count <= factors.size { return ratio.whole(1) }
+  product_of_first(count - 1, factors, values).times(factors[count - 1].value(values))
+}
 
 pub fn parse(edit tokens: Tokens) -> Expression {
   parse_sum(edit tokens) catch TooDeep(_) {

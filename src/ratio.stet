@@ -140,3 +140,92 @@ pub proof fn floor_of_ratio(a: Int, b: Int) {
   prove x.floor() * b * x.bottom <= a * x.bottom
   prove a * x.bottom < (x.floor() + 1) * b * x.bottom
 }
+
+// The laws of arithmetic follow. Each is proved by writing its numbers as fractions.
+proof fn is_a_fraction(a: Ratio) {
+  claim a == of(a.top, a.bottom)
+
+  is_unique(a, of(a.top, a.bottom))
+}
+
+pub proof fn zero_and_one(a: Ratio) {
+  claim a.plus(whole(0)) == a and whole(0).plus(a) == a
+  claim a.times(whole(1)) == a and whole(1).times(a) == a
+  claim a.times(whole(0)) == whole(0) and whole(0).times(a) == whole(0)
+  claim (a.sign() == 0) == (a == whole(0))
+
+  is_a_fraction(a)
+  sum_of_ratios(a.top, a.bottom, 0, 1)
+  sum_of_ratios(0, 1, a.top, a.bottom)
+  product_of_ratios(a.top, a.bottom, 1, 1)
+  product_of_ratios(1, 1, a.top, a.bottom)
+  product_of_ratios(a.top, a.bottom, 0, 1)
+  product_of_ratios(0, 1, a.top, a.bottom)
+  equal_ratios(0, a.bottom, 0, 1)
+}
+
+pub proof fn commutes(a: Ratio, b: Ratio) {
+  claim a.plus(b) == b.plus(a) and a.times(b) == b.times(a)
+}
+
+pub proof fn sums_regroup(a: Ratio, b: Ratio, c: Ratio) {
+  claim a.plus(b).plus(c) == a.plus(b.plus(c))
+
+  is_a_fraction(a)
+  is_a_fraction(b)
+  is_a_fraction(c)
+  sum_of_ratios(a.top, a.bottom, b.top, b.bottom)
+  sum_of_ratios(b.top, b.bottom, c.top, c.bottom)
+  sum_of_ratios(a.top * b.bottom + b.top * a.bottom, a.bottom * b.bottom, c.top, c.bottom)
+  sum_of_ratios(a.top, a.bottom, b.top * c.bottom + c.top * b.bottom, b.bottom * c.bottom)
+}
+
+pub proof fn products_regroup(a: Ratio, b: Ratio, c: Ratio) {
+  claim a.times(b).times(c) == a.times(b.times(c))
+
+  is_a_fraction(a)
+  is_a_fraction(b)
+  is_a_fraction(c)
+  product_of_ratios(a.top, a.bottom, b.top, b.bottom)
+  product_of_ratios(b.top, b.bottom, c.top, c.bottom)
+  product_of_ratios(a.top * b.top, a.bottom * b.bottom, c.top, c.bottom)
+  product_of_ratios(a.top, a.bottom, b.top * c.top, b.bottom * c.bottom)
+}
+
+pub proof fn distributes(a: Ratio, b: Ratio, c: Ratio) {
+  claim a.plus(b).times(c) == a.times(c).plus(b.times(c))
+
+  is_a_fraction(a)
+  is_a_fraction(b)
+  is_a_fraction(c)
+  (top, bottom) = (a.top * b.bottom + b.top * a.bottom, a.bottom * b.bottom)
+  sum_of_ratios(a.top, a.bottom, b.top, b.bottom)
+  product_of_ratios(top, bottom, c.top, c.bottom)
+  product_of_ratios(a.top, a.bottom, c.top, c.bottom)
+  product_of_ratios(b.top, b.bottom, c.top, c.bottom)
+  sum_of_ratios(a.top * c.top, a.bottom * c.bottom, b.top * c.top, b.bottom * c.bottom)
+  equal_ratios(
+    top * c.top,
+    bottom * c.bottom,
+    a.top * c.top * (b.bottom * c.bottom) + b.top * c.top * (a.bottom * c.bottom),
+    a.bottom * c.bottom * (b.bottom * c.bottom),
+  )
+}
+
+pub proof fn terms_pair_up(a: Ratio, b: Ratio, c: Ratio, d: Ratio) {
+  claim a.plus(b).plus(c.plus(d)) == a.plus(c).plus(b.plus(d))
+
+  sums_regroup(a, b, c.plus(d))
+  sums_regroup(b, c, d)
+  commutes(b, c)
+  sums_regroup(c, b, d)
+  sums_regroup(a, c, b.plus(d))
+}
+
+pub proof fn factors_swap(a: Ratio, b: Ratio, c: Ratio) {
+  claim a.times(b).times(c) == a.times(c).times(b)
+
+  products_regroup(a, b, c)
+  commutes(b, c)
+  products_regroup(a, c, b)
+}
