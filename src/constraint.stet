@@ -36,6 +36,10 @@ pub spec fn Constraint.needs(self, prices: [Cents], product: Int, need: Int) -> 
     and (need - 1) * target.weight < @exact_demand(prices) <= need * target.weight
 }
 
+pub spec fn all_hold(constraints: [Constraint], prices: [Cents]) -> Bool {
+  every constraint in constraints { constraint.holds(prices) }
+}
+
 pub spec fn is_at_most(low: [Cents], high: [Cents]) -> Bool {
   low.size == high.size and every product in 0..low.size { low[product] <= high[product] }
 }

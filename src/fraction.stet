@@ -45,8 +45,8 @@ fn reduced(numerator: Integer, denominator: Integer) -> Fraction {
 fn exact_quotient(dividend: Integer, divisor: Integer) -> Integer {
   claim result.value() * divisor.value() == dividend.value()
 
-  division = dividend.div_rem_floor(divisor) else panic("a common factor is never zero")
-  if not division.remainder.is_zero() { panic("a common factor leaves no remainder") }
+  division = dividend.div_rem_floor(divisor) else panic("a divisor is never zero")
+  if not division.remainder.is_zero() { panic("this division leaves no remainder") }
   division.quotient
 }
 
@@ -108,6 +108,15 @@ pub fn Fraction.floor(self) -> Integer {
 
   proof ratio.floor_of_ratio(@numerator.value(), @denominator.value())
   (@numerator.div_rem_floor(@denominator) else panic("a denominator is never zero")).quotient
+}
+
+// It has to be a whole number.
+pub fn Fraction.to_whole(self) -> Integer {
+  claim ratio.whole(result.value()) == @value()
+
+  whole = exact_quotient(@numerator, @denominator)
+  proof ratio.equal_ratios(whole.value(), 1, @numerator.value(), @denominator.value())
+  whole
 }
 
 pub fn Fraction.bit_length(self) -> Int {

@@ -229,3 +229,32 @@ pub proof fn factors_swap(a: Ratio, b: Ratio, c: Ratio) {
   commutes(b, c)
   products_regroup(a, c, b)
 }
+
+pub proof fn scaling_keeps_sign(a: Ratio, factor: Ratio) {
+  require factor.sign() > 0
+  claim a.times(factor).sign() == a.sign()
+
+  unfold a.times(factor)
+  sign_of_ratio(a.top * factor.top, a.bottom * factor.bottom)
+}
+
+pub proof fn negating_flips_sign(a: Ratio) {
+  claim a.negated().sign() == -a.sign()
+
+  is_a_fraction(a)
+  product_of_ratios(a.top, a.bottom, -1, 1)
+  sign_of_ratio(-a.top, a.bottom)
+}
+
+// Beside a whole number, a fraction can be rounded without changing how they compare.
+pub proof fn rounding_loses_nothing(a: Ratio, number: Int) {
+  claim (a.plus(whole(number)).sign() >= 0) == (number >= -a.floor())
+  claim (a.plus(whole(number)).sign() > 0) == (number >= a.negated().floor() + 1)
+
+  is_a_fraction(a)
+  sum_of_ratios(a.top, a.bottom, number, 1)
+  sign_of_ratio(a.top + number * a.bottom, a.bottom)
+  product_of_ratios(a.top, a.bottom, -1, 1)
+  floor_of_ratio(a.top, a.bottom)
+  floor_of_ratio(-a.top, a.bottom)
+}

@@ -2,6 +2,7 @@
 import ./expression { Expression }
 import ./ladder { Ladder, Run }
 import ./money { Cents }
+import ./ratio { Ratio }
 import ./tokens { Mistake, Tokens }
 
 // A sign comes before any shorter one that it starts with.
@@ -11,6 +12,22 @@ pub table Comparison | sign: Str {
   above              | ">"
   below              | "<"
   equal              | "="
+}
+
+pub spec fn Comparison.holds(self, left: Ratio, right: Ratio) -> Bool {
+  sign = left.minus(right).sign()
+  match self {
+    :at_least => sign >= 0
+    :at_most => sign <= 0
+    :above => sign > 0
+    :below => sign < 0
+    :equal => sign == 0
+  }
+}
+
+// The profit is compared with the rate's share of the price.
+pub spec fn Comparison.holds_of_margin(self, price: Ratio, rate: Ratio, cost: Ratio) -> Bool {
+  @holds(price.minus(cost), price.times(rate))
 }
 
 pub type Statement =
