@@ -51,6 +51,24 @@ pub proof fn never_pushes_down(constraint: Constraint, low: [Cents], high: [Cent
   claim constraint.exact_demand(low) <= constraint.exact_demand(high)
 }
 
+// Two lists of prices, and a third that has the lower of their prices for each product.
+pub data TwoLists { a: List<Cents>, b: List<Cents>, lower: List<Cents> }
+  where a.size == b.size and lower == List.filled_by(a.size, at => min(a[at], b[at]))
+
+// A rise in one price can never stand in for a rise in another.
+pub proof fn lower_of_two_holds(constraints: [Constraint], lists: TwoLists) {
+  claim if all_hold(constraints, lists.a) and all_hold(constraints, lists.b) {
+    all_hold(constraints, lists.lower)
+  }
+
+  prove every constraint in constraints {
+    if constraint.holds(lists.a) and constraint.holds(lists.b) { constraint.holds(lists.lower) }
+  } by {
+    never_pushes_down(constraint, lists.lower, lists.a)
+    never_pushes_down(constraint, lists.lower, lists.b)
+  }
+}
+
 // The right side. It fits in an i128 for any prices, provided that the weights' total fits in an
 // Int.
 fn Constraint.demand(self, prices: [Cents]) -> i128 {

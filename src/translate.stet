@@ -3,7 +3,7 @@
 part proofs/translate
 
 import big { Integer }
-import ./constraint { Constraint, Term, Weight, all_hold }
+import ./constraint { Constraint, Term, TwoLists, Weight, all_hold }
 import ./formula { Formula, dollars, multiple_of, total_of_first }
 import ./fraction { Fraction }
 import ./money { Cents }
@@ -25,6 +25,18 @@ pub fn rule(
     }
   } by {
     ratio.negating_flips_sign(left.value(prices).minus(right.value(prices)))
+  }
+
+  // The harm in a downward push is that one price can stand in for another, so that no list is the
+  // lowest: (5, 0) and (0, 5) both meet `a + b >= 5`, but (0, 0) doesn't. Such a rule is refused.
+  claim every lists: TwoLists {
+    if comparison.holds(left.value(lists.a), right.value(lists.a))
+        and comparison.holds(left.value(lists.b), right.value(lists.b))
+        and not comparison.holds(left.value(lists.lower), right.value(lists.lower)) {
+      fails
+    }
+  } by {
+    if succeeds { constraint.lower_of_two_holds(result, lists) }
   }
 
   surplus = left.plus(right.negated())
