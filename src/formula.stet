@@ -41,6 +41,10 @@ pub spec fn agree(known: Map<Text, Formula>, prices: [Cents], values: Values) ->
   every name, formula in known { values.get(name) == formula.value(prices) }
 }
 
+pub spec fn Formula.is_price_of(self, product: Int) -> Bool {
+  every prices: List<Cents> { @value(prices) == dollars(product, prices) }
+}
+
 pub fn Formula.price_of(product: Size) -> Formula {
   claim every prices: List<Cents> { result.value(prices) == dollars(product, prices) } by {
     is_one_price(result, product, prices)

@@ -1,10 +1,13 @@
 // Reads a whole pricing file. Its lines may come in any order, so that takes several passes. Each
 // reports all the mistakes that it finds, and the next only runs if there were none.
+part proofs/loader
+
 import graph
-import ./constraint { Constraint }
-import ./expression { Expression }
-import ./formula { Formula }
+import ./constraint { Constraint, all_hold }
+import ./expression { Expression, Values }
+import ./formula { Formula, agree }
 import ./ladder { Ladder }
+import ./money { Cents }
 import ./sheet { Product, Rule, Sheet }
 import ./statement { Statement }
 import ./tokens { Mistake }
@@ -34,19 +37,82 @@ pub fn load(text: Str, changes: [Text] = []) -> Sheet {
     }
   }
 
+  sheet_of(file)
+}
+
+fn sheet_of(file: [Parsed]) -> Sheet {
+  // Each product has the ladder that the file gives it.
+  claim if succeeds {
+    every product in result.products { declares(file, product) }
+  }
+
+  // The sheet's rules hold at just those prices that meet every rule as it's written.
+  claim every prices: List<Cents> {
+    every values: Values {
+      if succeeds and gives_values(file, result.products, prices, values) {
+        rules_hold(result.rules, prices) == all_met(file, values)
+      }
+    }
+  }
+
+  // A rule that doesn't hold cites a line that isn't met.
+  claim every prices: List<Cents> {
+    every values: Values {
+      if succeeds and gives_values(file, result.products, prices, values) {
+        every rule in result.rules {
+          rule.constraint.holds(prices) or breaks_line(file, rule, values)
+        }
+      }
+    }
+  }
+
   var scope = declare(file)
   if scope.products.is_empty() { fail Refusal.no_products }
   pass(file, (_, statement) => scope.check_names(statement))
   scope.evaluate_definitions()
-
-  var rules = List<Rule>()
-  pass(file, (line, statement) => {
-    for constraint in scope.constraints(statement) {
-      rules.push(Rule { line: line.number, text: line.text, constraint })
-    }
-  })
-
+  rules = scope.rules(file)
   Sheet { products: scope.products, rules }
+}
+
+fn Scope.rules(self, file: [Parsed]) -> List<Rule> {
+  claim every prices: List<Cents> {
+    every values: Values {
+      if succeeds and agree(@formulas, prices, values) {
+        rules_hold(result, prices) == all_met(file, values)
+      }
+    }
+  }
+
+  claim if succeeds {
+    every rule in result { @cites_its_line(rule, file) }
+  }
+
+  // This is `pass` written out, since the invariant has to know whether a line was refused.
+  var rules = List<Rule>(), bad_lines = List<BadLine>()
+  for at, Parsed { line, statement } in file {
+    invariant every rule in rules { @cites_its_line(rule, file) }
+    invariant every prices: List<Cents> {
+      every values: Values {
+        if bad_lines.is_empty() and agree(@formulas, prices, values) {
+          rules_hold(rules, prices) == all_met(file[..at], values)
+        }
+      }
+    }
+
+    constraints = @constraints(statement) catch mistake {
+      bad_lines.push(BadLine { line, message: mistake.message })
+      continue
+    }
+
+    rules.append(constraints.map(constraint => Rule {
+      line: line.number,
+      text: line.text,
+      constraint,
+    }))
+  }
+
+  if not bad_lines.is_empty() { fail Refusal.bad_lines(bad_lines) }
+  rules
 }
 
 fn parse_lines(text: Str) -> List<Parsed> {
@@ -82,26 +148,45 @@ fn pass(file: [Parsed], visit: fn(Line, Statement) fails Mistake) {
   if not bad_lines.is_empty() { fail Refusal.bad_lines(bad_lines) }
 }
 
-fn declare(file: [Parsed]) -> Scope {
+fn ladders_in(file: [Parsed]) -> Map<Text, Frozen<Ladder>> {
+  claim if succeeds { are_declared(result, file) }
+
   var ladders = Map<Text, Frozen<Ladder>>()
   pass(file, (_, statement) => {
+    invariant are_declared(ladders, file)
+
     :ladder(ladder) = statement else return
     if ladders.has(ladder.name) { fail declared_twice(ladder.name) }
     ladders[ladder.name] = Frozen.of(ladder)
   })
 
+  ladders
+}
+
+fn declare(file: [Parsed]) -> Scope {
+  claim if succeeds { result.comes_from(file) }
+
+  ladders = ladders_in(file)
   var scope = Scope {}
-  pass(file, (line, statement) => match statement {
-    :value(name, expression) => {
-      if scope.has(name) { fail declared_twice(name) }
-      scope.definitions[name] = Definition { line, expression }
+  pass(file, (line, statement) => {
+    invariant scope.comes_from(file)
+
+    match statement {
+      :value(name, expression) => {
+        if scope.has(name) { fail declared_twice(name) }
+        scope.definitions[name] = Definition { line, expression }
+      }
+      :products(names, ladder_name) => {
+        ladder = ladders.get(ladder_name)
+          else fail Mistake { message: "there's no ladder named {ladder_name}" }
+        for name in names {
+          invariant scope.comes_from(file)
+
+          scope.add_product(Product { name, ladder })
+        }
+      }
+      :ladder(_) | :rule(..) | :margin(..) => {}
     }
-    :products(names, ladder_name) => {
-      ladder = ladders.get(ladder_name)
-        else fail Mistake { message: "there's no ladder named {ladder_name}" }
-      for name in names { scope.add_product(Product { name, ladder }) }
-    }
-    :ladder(_) | :rule(..) | :margin(..) => {}
   })
 
   scope
@@ -131,6 +216,15 @@ fn Scope.check_names(self, statement: Statement) {
 
 // This stops at the first mistake, since later values may depend on that one.
 fn Scope.evaluate_definitions(edit self) {
+  claim identical(@products, old @products)
+  claim every prices: List<Cents> {
+    every values: Values {
+      if agree(old @formulas, prices, values) and defines(old @definitions, values) {
+        agree(@formulas, prices, values)
+      }
+    }
+  }
+
   for name in @definition_order() {
     definition = @definitions[name]
     @formulas[name] = formula.evaluate(definition.expression, @formulas) catch mistake {
@@ -159,6 +253,14 @@ fn Scope.definition_order(self) -> List<Text> {
 fn refusal(line: Line, message: Str) -> Refusal { :bad_lines([BadLine { line, message }]) }
 
 fn Scope.constraints(self, statement: Statement) -> List<Constraint> {
+  claim every prices: List<Cents> {
+    every values: Values {
+      if succeeds and agree(@formulas, prices, values) {
+        all_hold(result, prices) == statement.is_met(values)
+      }
+    }
+  }
+
   match statement {
     :rule(left, comparison, right) =>
       translate.rule(@evaluate(left), comparison, @evaluate(right), @products)

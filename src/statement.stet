@@ -1,5 +1,5 @@
 // The lines of a pricing file, as they're written. Each holds one statement.
-import ./expression { Expression }
+import ./expression { Expression, Values }
 import ./ladder { Ladder, Run }
 import ./money { Cents }
 import ./ratio { Ratio }
@@ -36,6 +36,17 @@ pub type Statement =
   | products(names: List<Text>, ladder: Text)
   | rule(left: Expression, Comparison, right: Expression)
   | margin(price: Expression, Comparison, rate: Expression, cost: Expression)
+
+// What a rule asks, as it's written. A declaration asks nothing.
+pub spec fn Statement.is_met(self, values: Values) -> Bool {
+  opaque
+  match self {
+    :rule(left, comparison, right) => comparison.holds(left.value(values), right.value(values))
+    :margin(price, comparison, rate, cost) =>
+      comparison.holds_of_margin(price.value(values), rate.value(values), cost.value(values))
+    :ladder(_) | :value(..) | :products(..) => true
+  }
+}
 
 pub fn parse(line: Str) -> Statement {
   var tokens = Tokens.new(line)
