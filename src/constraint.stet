@@ -29,11 +29,11 @@ pub spec fn Constraint.holds(self, prices: [Cents]) -> Bool {
   @exact_demand(prices) <= if @target is some(target) { target.value(prices) } else { 0 }
 }
 
-// The rule pushes this product, and `need` is the fewest whole cents that would meet it.
-pub spec fn Constraint.needs(self, prices: [Cents], product: Int, need: Int) -> Bool {
+// The rule pushes this product, and `need` is the fewest whole cents that would meet the demand.
+pub spec fn Constraint.asks(self, demand: Int, product: Int, need: Int) -> Bool {
   @target is some(target)
     and product == target.product
-    and (need - 1) * target.weight < @exact_demand(prices) <= need * target.weight
+    and (need - 1) * target.weight < demand <= need * target.weight
 }
 
 pub spec fn all_hold(constraints: [Constraint], prices: [Cents]) -> Bool {
@@ -88,7 +88,9 @@ pub fn Constraint.check(self, prices: [Cents]) -> Verdict {
   claim (result is :met) == @holds(prices)
   claim if result is :over_ceiling { @target is none }
   claim if result is :needs(product, price) {
-    @needs(prices, product, price) and product < prices.size and prices[product] < price
+    @asks(@exact_demand(prices), product, price)
+      and product < prices.size
+      and prices[product] < price
   }
 
   demand = @demand(prices)

@@ -1,6 +1,9 @@
 // The pushes that were made, and the chain of them that's behind a price.
+part proofs/history
+
 import ./constraint { Constraint }
 import ./money { Cents }
+import ./sheet { Sheet }
 
 // Rules in a loop can push each other up every rung of a tall ladder. So that neither memory nor a
 // chain grows with the ladder, only this many of a product's first and last pushes are kept.
@@ -23,18 +26,43 @@ data Event { time: Int, push: Push }
 
 type Trail { count: Int = 0, early: List<Event> = [], late: Deque<Event> = Deque() }
 
-pub type History { detail: Detail, trails: List<Trail>, time: Int = 0 }
+// `past` has every push, including those that aren't kept. It's only there for the proofs.
+pub type History {
+  pub readonly detail: Detail,
+  trails: List<Trail>,
+  time: Int = 0,
+  pub readonly past: ProofOnly<Past>,
+}
+  claim @time == @past.pushes.size and @trails.size == @past.feet.size and @past.is_in_order()
+  claim every product, trail in @trails {
+    trail.count == @past.now(product).pushes and trail.is_kept_from(@past, product, @detail)
+  }
 
-pub fn History.new(product_count: Size, detail: Detail) -> History {
-  History { detail, trails: List.filled(product_count, Trail {}) }
+pub fn History.new(feet: [Cents], detail: Detail) -> History {
+  claim result.past == Past { feet, pushes: [] } and result.detail == detail
+
+  History {
+    detail,
+    trails: List.filled(feet.size, Trail {}),
+    past: proof_only(Past { feet, pushes: [] }),
+  }
 }
 
 // `prices` has to be the prices as they stand now, here and below.
 pub fn History.reading(self, product: Size, prices: [Cents]) -> Reading {
+  claim result.product == product and result.price == prices[product]
+  claim if @past.ends_at(prices) { @past.has_now(result) }
+
   Reading { product, price: prices[product], pushes: @trails[product].count }
 }
 
 pub fn History.inputs(self, constraint: Constraint, prices: [Cents]) -> List<Reading> {
+  claim are_inputs_of(result, constraint)
+  claim demand_at(result, constraint) == constraint.exact_demand(prices)
+  claim if @past.ends_at(prices) {
+    every reading in result { @past.has_now(reading) }
+  }
+
   constraint.inputs.map(input => @reading(input.product, prices))
 }
 
@@ -46,18 +74,41 @@ pub fn History.record(
   product: Size,
   price: Cents,
 ) {
-  edit trail = @trails[product]
-  trail.count += 1
+  proved require every input in inputs { @past.has_now(input) }
+  proved require @past.now(product).price < price
+
+  claim @detail == old @detail
+  claim @past.pushes.last() is some(push)
+    and @past == (old @past).then(push)
+    and (push.rule, push.inputs, push.need) == (rule, old inputs, need)
+    and (push.raised.product, push.raised.price) == (product, price)
+
+  raised = Reading { product, price, pushes: @trails[product].count + 1 }
+  push = Push { rule, inputs, need, raised }
+  proof stays_in_order(@past, push)
+  prove every at, trail in @trails { trail.is_kept_from(@past.then(push), at, @detail) } by {
+    stays_kept(trail, @past, push, at, @detail)
+  }
+
+  @past = proof_only(@past.then(push))
   @time += 1
-  raised = Reading { product, price, pushes: trail.count }
-  event = Event { time: @time, push: Push { rule, inputs, need, raised } }
-  if @detail is :every_push or trail.early.size < kept_at_each_end {
-    trail.early.push(event)
+  @trails[product].keep(Event { time: @time, push }, @detail, @past)
+}
+
+fn Trail.keep(edit self, take event: Event, detail: Detail, past: ProofOnly<Past>) {
+  spec product = (old event).push.raised.product
+  proved require @is_kept_from(past, product, detail), past.numbers(event, product, @count + 1)
+
+  claim @is_kept_from(past, product, detail) and @count == old @count + 1
+
+  @count += 1
+  if detail is :every_push or @early.size < kept_at_each_end {
+    @early.push(event)
     return
   }
 
-  trail.late.push_back(event)
-  if trail.late.size > kept_at_each_end { _ = trail.late.pop_front() }
+  @late.push_back(event)
+  if @late.size > kept_at_each_end { _ = @late.pop_front() }
 }
 
 // The pushes that led to these readings, in the order that they were made. Each input of a push is

@@ -55,6 +55,12 @@ pub spec fn Ladder.permits(self, price: Int) -> Bool {
   any run in @runs { run.has(price) }
 }
 
+pub spec fn Ladder.is_lowest_from(self, need: Int, price: Int) -> Bool {
+  @permits(price) and price >= need and every other: Int {
+    if @permits(other) and other >= need { price <= other }
+  }
+}
+
 // The lowest permitted price that's at least `need`, or none if the ladder doesn't reach that high.
 pub fn Ladder.lowest_from(self, need: Cents) -> Cents? {
   claim if result is some(price) { @permits(price) and price >= need }

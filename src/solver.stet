@@ -19,7 +19,7 @@ pub spec fn Conflict.is_true_of(self, sheet: Sheet, prices: [Cents]) -> Bool {
   constraint = sheet.rules[@rule()].constraint
   match self {
     :over_ceiling(_) => constraint.target is none and not constraint.holds(prices)
-    :off_ladder(_, product, need) => constraint.needs(prices, product, need)
+    :off_ladder(_, product, need) => constraint.asks(constraint.exact_demand(prices), product, need)
       and product < sheet.products.size
       and every price: Int {
         not sheet.products[product].ladder.permits(price) or price < need
@@ -51,14 +51,22 @@ pub fn settle(sheet: Sheet, detail: Detail) -> Outcome {
     }
   }
 
+  // The history leads from the foot of each ladder to these prices, by pushes that the rules made.
+  claim result.history.past.ends_at(result.prices) and result.history.past.obeys(sheet)
+  claim result.history.detail == detail
+
   // Even rules that push each other in a loop come to an end.
   claim terminates
 
   var prices = sheet.products.map(product => product.ladder.lowest())
-  var history = History.new(prices.size, detail)
+  var history = History.new(prices, detail)
   var agenda = Agenda.new(sheet)
   while agenda.next() is some(rule) {
     invariant sheet.permits(prices) and agenda.covers(sheet)
+
+    invariant history.past.ends_at(prices)
+      and history.past.obeys(sheet)
+      and history.detail == detail
 
     // A rule that isn't due is met, so the list is settled once none is due.
     invariant every at, each in sheet.rules { agenda.is_due[at] or each.constraint.holds(prices) }

@@ -1,0 +1,117 @@
+// What really happened, for the claims about a history and its chains to refer to.
+part of history
+
+// The prices at the start, and every push since. A time is a number of pushes.
+pub spec data Past { feet: List<Cents>, pushes: List<Push> }
+
+pub spec fn Past.then(self, push: Push) -> Past { Past { ..self, pushes: @pushes + [push] } }
+
+pub spec fn Past.at(self, time: Int, product: Size) -> Reading {
+  claim result.product == product
+
+  if not 0 < time <= @pushes.size {
+    return Reading { product, price: @feet.get(product) else 0, pushes: 0 }
+  }
+
+  raised = @pushes[time - 1].raised
+  if raised.product == product { raised } else { @at(time - 1, product) }
+}
+
+pub spec fn Past.now(self, product: Size) -> Reading { @at(@pushes.size, product) }
+
+pub spec fn Past.had(self, time: Int, reading: Reading) -> Bool {
+  reading.product < @feet.size and reading == @at(time, reading.product)
+}
+
+pub spec fn Past.has_now(self, reading: Reading) -> Bool { @had(@pushes.size, reading) }
+
+pub spec fn Past.ends_at(self, prices: [Cents]) -> Bool {
+  prices.size == @feet.size and every product: Size {
+    if product < prices.size { @now(product).price == prices[product] }
+  }
+}
+
+// Each push read its inputs as they stood, and raised a price.
+pub spec fn Past.is_in_order(self) -> Bool {
+  opaque
+  every time, push in @pushes { @could_make(time, push) }
+}
+
+spec fn Past.could_make(self, time: Int, push: Push) -> Bool {
+  before = @at(time, push.raised.product)
+  push.raised.product < @feet.size
+    and push.raised.pushes == before.pushes + 1
+    and push.raised.price > before.price
+    and every input in push.inputs { @had(time, input) }
+}
+
+// Every product starts at the foot of its ladder, and every push is one that its rule called for.
+pub spec fn Past.obeys(self, sheet: Sheet) -> Bool {
+  @feet.size == sheet.products.size
+    and (every at, product in sheet.products { product.ladder.is_lowest_from(0, @feet[at]) })
+    and every push in @pushes { push.is_called_for(sheet) }
+}
+
+// At the prices of its inputs the rule needs just `need`, and the ladder's next price is `raised`.
+pub spec fn Push.is_called_for(self, sheet: Sheet) -> Bool {
+  opaque
+  if @rule >= sheet.rules.size or @raised.product >= sheet.products.size { return false }
+  constraint = sheet.rules[@rule].constraint
+  are_inputs_of(@inputs, constraint)
+    and constraint.asks(demand_at(@inputs, constraint), @raised.product, @need)
+    and sheet.products[@raised.product].ladder.is_lowest_from(@need, @raised.price)
+}
+
+pub spec fn are_inputs_of(readings: [Reading], constraint: Constraint) -> Bool {
+  readings.size == constraint.inputs.size
+    and every at, input in constraint.inputs { readings[at].product == input.product }
+}
+
+pub spec fn demand_at(readings: [Reading], constraint: Constraint) -> Int {
+  constraint.base + range_list(0, min(readings.size, constraint.inputs.size))
+    .sum(at => constraint.inputs[at].weight * readings[at].price)
+}
+
+spec fn Past.has_event(self, event: Event) -> Bool {
+  0 < event.time <= @pushes.size and @pushes[event.time - 1] == event.push
+}
+
+// The event is this product's push with this number.
+spec fn Past.numbers(self, event: Event, product: Int, number: Int) -> Bool {
+  @has_event(event) and event.push.raised.product == product and event.push.raised.pushes == number
+}
+
+spec fn Trail.is_kept_from(self, past: Past, product: Size, detail: Detail) -> Bool {
+  opaque
+  before_late = @count - @late.size
+  @early.size <= before_late
+    and (@early.size == @count or (detail is :ends_of_loops and @early.size == kept_at_each_end))
+    and (detail is :every_push or @early.size <= kept_at_each_end)
+    and (every at, event in @early { past.numbers(event, product, at + 1) })
+    and every at in 0..@late.size { past.numbers(@late[at], product, before_late + at + 1) }
+}
+
+proof fn past_is_unchanged(past: Past, push: Push, time: Int, product: Size) {
+  require time <= past.pushes.size
+
+  about past.then(push).at(time, product)
+  claim past.then(push).at(time, product) == past.at(time, product)
+}
+
+proof fn stays_in_order(past: Past, push: Push) {
+  require past.is_in_order(), past.could_make(past.pushes.size, push)
+  claim past.then(push).is_in_order()
+  claim every product: Size {
+    past.then(push).now(product)
+      == if product == push.raised.product { push.raised } else { past.now(product) }
+  }
+
+  prove every time in 0..=past.pushes.size {
+    every product: Size { past.then(push).at(time, product) == past.at(time, product) }
+  }
+}
+
+proof fn stays_kept(trail: Trail, past: Past, push: Push, product: Size, detail: Detail) {
+  require trail.is_kept_from(past, product, detail)
+  claim trail.is_kept_from(past.then(push), product, detail)
+}
