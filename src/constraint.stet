@@ -51,6 +51,18 @@ pub proof fn never_pushes_down(constraint: Constraint, low: [Cents], high: [Cent
   claim constraint.exact_demand(low) <= constraint.exact_demand(high)
 }
 
+// A rise only changes the demand of a rule that has that product as an input.
+pub proof fn only_inputs_count(constraint: Constraint, prices: [Cents], product: Size, to: Cents) {
+  require product < prices.size
+
+  claim constraint.reads(product)
+    or constraint.exact_demand(prices.with_item_at(product, to)) == constraint.exact_demand(prices)
+}
+
+pub spec fn Constraint.reads(self, product: Size) -> Bool {
+  any input in @inputs { input.product == product }
+}
+
 // Two lists of prices, and a third that has the lower of their prices for each product.
 pub data TwoLists { a: List<Cents>, b: List<Cents>, lower: List<Cents> }
   where a.size == b.size and lower == List.filled_by(a.size, at => min(a[at], b[at]))

@@ -1,5 +1,5 @@
 // The pushes that were made, and the chain of them that's behind a price.
-part proofs/history
+part proofs/history, proofs/chain
 
 import ./constraint { Constraint }
 import ./money { Cents }
@@ -82,6 +82,9 @@ pub fn History.record(
     and @past == (old @past).then(push)
     and (push.rule, push.inputs, push.need) == (rule, old inputs, need)
     and (push.raised.product, push.raised.price) == (product, price)
+  claim every other: Size {
+    @past.now(other).price == if other == product { price } else { (old @past).now(other).price }
+  }
 
   raised = Reading { product, price, pushes: @trails[product].count + 1 }
   push = Push { rule, inputs, need, raised }
@@ -114,21 +117,57 @@ fn Trail.keep(edit self, take event: Event, detail: Detail, past: ProofOnly<Past
 // The pushes that led to these readings, in the order that they were made. Each input of a push is
 // at the price that the chain last gave it.
 pub fn History.chain(self, ends: [Reading]) -> List<Link> {
-  var chain = Chain {}
-  for event in @causes(ends) {
-    chain.catch_up(event.push.inputs)
-    chain.add(event.push.raised, :push(event.push))
+  proved require every end in ends { @past.has_now(end) }
+
+  claim @past.is_chain(result, @detail) and every end in ends { shows(result, end) }
+
+  var chain = Chain { past: @past, detail: proof_only(@detail) }
+  events = @causes(ends)
+  for at, event in events {
+    invariant chain.past == @past and chain.detail == @detail
+    invariant chain.is_behind(if at == 0 { 0 } else { events[at - 1].time })
+    invariant every done in events[..at] { chain.has_reached(done.push.raised) }
+
+    spec time = event.time - 1
+    proof chain.stays_behind(if at == 0 { 0 } else { events[at - 1].time }, time)
+    prove @past.could_make(time, event.push)
+    prove every input in event.push.inputs { chain.is_ready_for(input) } by {
+      chain.has_shown_cause(events, at, time, input)
+    }
+
+    chain.catch_up(event.push.inputs, proof_only(time))
+    chain.add_push(event)
   }
 
-  chain.catch_up(ends)
+  proof chain.stays_behind(if events.is_empty() { 0 } else { events[events.size - 1].time }, @time)
+  prove every end in ends { chain.is_ready_for(end) } by {
+    chain.has_shown_cause(events, events.size, @time, end)
+  }
+
+  chain.catch_up(ends, proof_only(@time))
   chain.links
 }
 
 fn History.causes(self, ends: [Reading]) -> List<Event> {
+  claim are_in_order(result) and every event in result { @past.has_event(event) }
+  claim every end in ends { has_cause(result, end, @detail) }
+  claim every event in result {
+    every input in event.push.inputs { has_cause(result, input, @detail) }
+  }
+
   var found = Map<Int, Event>(), unexplained = copy ends
   while unexplained.pop() is some(reading) {
+    invariant every time, event in found { event.time == time and @past.has_event(event) }
+    invariant every end in ends { unexplained.has(end) or has_found(found, end, @detail) }
+    invariant every _, event in found {
+      every input in event.push.inputs {
+        unexplained.has(input) or has_found(found, input, @detail)
+      }
+    }
+
     if reading.pushes == 0 { continue }
     event = @trails[reading.product].latest_kept(reading.pushes)
+    prove @past.has_event(event) and event.leads_to(reading, @detail)
     if found.has(event.time) { continue }
     found[event.time] = event
     unexplained.extend(event.push.inputs)
@@ -144,16 +183,54 @@ fn Trail.latest_kept(self, number: Int) -> read Event {
   @early[min(number, @early.size) - 1]
 }
 
-type Chain { links: List<Link> = [], pushes_shown: Map<Size, Int> = Map() }
+type Chain {
+  links: List<Link> = [],
+  pushes_shown: Map<Size, Int> = Map(),
+  past: ProofOnly<Past>,
+  detail: ProofOnly<Detail>,
+}
+  claim @past.is_in_order() and @past.is_chain(@links, @detail)
+  claim every product: Size {
+    @pushes_shown.get(product) == last_shown(@links, product)?.pushes
+  }
 
 fn Chain.add(edit self, reading: Reading, take link: Link) {
+  proved require link.reading() == reading, @past.may_follow(@links, link, @detail)
+
+  claim @past == old @past and @detail == old @detail
+  claim every product: Size {
+    last_shown(@links, product)
+      == if product == reading.product { reading } else { last_shown(old @links, product) }
+  }
+
   @pushes_shown[reading.product] = reading.pushes
   @links.push(link)
 }
 
+fn Chain.add_push(edit self, event: Event) {
+  proved require @past.has_event(event), @is_behind(event.time - 1)
+  proved require every input in event.push.inputs { shows(@links, input) }
+
+  claim @is_ahead_of(old self) and @is_behind(event.time) and @has_reached(event.push.raised)
+
+  prove @past.could_make(event.time - 1, event.push)
+  proof @past.only_rises(0, event.time, event.push.raised.product)
+  @add(event.push.raised, :push(event.push))
+}
+
 // Adds a link for each reading that the chain doesn't account for yet.
-fn Chain.catch_up(edit self, readings: [Reading]) {
-  for reading in readings {
+fn Chain.catch_up(edit self, readings: [Reading], time: ProofOnly<Int>) {
+  proved require 0 <= time <= @past.pushes.size, @is_behind(time)
+  proved require every reading in readings { @past.had(time, reading) and @is_ready_for(reading) }
+
+  claim @is_ahead_of(old self) and @is_behind(time)
+  claim every reading in readings { shows(@links, reading) }
+
+  for at, reading in readings {
+    invariant @is_ahead_of(old self) and @is_behind(time)
+    invariant every done in readings[..at] { shows(@links, done) }
+
+    proof @past.only_rises(0, time, reading.product)
     match @pushes_shown.get(reading.product) {
       none => @add(reading, :start(reading))
       some(shown) if shown < reading.pushes => @add(reading, :skip(reading, reading.pushes - shown))

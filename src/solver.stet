@@ -1,7 +1,7 @@
 // Starts every product at the foot of its ladder, and raises whichever prices break a rule.
 import ./agenda { Agenda }
-import ./constraint { is_at_most }
-import ./history { Detail, History, Link }
+import ./constraint { is_at_most, never_pushes_down, only_inputs_count }
+import ./history { Detail, History, Link, last_shown }
 import ./money { Cents }
 import ./sheet { Product, Rule, Sheet }
 
@@ -28,7 +28,12 @@ pub spec fn Conflict.is_true_of(self, sheet: Sheet, prices: [Cents]) -> Bool {
 }
 
 // If there's a conflict, the prices are where they stood when it came up.
-pub data Outcome { prices: List<Cents>, history: History, conflict: Conflict? }
+pub type Outcome {
+  pub readonly prices: List<Cents>,
+  pub readonly history: History,
+  pub readonly conflict: Conflict?,
+}
+  claim @history.past.ends_at(@prices)
 
 pub fn settle(sheet: Sheet, detail: Detail) -> Outcome {
   // Every price is on its ladder, and the settled prices meet every rule.
@@ -49,11 +54,12 @@ pub fn settle(sheet: Sheet, detail: Detail) -> Outcome {
     if result.conflict is some(conflict) and sheet.accepts_without_ceilings(other) {
       not sheet.rules[conflict.rule()].constraint.holds(other)
     }
+  } by {
+    if result.conflict is some(conflict) { no_rise_mends(conflict, sheet, result.prices, other) }
   }
 
   // The history leads from the foot of each ladder to these prices, by pushes that the rules made.
-  claim result.history.past.ends_at(result.prices) and result.history.past.obeys(sheet)
-  claim result.history.detail == detail
+  claim result.history.past.obeys(sheet) and result.history.detail == detail
 
   // Even rules that push each other in a loop come to an end.
   claim terminates
@@ -63,10 +69,7 @@ pub fn settle(sheet: Sheet, detail: Detail) -> Outcome {
   var agenda = Agenda.new(sheet)
   while agenda.next() is some(rule) {
     invariant sheet.permits(prices) and agenda.covers(sheet)
-
-    invariant history.past.ends_at(prices)
-      and history.past.obeys(sheet)
-      and history.detail == detail
+    invariant history.past.ends_at(prices) and history.past.obeys(sheet)
 
     // A rule that isn't due is met, so the list is settled once none is due.
     invariant every at, each in sheet.rules { agenda.is_due[at] or each.constraint.holds(prices) }
@@ -87,6 +90,18 @@ pub fn settle(sheet: Sheet, detail: Detail) -> Outcome {
         price = lowest_from(sheet.products[product], need)
           else return Outcome { prices, history, conflict: :off_ladder(rule, product, need) }
         history.record(rule, history.inputs(constraint, prices), need, product, price)
+
+        // The push meets its own rule, and only breaks those that it's about to make due.
+        spec raised = prices.with_item_at(product, price)
+        proof only_inputs_count(constraint, prices, product, price)
+        prove constraint.reads(product) or constraint.holds(raised)
+        prove every at, each in sheet.rules {
+          agenda.is_due[at] or each.constraint.reads(product) or each.constraint.holds(raised)
+        } by {
+          only_inputs_count(each.constraint, prices, product, price)
+          cases at == rule
+        }
+
         prices[product] = price
         agenda.add_readers(product)
       }
@@ -94,6 +109,15 @@ pub fn settle(sheet: Sheet, detail: Detail) -> Outcome {
   }
 
   Outcome { prices, history, conflict: none }
+}
+
+proof fn no_rise_mends(conflict: Conflict, sheet: Sheet, prices: [Cents], higher: [Cents]) {
+  require conflict.is_true_of(sheet, prices), sheet.permits(higher), is_at_most(prices, higher)
+
+  claim not sheet.rules[conflict.rule()].constraint.holds(higher)
+
+  never_pushes_down(sheet.rules[conflict.rule()].constraint, prices, higher)
+  if conflict is :off_ladder(_, product, need) { prove higher[product] < need }
 }
 
 spec fn headroom(prices: [Cents]) -> Int { prices.sum(price => Int.max_value() - price) }
@@ -119,10 +143,25 @@ fn lowest_from(product: Product, need: i128) -> Cents? {
 }
 
 pub fn Outcome.chain_behind(self, product: Size) -> List<Link> {
+  claim @is_explained_by(result) and @is_shown_by(result, product)
+
   @history.chain([@history.reading(product, @prices)])
 }
 
 // The chain behind the inputs of a rule, such as the one that couldn't be met.
 pub fn Outcome.chain_into(self, rule: Rule) -> List<Link> {
+  claim @is_explained_by(result)
+  claim every input in rule.constraint.inputs { @is_shown_by(result, input.product) }
+
   @history.chain(@history.inputs(rule.constraint, @prices))
+}
+
+// Each link really happened, and follows from the ones above it.
+pub spec fn Outcome.is_explained_by(self, chain: [Link]) -> Bool {
+  @history.past.is_chain(chain, @history.detail)
+}
+
+// The last price that the chain gives this product is the one that it ended with.
+pub spec fn Outcome.is_shown_by(self, chain: [Link], product: Size) -> Bool {
+  last_shown(chain, product) is some(reading) and @prices.get(product) == reading.price
 }

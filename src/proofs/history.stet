@@ -17,7 +17,10 @@ pub spec fn Past.at(self, time: Int, product: Size) -> Reading {
   if raised.product == product { raised } else { @at(time - 1, product) }
 }
 
-pub spec fn Past.now(self, product: Size) -> Reading { @at(@pushes.size, product) }
+pub spec fn Past.now(self, product: Size) -> Reading {
+  opaque
+  @at(@pushes.size, product)
+}
 
 pub spec fn Past.had(self, time: Int, reading: Reading) -> Bool {
   reading.product < @feet.size and reading == @at(time, reading.product)

@@ -1,0 +1,135 @@
+// What it means for a chain to be true, and why the one that's built is.
+part of history
+
+pub spec fn Link.reading(self) -> Reading {
+  match self {
+    :start(reading) | :skip(reading, _) => reading
+    :push(push) => push.raised
+  }
+}
+
+// Where someone who has read these links would take the product to stand.
+pub spec fn last_shown(links: [Link], product: Size) -> Reading? {
+  last = links.last() else return none
+  if last.reading().product == product { return last.reading() }
+  last_shown(links[..links.size - 1], product)
+}
+
+pub spec fn shows(links: [Link], reading: Reading) -> Bool {
+  last_shown(links, reading.product) == reading
+}
+
+pub spec fn Past.is_chain(self, links: [Link], detail: Detail) -> Bool {
+  last = links.last() else return true
+  above = links[..links.size - 1]
+  @is_chain(above, detail) and @may_follow(above, last, detail)
+}
+
+pub spec fn Past.may_follow(self, above: [Link], link: Link, detail: Detail) -> Bool {
+  shown = last_shown(above, link.reading().product)
+  match link {
+    :start(reading) => shown is none and @had(0, reading)
+    :push(push) => @pushes.has(push)
+      and (every input in push.inputs { shows(above, input) })
+      and (shown is none or (shown is some(before) and before.price < push.raised.price))
+    :skip(reading, count) => detail is :ends_of_loops
+      and (any time in 0..=@pushes.size { @had(time, reading) })
+      and shown is some(before)
+      and before.price < reading.price
+      and count == reading.pushes - before.pushes
+  }
+}
+
+spec fn Reading.is_at_or_before(self, later: Reading) -> Bool {
+  self == later or (@pushes < later.pushes and @price < later.price)
+}
+
+proof fn Past.only_rises(self, earlier: Int, later: Int, product: Size) {
+  require @is_in_order(), 0 <= earlier <= later <= @pushes.size
+  decreases later
+  claim @at(earlier, product).is_at_or_before(@at(later, product))
+
+  if earlier < later {
+    @only_rises(earlier, later - 1, product)
+    prove @could_make(later - 1, @pushes[later - 1])
+  }
+}
+
+spec fn are_in_order(events: [Event]) -> Bool {
+  every later in 0..events.size {
+    every earlier in 0..later { events[earlier].time < events[later].time }
+  }
+}
+
+// It's the push that made this reading, or if some were dropped, an earlier one of that product.
+spec fn Event.leads_to(self, reading: Reading, detail: Detail) -> Bool {
+  raised = @push.raised
+  raised.product == reading.product
+    and raised.pushes <= reading.pushes
+    and (detail is :ends_of_loops or raised.pushes == reading.pushes)
+}
+
+spec fn has_cause(events: [Event], reading: Reading, detail: Detail) -> Bool {
+  reading.pushes == 0 or any event in events { event.leads_to(reading, detail) }
+}
+
+spec fn has_found(found: Map<Int, Event>, reading: Reading, detail: Detail) -> Bool {
+  reading.pushes == 0 or any _, event in found { event.leads_to(reading, detail) }
+}
+
+// It shows nothing that happened after this time.
+spec fn Chain.is_behind(self, time: Int) -> Bool {
+  every product: Size {
+    if last_shown(@links, product) is some(shown) {
+      shown.pushes >= 0 and shown.is_at_or_before(@past.at(time, product))
+    }
+  }
+}
+
+spec fn Chain.has_reached(self, reading: Reading) -> Bool {
+  last_shown(@links, reading.product) is some(shown) and shown.pushes >= reading.pushes
+}
+
+spec fn Chain.is_ahead_of(self, before: Chain) -> Bool {
+  @past == before.past and @detail == before.detail and every product: Size {
+    if last_shown(before.links, product) is some(shown) {
+      last_shown(@links, product) is some(later) and later.pushes >= shown.pushes
+    }
+  }
+}
+
+// A start would be true of this reading, or a skip would, or neither is needed.
+spec fn Chain.is_ready_for(self, reading: Reading) -> Bool {
+  reading.pushes == 0
+    or @has_reached(reading)
+    or (@detail is :ends_of_loops and last_shown(@links, reading.product) is not none)
+}
+
+proof fn Chain.stays_behind(self, earlier: Int, later: Int) {
+  require 0 <= earlier <= later <= @past.pushes.size, @is_behind(earlier)
+  claim @is_behind(later)
+
+  prove every product: Size {
+    @past.at(earlier, product).is_at_or_before(@past.at(later, product))
+  } by {
+    @past.only_rises(earlier, later, product)
+  }
+}
+
+// What led to a reading came before it, so it's among the events that are done.
+proof fn Chain.has_shown_cause(self, events: [Event], done: Int, time: Int, reading: Reading) {
+  require 0 <= done <= events.size, 0 <= time <= @past.pushes.size
+  require every event in events { @past.has_event(event) }
+  require every event in events[..done] { @has_reached(event.push.raised) }
+  require every at in done..events.size { events[at].time > time }
+  require @past.had(time, reading), has_cause(events, reading, @detail)
+  claim @is_ready_for(reading)
+
+  if events.find_where(event => event.leads_to(reading, @detail)) is some(at) {
+    cause = events[at]
+    if at >= done {
+      @past.only_rises(time, cause.time - 1, reading.product)
+      prove @past.could_make(cause.time - 1, cause.push)
+    }
+  }
+}
