@@ -152,11 +152,17 @@ pub fn random_file(seed: u64) -> File {
     ladders.push(ladder)
   }
 
-  for product in 0..writer.between(2, 5) {
+  for _ in 0..writer.between(2, 5) {
     ladder = writer.one_of(ladders)
-    writer.file.declarations.push("product {name_of(product)} on {ladder.name}")
     writer.aim.push(writer.one_of(ladder.prices))
     writer.file.ladders.push(ladder)
+  }
+
+  products =
+    List.filled_by(writer.aim.size, product => (product, writer.file.ladders[product].name))
+  for line in products.chunks_by(((_, ladder)) => ladder) {
+    names = line.map(((product, _)) => name_of(product)).join(", ")
+    writer.file.declarations.push("product {names} on {line[0].1}")
   }
 
   for _ in 0..writer.between(1, 8) {
