@@ -72,13 +72,6 @@ pub proof fn lower_of_two_holds(constraints: [Constraint], lists: TwoLists) {
   claim if all_hold(constraints, lists.a) and all_hold(constraints, lists.b) {
     all_hold(constraints, lists.lower)
   }
-
-  prove every constraint in constraints {
-    if constraint.holds(lists.a) and constraint.holds(lists.b) { constraint.holds(lists.lower) }
-  } by {
-    never_pushes_down(constraint, lists.lower, lists.a)
-    never_pushes_down(constraint, lists.lower, lists.b)
-  }
 }
 
 // The right side. It fits in an i128 for any prices, provided that the weights' total fits in an

@@ -266,7 +266,6 @@ fn Formula.reciprocal(self) -> Formula {
     if succeeds { result.value(prices) == @value(prices).reciprocal() }
   } by {
     is_constant(self, prices)
-    is_constant(result, prices)
   }
 
   if not @multiples.is_empty() {

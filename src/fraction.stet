@@ -97,7 +97,6 @@ pub fn Fraction.reciprocal(self) -> Fraction? {
   claim (result is none) == (@value().sign() == 0)
   claim if result is some(inverse) { inverse.value() == @value().reciprocal() }
 
-  proof ratio.sign_of_ratio(@numerator.value(), @denominator.value())
   if @sign() == 0 { return none }
   proof ratio.reciprocal_of_ratio(@numerator.value(), @denominator.value())
   reduced(@denominator, @numerator)
@@ -135,6 +134,5 @@ pub fn whole_scale(fractions: [Fraction]) -> Fraction? {
   }
 
   if divisor.is_zero() { return none }
-  proof ratio.sign_of_ratio(multiple.value(), divisor.value())
   reduced(multiple, divisor.to_integer())
 }

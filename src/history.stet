@@ -88,11 +88,6 @@ pub fn History.record(
 
   raised = Reading { product, price, pushes: @trails[product].count + 1 }
   push = Push { rule, inputs, need, raised }
-  proof stays_in_order(@past, push)
-  prove every at, trail in @trails { trail.is_kept_from(@past.then(push), at, @detail) } by {
-    stays_kept(trail, @past, push, at, @detail)
-  }
-
   @past = proof_only(@past.then(push))
   @time += 1
   @trails[product].keep(Event { time: @time, push }, @detail, @past)
@@ -124,24 +119,20 @@ pub fn History.chain(self, ends: [Reading]) -> List<Link> {
   var chain = Chain { past: @past, detail: proof_only(@detail) }
   events = @causes(ends)
   for at, event in events {
-    invariant chain.past == @past and chain.detail == @detail
+    // The chain never runs ahead of the events, so it shows no input above what the push read.
     invariant chain.is_behind(if at == 0 { 0 } else { events[at - 1].time })
+
+    // Nor does it lag them, so an input that was pushed is never said to be at its start.
     invariant every done in events[..at] { chain.has_reached(done.push.raised) }
 
     spec time = event.time - 1
     proof chain.stays_behind(if at == 0 { 0 } else { events[at - 1].time }, time)
-    prove @past.could_make(time, event.push)
     prove every input in event.push.inputs { chain.is_ready_for(input) } by {
       chain.has_shown_cause(events, at, time, input)
     }
 
     chain.catch_up(event.push.inputs, proof_only(time))
     chain.add_push(event)
-  }
-
-  proof chain.stays_behind(if events.is_empty() { 0 } else { events[events.size - 1].time }, @time)
-  prove every end in ends { chain.is_ready_for(end) } by {
-    chain.has_shown_cause(events, events.size, @time, end)
   }
 
   chain.catch_up(ends, proof_only(@time))
@@ -213,7 +204,6 @@ fn Chain.add_push(edit self, event: Event) {
 
   claim @is_ahead_of(old self) and @is_behind(event.time) and @has_reached(event.push.raised)
 
-  prove @past.could_make(event.time - 1, event.push)
   proof @past.only_rises(0, event.time, event.push.raised.product)
   @add(event.push.raised, :push(event.push))
 }

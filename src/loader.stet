@@ -90,7 +90,6 @@ fn Scope.rules(self, file: [Parsed]) -> List<Rule> {
   // This is `pass` written out, since the invariant has to know whether a line was refused.
   var rules = List<Rule>(), bad_lines = List<BadLine>()
   for at, Parsed { line, statement } in file {
-    invariant every rule in rules { @cites_its_line(rule, file) }
     invariant every prices: List<Cents> {
       every values: Values {
         if bad_lines.is_empty() and agree(@formulas, prices, values) {
@@ -153,8 +152,6 @@ fn ladders_in(file: [Parsed]) -> Map<Text, Frozen<Ladder>> {
 
   var ladders = Map<Text, Frozen<Ladder>>()
   pass(file, (_, statement) => {
-    invariant are_declared(ladders, file)
-
     :ladder(ladder) = statement else return
     if ladders.has(ladder.name) { fail declared_twice(ladder.name) }
     ladders[ladder.name] = Frozen.of(ladder)

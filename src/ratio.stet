@@ -43,8 +43,6 @@ proof fn same_multiples(a: Int, b: Int, c: Int, d: Int, factor: Int) {
   if a * factor % b == 0 {
     whole = a * factor / b
     prove a * factor == whole * b
-    prove c * factor * b == whole * d * b
-    prove c * factor == whole * d
   }
 }
 
@@ -86,7 +84,6 @@ proof fn is_unique(a: Ratio, b: Ratio) {
 
   prove makes_whole(a.top, a.bottom, b.bottom)
   prove makes_whole(b.top, b.bottom, a.bottom)
-  prove a.bottom == b.bottom
 }
 
 // The school rules follow, for fractions that needn't be in their lowest terms.
@@ -95,7 +92,6 @@ pub proof fn equal_ratios(a: Int, b: Int, c: Int, d: Int) {
   claim of(a, b) == of(c, d)
 
   (x, y) = (of(a, b), of(c, d))
-  prove x.top * y.bottom * (b * d) == y.top * x.bottom * (b * d)
   is_unique(x, y)
 }
 
@@ -104,7 +100,6 @@ pub proof fn sum_of_ratios(a: Int, b: Int, c: Int, d: Int) {
   claim of(a, b).plus(of(c, d)) == of(a * d + c * b, b * d)
 
   (x, y) = (of(a, b), of(c, d))
-  unfold x.plus(y)
   equal_ratios(x.top * y.bottom + y.top * x.bottom, x.bottom * y.bottom, a * d + c * b, b * d)
 }
 
@@ -113,7 +108,6 @@ pub proof fn product_of_ratios(a: Int, b: Int, c: Int, d: Int) {
   claim of(a, b).times(of(c, d)) == of(a * c, b * d)
 
   (x, y) = (of(a, b), of(c, d))
-  unfold x.times(y)
   equal_ratios(x.top * y.top, x.bottom * y.bottom, a * c, b * d)
 }
 
@@ -122,7 +116,6 @@ pub proof fn reciprocal_of_ratio(a: Int, b: Int) {
   claim of(a, b).reciprocal() == of(b, a)
 
   x = of(a, b)
-  unfold x.reciprocal()
   equal_ratios(x.bottom, x.top, b, a)
 }
 
@@ -136,9 +129,7 @@ pub proof fn floor_of_ratio(a: Int, b: Int) {
   claim of(a, b).floor() * b <= a < (of(a, b).floor() + 1) * b
 
   x = of(a, b)
-  prove x.floor() * x.bottom <= x.top < (x.floor() + 1) * x.bottom
   prove x.floor() * b * x.bottom <= a * x.bottom
-  prove a * x.bottom < (x.floor() + 1) * b * x.bottom
 }
 
 // The laws of arithmetic follow. Each is proved by writing its numbers as fractions.
@@ -156,11 +147,8 @@ pub proof fn zero_and_one(a: Ratio) {
 
   is_a_fraction(a)
   sum_of_ratios(a.top, a.bottom, 0, 1)
-  sum_of_ratios(0, 1, a.top, a.bottom)
   product_of_ratios(a.top, a.bottom, 1, 1)
-  product_of_ratios(1, 1, a.top, a.bottom)
   product_of_ratios(a.top, a.bottom, 0, 1)
-  product_of_ratios(0, 1, a.top, a.bottom)
   equal_ratios(0, a.bottom, 0, 1)
 }
 
@@ -172,10 +160,6 @@ pub proof fn sums_regroup(a: Ratio, b: Ratio, c: Ratio) {
   claim a.plus(b).plus(c) == a.plus(b.plus(c))
 
   is_a_fraction(a)
-  is_a_fraction(b)
-  is_a_fraction(c)
-  sum_of_ratios(a.top, a.bottom, b.top, b.bottom)
-  sum_of_ratios(b.top, b.bottom, c.top, c.bottom)
   sum_of_ratios(a.top * b.bottom + b.top * a.bottom, a.bottom * b.bottom, c.top, c.bottom)
   sum_of_ratios(a.top, a.bottom, b.top * c.bottom + c.top * b.bottom, b.bottom * c.bottom)
 }
@@ -184,10 +168,6 @@ pub proof fn products_regroup(a: Ratio, b: Ratio, c: Ratio) {
   claim a.times(b).times(c) == a.times(b.times(c))
 
   is_a_fraction(a)
-  is_a_fraction(b)
-  is_a_fraction(c)
-  product_of_ratios(a.top, a.bottom, b.top, b.bottom)
-  product_of_ratios(b.top, b.bottom, c.top, c.bottom)
   product_of_ratios(a.top * b.top, a.bottom * b.bottom, c.top, c.bottom)
   product_of_ratios(a.top, a.bottom, b.top * c.top, b.bottom * c.bottom)
 }
@@ -195,14 +175,9 @@ pub proof fn products_regroup(a: Ratio, b: Ratio, c: Ratio) {
 pub proof fn distributes(a: Ratio, b: Ratio, c: Ratio) {
   claim a.plus(b).times(c) == a.times(c).plus(b.times(c))
 
-  is_a_fraction(a)
-  is_a_fraction(b)
   is_a_fraction(c)
   (top, bottom) = (a.top * b.bottom + b.top * a.bottom, a.bottom * b.bottom)
-  sum_of_ratios(a.top, a.bottom, b.top, b.bottom)
   product_of_ratios(top, bottom, c.top, c.bottom)
-  product_of_ratios(a.top, a.bottom, c.top, c.bottom)
-  product_of_ratios(b.top, b.bottom, c.top, c.bottom)
   sum_of_ratios(a.top * c.top, a.bottom * c.bottom, b.top * c.top, b.bottom * c.bottom)
   equal_ratios(
     top * c.top,
@@ -215,11 +190,8 @@ pub proof fn distributes(a: Ratio, b: Ratio, c: Ratio) {
 pub proof fn terms_pair_up(a: Ratio, b: Ratio, c: Ratio, d: Ratio) {
   claim a.plus(b).plus(c.plus(d)) == a.plus(c).plus(b.plus(d))
 
-  sums_regroup(a, b, c.plus(d))
   sums_regroup(b, c, d)
-  commutes(b, c)
   sums_regroup(c, b, d)
-  sums_regroup(a, c, b.plus(d))
 }
 
 pub proof fn factors_swap(a: Ratio, b: Ratio, c: Ratio) {
@@ -227,24 +199,14 @@ pub proof fn factors_swap(a: Ratio, b: Ratio, c: Ratio) {
 
   products_regroup(a, b, c)
   commutes(b, c)
-  products_regroup(a, c, b)
 }
 
 pub proof fn scaling_keeps_sign(a: Ratio, factor: Ratio) {
   require factor.sign() > 0
   claim a.times(factor).sign() == a.sign()
-
-  unfold a.times(factor)
-  sign_of_ratio(a.top * factor.top, a.bottom * factor.bottom)
 }
 
-pub proof fn negating_flips_sign(a: Ratio) {
-  claim a.negated().sign() == -a.sign()
-
-  is_a_fraction(a)
-  product_of_ratios(a.top, a.bottom, -1, 1)
-  sign_of_ratio(-a.top, a.bottom)
-}
+pub proof fn negating_flips_sign(a: Ratio) { claim a.negated().sign() == -a.sign() }
 
 // Beside a whole number, a fraction can be rounded without changing how they compare.
 pub proof fn rounding_loses_nothing(a: Ratio, number: Int) {

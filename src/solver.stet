@@ -116,8 +116,8 @@ proof fn no_rise_mends(conflict: Conflict, sheet: Sheet, prices: [Cents], higher
 
   claim not sheet.rules[conflict.rule()].constraint.holds(higher)
 
+  // Higher prices ask at least as much, and neither a ceiling nor a ladder has more to give.
   never_pushes_down(sheet.rules[conflict.rule()].constraint, prices, higher)
-  if conflict is :off_ladder(_, product, need) { prove higher[product] < need }
 }
 
 spec fn headroom(prices: [Cents]) -> Int { prices.sum(price => Int.max_value() - price) }

@@ -49,10 +49,7 @@ proof fn Past.only_rises(self, earlier: Int, later: Int, product: Size) {
   decreases later
   claim @at(earlier, product).is_at_or_before(@at(later, product))
 
-  if earlier < later {
-    @only_rises(earlier, later - 1, product)
-    prove @could_make(later - 1, @pushes[later - 1])
-  }
+  if earlier < later { @only_rises(earlier, later - 1, product) }
 }
 
 spec fn are_in_order(events: [Event]) -> Bool {
@@ -127,9 +124,6 @@ proof fn Chain.has_shown_cause(self, events: [Event], done: Int, time: Int, read
 
   if events.find_where(event => event.leads_to(reading, @detail)) is some(at) {
     cause = events[at]
-    if at >= done {
-      @past.only_rises(time, cause.time - 1, reading.product)
-      prove @past.could_make(cause.time - 1, cause.push)
-    }
+    if at >= done { @past.only_rises(time, cause.time - 1, reading.product) }
   }
 }

@@ -78,7 +78,6 @@ proof fn totals_add(count: Int, sum: Formula, a: Formula, b: Formula, prices: [C
     (x, y) = (multiple_of(last, a.multiples), multiple_of(last, b.multiples))
     price = dollars(last, prices)
     totals_add(last, sum, a, b, prices)
-    prove adds_up(last, sum, a, b)
     ratio.distributes(x, y, price)
     ratio.terms_pair_up(
       total_of_first(last, a.multiples, prices),
@@ -107,12 +106,10 @@ proof fn total_scales(count: Int, scaled: Formula, a: Formula, factor: Ratio, pr
   claim total_of_first(count, scaled.multiples, prices)
     == total_of_first(count, a.multiples, prices).times(factor)
 
-  ratio.zero_and_one(factor)
   if count > 0 {
     last = count - 1
     (multiple, price) = (multiple_of(last, a.multiples), dollars(last, prices))
     total_scales(last, scaled, a, factor, prices)
-    prove scales(last, scaled, a, factor)
     ratio.factors_swap(multiple, factor, price)
     ratio.distributes(total_of_first(last, a.multiples, prices), multiple.times(price), factor)
   }
@@ -131,11 +128,8 @@ proof fn is_product(result: Formula, a: Formula, b: Formula, prices: [Cents]) {
 
   if a.multiples.is_empty() {
     is_constant(a, prices)
-    ratio.commutes(a.constant.value(), b.constant.value())
     is_scaled(result, b, a.constant.value(), prices)
-    ratio.commutes(a.value(prices), b.value(prices))
   } else {
-    is_constant(b, prices)
     is_scaled(result, a, b.constant.value(), prices)
   }
 }

@@ -100,21 +100,3 @@ proof fn past_is_unchanged(past: Past, push: Push, time: Int, product: Size) {
   about past.then(push).at(time, product)
   claim past.then(push).at(time, product) == past.at(time, product)
 }
-
-proof fn stays_in_order(past: Past, push: Push) {
-  require past.is_in_order(), past.could_make(past.pushes.size, push)
-  claim past.then(push).is_in_order()
-  claim every product: Size {
-    past.then(push).now(product)
-      == if product == push.raised.product { push.raised } else { past.now(product) }
-  }
-
-  prove every time in 0..=past.pushes.size {
-    every product: Size { past.then(push).at(time, product) == past.at(time, product) }
-  }
-}
-
-proof fn stays_kept(trail: Trail, past: Past, push: Push, product: Size, detail: Detail) {
-  require trail.is_kept_from(past, product, detail)
-  claim trail.is_kept_from(past.then(push), product, detail)
-}

@@ -87,7 +87,6 @@ proof fn surplus_in_cents(
     == constant.times(scale).times(ratio.whole(100)).plus(ratio.whole(net)).sign()
 
   total = total_of_first(prices.size, surplus.multiples, prices)
-  unfold surplus.value(prices)
   total_in_cents(prices.size, surplus.multiples, scale, greater, lesser, prices)
   prove worth_of_first(prices.size, greater, prices) == worth(greater, prices)
   prove worth_of_first(prices.size, lesser, prices) == worth(lesser, prices)
@@ -95,7 +94,6 @@ proof fn surplus_in_cents(
   ratio.distributes(constant.times(scale), total.times(scale), ratio.whole(100))
   ratio.product_of_ratios(net, 100, 100, 1)
   ratio.equal_ratios(net * 100, 100, net, 1)
-  ratio.sign_of_ratio(100, 1)
   ratio.scaling_keeps_sign(surplus.value(prices), scale)
   ratio.scaling_keeps_sign(surplus.value(prices).times(scale), ratio.whole(100))
 }
@@ -107,7 +105,6 @@ proof fn share_covers_cost(price: Ratio, rate: Ratio, cost: Ratio) {
   claim price.times(all.minus(rate)).minus(cost) == price.minus(cost).minus(price.times(rate))
 
   ratio.product_of_ratios(100, 1, 1, 100)
-  ratio.equal_ratios(100, 100, 1, 1)
   ratio.commutes(price, all.minus(rate))
   ratio.distributes(all, rate.negated(), price)
   ratio.zero_and_one(price)
