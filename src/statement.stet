@@ -118,7 +118,14 @@ fn parse_ladder(edit tokens: Tokens) -> Statement {
 
 // One price, or a range with a step or with endings. The result is never empty.
 fn parse_stretch(edit tokens: Tokens) -> List<Run> {
-  // No ending is lost, however many there are.
+  // No ending is lost, however many there are. Each gets a run, and each run is kept.
+  claim every read_ending(_) returned found {
+    if succeeds {
+      found is some((ending, period))
+        and any run in result { run.step == period and run.first % period == ending }
+    }
+  }
+
   claim every Run.with_ending(_) returned found {
     if succeeds { found is some(run) and result.has(run) }
   }
