@@ -19,7 +19,8 @@
 ## Other rules
 - Products are listed in the order that they're declared.
 - Only the first ceiling to break is reported, on standard output. No list is printed then, and
-  `--list` and `--why` make no difference.
+  `--list` and `--why` make no difference. If several would break, which comes first can depend on
+  the order that the products are declared in, but never on the order of the rules.
 - A chain leaves out pushes that the price doesn't rest on. If two rules call for the same rung, the
   first to be checked gets the credit, which goes by their text and not by their place in the file.
 - Mistakes go to standard error with their line numbers. Those in syntax are reported first, then
