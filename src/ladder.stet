@@ -11,6 +11,11 @@ pub spec fn Run.has(self, price: Int) -> Bool {
   @first <= price <= @limit and (price - @first) % @step == 0
 }
 
+pub spec fn Run.ends_in(self, ending: Int, period: Int) -> Bool {
+  opaque
+  @step == period and @first % @step == ending
+}
+
 pub fn Run.single(price: Cents) -> Run { Run { first: price, step: 1, limit: price } }
 
 // The prices from low to high that leave `ending` when they're divided by `period`. For example,
@@ -18,6 +23,7 @@ pub fn Run.single(price: Cents) -> Run { Run { first: price, step: 1, limit: pri
 pub fn Run.with_ending(low: Cents, high: Cents, ending: Cents, period: Step) -> Run? {
   require ending < period
 
+  claim if result is some(run) { run.ends_in(ending, period) }
   claim every price: Int {
     (result is some(run) and run.has(price)) == (low <= price <= high and price % period == ending)
   }

@@ -121,8 +121,7 @@ fn parse_stretch(edit tokens: Tokens) -> List<Run> {
   // No ending is lost, however many there are. Each gets a run, and each run is kept.
   claim every read_ending(_) returned found {
     if succeeds {
-      found is some((ending, period))
-        and any run in result { run.step == period and run.first % period == ending }
+      found is some((ending, period)) and any run in result { run.ends_in(ending, period) }
     }
   }
 
@@ -146,6 +145,11 @@ fn parse_stretch(edit tokens: Tokens) -> List<Run> {
   if not tokens.eat_keyword("ending") { fail tokens.expected("`by` or `ending`") }
   var runs = List<Run>()
   loop {
+    // Spelling this out saves the prover a long search.
+    invariant every read_ending(_) returned found {
+      found is some((ending, period)) and any run in runs { run.ends_in(ending, period) }
+    }
+
     written = tokens.digits() else fail tokens.expected("an ending, such as .99")
     (ending, period) = read_ending(written)
       else fail Mistake { message: "write an ending like 9, .99 or 4.99, and not `{written}`" }
