@@ -121,6 +121,25 @@ test "--every-push shows the whole of a loop" with scenarios {
   })
 }
 
+test "a loop's chain starts from the cost that set it off" with scenarios {
+  with_tool(() => {
+    input = """
+      ladder shelf = 0.09 to 9.99 ending 9
+      product own, brand on shelf
+      margin own >= 30% over 0.50
+      margin own >= 30% over 0.60
+      margin own >= 30% over 0.70
+      margin own >= 30% over 0.80
+      margin own >= 30% over 1.40
+      brand >= own + 0.30
+      own >= brand * 95%
+      """
+    margins =
+      run_command("- --why own", input: input).stdout.lines().filter(row => row.contains("margin"))
+    expect margins == ["  own    rises to   2.09  line 7: margin own >= 30% over 1.40 (needs 2.00)"]
+  })
+}
+
 test "--list and --why choose the chains" with scenarios {
   with_tool(() => {
     list = "store    0.99\npremium  1.49\nmini     0.49\n"
