@@ -115,6 +115,7 @@ pub fn History.chain(self, ends: [Reading]) -> List<Link> {
   proved require every end in ends { @past.has_now(end) }
 
   claim @past.is_chain(result, @detail) and every end in ends { shows(result, end) }
+  claim @past.blames_fairly(result, ends)
 
   var chain = Chain { past: @past, detail: proof_only(@detail) }
   events = @causes(ends)

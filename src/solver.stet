@@ -144,6 +144,7 @@ fn lowest_from(product: Product, need: i128) -> Cents? {
 
 pub fn Outcome.chain_behind(self, product: Size) -> List<Link> {
   claim @is_explained_by(result) and @is_shown_by(result, product)
+  claim @history.past.blames_fairly(result, [@history.past.now(product)])
 
   @history.chain([@history.reading(product, @prices)])
 }
@@ -152,6 +153,10 @@ pub fn Outcome.chain_behind(self, product: Size) -> List<Link> {
 pub fn Outcome.chain_into(self, rule: Rule) -> List<Link> {
   claim @is_explained_by(result)
   claim every input in rule.constraint.inputs { @is_shown_by(result, input.product) }
+  claim @history.past.blames_fairly(
+    result,
+    rule.constraint.inputs.map(input => @history.past.now(input.product)),
+  )
 
   @history.chain(@history.inputs(rule.constraint, @prices))
 }

@@ -1,3 +1,4 @@
+import random
 import ./constraint { Constraint, Term }
 import ./ladder { Ladder, Run }
 import ./samples { Part, Sample }
@@ -139,4 +140,60 @@ test "the middle of a long loop is skipped" {
   expect settle(sheet, :every_push).chain_behind(1).size == 21
   expect settle(sheet, :ends_of_loops).chain_behind(1).count(link => link is :skip(..)) == 1
   check_chains(sheet, :ends_of_loops)
+}
+
+// Products that all push each other up a tall ladder, by gaps and by averages, from several floors.
+fn tangle(seed: u64) -> Sheet {
+  var rng = random.new(seed)
+  count = 2 + rng.below(4)
+  products = List.filled_by(count, at => {
+    run = Run { first: 0, step: 1 + rng.below(4), limit: 120 }
+    Product { name: "product{at}", ladder: Frozen.of(Ladder { name: "tall", runs: [run] }) }
+  })
+
+  rules = List.filled_by(count * 6, line => {
+    target = Size(rng.below(count))
+    inputs = List.filled_by(rng.below(3), _ => {
+      Term { product: Size((target + 1 + rng.below(count - 1)) % count), weight: 9 }
+    })
+
+    constraint = Constraint {
+      target: Term { product: target, weight: max(1, inputs.size * (9 + rng.below(2))) },
+      base: if inputs.is_empty() { rng.below(40) } else { rng.below(80) - 30 },
+      inputs,
+    }
+
+    Rule { line, text: "rule {line}", constraint }
+  })
+
+  Sheet { products, rules }
+}
+
+// Each product's chain, and then the chain into the rule that couldn't be met.
+fn chains_of(sheet: Sheet, outcome: Outcome) -> List<List<Link>> {
+  var chains = List.filled_by(sheet.products.size, product => outcome.chain_behind(product))
+  if outcome.conflict is some(conflict) {
+    chains.push(outcome.chain_into(sheet.rules[conflict.rule()]))
+  }
+
+  chains
+}
+
+fn pushes_in(chain: [Link]) -> List<history.Push> {
+  chain.filter_map(link => if link is :push(push) { push } else { none })
+}
+
+test "a chain only skips between a product's first four and last four pushes in it" (seed: u64) {
+  sheet = tangle(seed)
+  check_chains(sheet, :ends_of_loops)
+  short_chains = chains_of(sheet, settle(sheet, :ends_of_loops))
+  for at, whole in chains_of(sheet, settle(sheet, :every_push)) {
+    pushes = pushes_in(whole)
+    expect pushes_in(short_chains[at]) == pushes.filter(push => {
+      own = pushes.filter(other => other.raised.product == push.raised.product)
+      own.first_items(4).has(push) or own.last_items(4).has(push)
+    })
+
+    if pushes_in(short_chains[at]) == pushes { expect short_chains[at] == whole }
+  }
 }

@@ -40,6 +40,25 @@ pub spec fn Past.may_follow(self, above: [Link], link: Link, detail: Detail) -> 
   }
 }
 
+// It's one of the ends, or it was read by the push that made a reading which they rest on.
+pub spec fn Past.rests_on(self, ends: [Reading], reading: Reading) -> Bool {
+  any steps: Steps { @leads_to(ends, reading, steps.count) }
+}
+
+spec data Steps { count: Int }
+
+spec fn Past.leads_to(self, ends: [Reading], reading: Reading, steps: Int) -> Bool {
+  if steps <= 0 { return ends.has(reading) }
+  any push in @pushes {
+    push.inputs.has(reading) and @leads_to(ends, push.raised, steps - 1)
+  }
+}
+
+// No push gets the blame for a price that doesn't rest on it.
+pub spec fn Past.blames_fairly(self, links: [Link], ends: [Reading]) -> Bool {
+  every link in links { link is :start(_) or @rests_on(ends, link.reading()) }
+}
+
 spec fn Reading.is_at_or_before(self, later: Reading) -> Bool {
   self == later or (@pushes < later.pushes and @price < later.price)
 }
