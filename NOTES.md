@@ -14,15 +14,18 @@
 4. I'm only told of a conflict if no list of prices could meet the rules, and it never loops forever.
 5. Reordering my rules changes nothing but the line numbers.
 6. A rule that could push a price down as another rises is refused.
-7. The chain that I'm shown is what really happened: each push follows from the prices above it.
+7. The chain that I'm shown is what really happened: each push follows from the prices above it,
+   and none is blamed for a price that doesn't rest on it.
 
 ## Other rules
 - Products are listed in the order that they're declared.
 - Only the first ceiling to break is reported, on standard output. No list is printed then, and
   `--list` and `--why` make no difference. If several would break, which comes first can depend on
   the order that the products are declared in, but never on the order of the rules.
-- A chain leaves out pushes that the price doesn't rest on. If two rules call for the same rung, the
-  first to be checked gets the credit, which goes by their text and not by their place in the file.
+- If two rules call for the same rung, the first to be checked gets the credit, which goes by their
+  text and not by their place in the file.
+- A skip counts all of its product's pushes since its last row, even those that the price doesn't
+  rest on, so `--every-push` may show fewer in its place.
 - Mistakes go to standard error with their line numbers. Those in syntax are reported first, then
   those in names, and then those in arithmetic and rules.
 - A name is letters, digits and underscores, doesn't start with a digit, and is case sensitive.

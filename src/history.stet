@@ -5,9 +5,13 @@ import ./constraint { Constraint }
 import ./money { Cents }
 import ./sheet { Sheet }
 
-// Rules in a loop can push each other up every rung of a tall ladder. So that neither memory nor a
-// chain grows with the ladder, only this many of a product's first and last pushes are kept.
+// Rules in a loop can push each other up every rung of a tall ladder. So that a chain doesn't grow
+// with the ladder, it shows only this many of each product's first and last pushes in it.
 const kept_at_each_end = 4
+
+// Nor should memory. Any push may turn out to be a cause, so all are kept until they hold this many
+// readings, which is about 100 MB. After that only the ends of each product's trail are.
+pub const usual_room = 2_000_000
 
 pub type Detail = ends_of_loops | every_push
 
@@ -20,7 +24,7 @@ pub data Push { rule: Size, inputs: List<Reading>, need: i128, raised: Reading }
 pub type Link =
   | start(Reading)  // An input that was still at the foot of its ladder.
   | push(Push)
-  | skip(Reading, count: Int)  // An input that got here by pushes that weren't kept.
+  | skip(Reading, count: Int)  // An input that got here by pushes that aren't shown.
 
 data Event { time: Int, push: Push }
 
@@ -29,21 +33,28 @@ type Trail { count: Int = 0, early: List<Event> = [], late: Deque<Event> = Deque
 // `past` has every push, including those that aren't kept. It's only there for the proofs.
 pub type History {
   pub readonly detail: Detail,
+  feet: List<Cents>,
   trails: List<Trail>,
+  room: Int,
   time: Int = 0,
   pub readonly past: ProofOnly<Past>,
 }
-  claim @time == @past.pushes.size and @trails.size == @past.feet.size and @past.is_in_order()
+  claim @time == @past.pushes.size and @past.is_in_order()
+  claim @feet == @past.feet and @trails.size == @feet.size
   claim every product, trail in @trails {
-    trail.count == @past.now(product).pushes and trail.is_kept_from(@past, product, @detail)
+    trail.count == @past.now(product).pushes
+      and trail.is_kept_from(@past, product)
+      and (@detail is :ends_of_loops or trail.is_whole())
   }
 
-pub fn History.new(feet: [Cents], detail: Detail) -> History {
+pub fn History.new(feet: [Cents], detail: Detail, room: Int) -> History {
   claim result.past == Past { feet, pushes: [] } and result.detail == detail
 
   History {
     detail,
+    feet,
     trails: List.filled(feet.size, Trail {}),
+    room,
     past: proof_only(Past { feet, pushes: [] }),
   }
 }
@@ -86,21 +97,28 @@ pub fn History.record(
     @past.now(other).price == if other == product { price } else { (old @past).now(other).price }
   }
 
+  has_room = @detail is :every_push or @room > 0
+  if @room > 0 { @room -= inputs.size + 1 }
+
   raised = Reading { product, price, pushes: @trails[product].count + 1 }
   push = Push { rule, inputs, need, raised }
   @past = proof_only(@past.then(push))
   @time += 1
-  @trails[product].keep(Event { time: @time, push }, @detail, @past)
+  @trails[product].keep(Event { time: @time, push }, has_room, @past)
 }
 
-fn Trail.keep(edit self, take event: Event, detail: Detail, past: ProofOnly<Past>) {
+fn Trail.is_whole(self) -> Bool { @early.size == @count }
+
+fn Trail.keep(edit self, take event: Event, has_room: Bool, past: ProofOnly<Past>) {
   spec product = (old event).push.raised.product
-  proved require @is_kept_from(past, product, detail), past.numbers(event, product, @count + 1)
+  proved require @is_kept_from(past, product), past.numbers(event, product, @count + 1)
 
-  claim @is_kept_from(past, product, detail) and @count == old @count + 1
+  claim @is_kept_from(past, product) and @count == old @count + 1
+  claim if has_room and (old self).is_whole() { @is_whole() }
 
+  is_early = @is_whole() and (has_room or @count < kept_at_each_end)
   @count += 1
-  if detail is :every_push or @early.size < kept_at_each_end {
+  if is_early {
     @early.push(event)
     return
   }
@@ -118,8 +136,14 @@ pub fn History.chain(self, ends: [Reading]) -> List<Link> {
   claim @past.blames_fairly(result, ends)
 
   var chain = Chain { past: @past, detail: proof_only(@detail) }
-  events = @causes(ends)
+  events = match @detail {
+    :every_push => @causes(ends)
+    :ends_of_loops => ends_of_loops(@causes(ends))
+  }
+
   for at, event in events {
+    invariant @past.blames_fairly(chain.links, ends)
+
     // The chain never runs ahead of the events, so it shows no input above what the push read.
     invariant chain.is_behind(if at == 0 { 0 } else { events[at - 1].time })
 
@@ -132,24 +156,36 @@ pub fn History.chain(self, ends: [Reading]) -> List<Link> {
       chain.has_shown_cause(events, at, time, input)
     }
 
-    chain.catch_up(event.push.inputs, proof_only(time))
+    prove every input in event.push.inputs { @past.rests_on(ends, input) } by {
+      @past.rests_on_input(ends, event.push, input)
+    }
+
+    chain.catch_up(event.push.inputs, @feet, proof_only(time))
     chain.add_push(event)
   }
 
-  chain.catch_up(ends, proof_only(@time))
+  prove every end in ends { @past.rests_on(ends, end) } by { @past.rests_on_end(ends, end) }
+  chain.catch_up(ends, @feet, proof_only(@time))
   chain.links
 }
 
+// The pushes that these readings rest on, as far back as they were kept.
 fn History.causes(self, ends: [Reading]) -> List<Event> {
+  proved require every end in ends { @past.has_now(end) }
+
   claim are_in_order(result) and every event in result { @past.has_event(event) }
+  claim every event in result { @past.rests_on(ends, event.push.raised) }
   claim every end in ends { has_cause(result, end, @detail) }
   claim every event in result {
     every input in event.push.inputs { has_cause(result, input, @detail) }
   }
 
+  prove every end in ends { @past.rests_on(ends, end) } by { @past.rests_on_end(ends, end) }
   var found = Map<Int, Event>(), unexplained = copy ends
   while unexplained.pop() is some(reading) {
     invariant every time, event in found { event.time == time and @past.has_event(event) }
+    invariant every _, event in found { @past.rests_on(ends, event.push.raised) }
+    invariant every each in unexplained { @past.ever_had(each) and @past.rests_on(ends, each) }
     invariant every end in ends { unexplained.has(end) or has_found(found, end, @detail) }
     invariant every _, event in found {
       every input in event.push.inputs {
@@ -158,9 +194,18 @@ fn History.causes(self, ends: [Reading]) -> List<Event> {
     }
 
     if reading.pushes == 0 { continue }
-    event = @trails[reading.product].latest_kept(reading.pushes)
-    prove @past.has_event(event) and event.leads_to(reading, @detail)
+    proof @past.is_not_ahead(reading)
+    event = @trails[reading.product].get(reading.pushes) else continue
+    prove @past.has_event(event)
+    proof @past.made_by(reading, event)
     if found.has(event.time) { continue }
+    prove every input in event.push.inputs {
+      @past.ever_had(input) and @past.rests_on(ends, input)
+    } by {
+      prove @past.had(event.time - 1, input)
+      @past.rests_on_input(ends, event.push, input)
+    }
+
     found[event.time] = event
     unexplained.extend(event.push.inputs)
   }
@@ -168,11 +213,31 @@ fn History.causes(self, ends: [Reading]) -> List<Event> {
   found.values().sorted_by(event => event.time)
 }
 
-// The push with this number, counting from 1, or the last one before it that was kept.
-fn Trail.latest_kept(self, number: Int) -> read Event {
-  before_late = @count - @late.size
-  if number > before_late { return @late[number - before_late - 1] }
-  @early[min(number, @early.size) - 1]
+// The push with this number, counting from 1, if it was kept.
+fn Trail.get(self, number: Int) -> read Event? {
+  if number <= @early.size { return @early[number - 1] }
+  @late.get(number - (@count - @late.size) - 1)
+}
+
+// Leaves out what lies between each product's first few of these pushes and its last few.
+fn ends_of_loops(events: [Event]) -> List<Event> {
+  proved require are_in_order(events)
+
+  claim are_in_order(result) and every event in result { events.has(event) }
+
+  var totals = Map<Size, Int>(), seen = Map<Size, Int>(), kept = List<Event>()
+  for event in events { totals.increment(event.push.raised.product) }
+  for at, event in events {
+    invariant are_in_order(kept) and every each in kept { events[..at].has(each) }
+
+    product = event.push.raised.product
+    seen.increment(product)
+    if seen[product] <= kept_at_each_end or seen[product] > totals[product] - kept_at_each_end {
+      kept.push(event)
+    }
+  }
+
+  kept
 }
 
 type Chain {
@@ -189,7 +254,7 @@ type Chain {
 fn Chain.add(edit self, reading: Reading, take link: Link) {
   proved require link.reading() == reading, @past.may_follow(@links, link, @detail)
 
-  claim @past == old @past and @detail == old @detail
+  claim @past == old @past and @detail == old @detail and @links == old @links + [old link]
   claim every product: Size {
     last_shown(@links, product)
       == if product == reading.product { reading } else { last_shown(old @links, product) }
@@ -204,28 +269,32 @@ fn Chain.add_push(edit self, event: Event) {
   proved require every input in event.push.inputs { shows(@links, input) }
 
   claim @is_ahead_of(old self) and @is_behind(event.time) and @has_reached(event.push.raised)
+  claim @only_adds(old self, [event.push.raised])
 
   proof @past.only_rises(0, event.time, event.push.raised.product)
   @add(event.push.raised, :push(event.push))
 }
 
 // Adds a link for each reading that the chain doesn't account for yet.
-fn Chain.catch_up(edit self, readings: [Reading], time: ProofOnly<Int>) {
-  proved require 0 <= time <= @past.pushes.size, @is_behind(time)
+fn Chain.catch_up(edit self, readings: [Reading], feet: [Cents], time: ProofOnly<Int>) {
+  proved require feet == @past.feet, 0 <= time <= @past.pushes.size, @is_behind(time)
   proved require every reading in readings { @past.had(time, reading) and @is_ready_for(reading) }
 
-  claim @is_ahead_of(old self) and @is_behind(time)
+  claim @is_ahead_of(old self) and @is_behind(time) and @only_adds(old self, readings)
   claim every reading in readings { shows(@links, reading) }
 
   for at, reading in readings {
-    invariant @is_ahead_of(old self) and @is_behind(time)
+    invariant @is_ahead_of(old self) and @is_behind(time) and @only_adds(old self, readings)
     invariant every done in readings[..at] { shows(@links, done) }
 
-    proof @past.only_rises(0, time, reading.product)
-    match @pushes_shown.get(reading.product) {
-      none => @add(reading, :start(reading))
-      some(shown) if shown < reading.pushes => @add(reading, :skip(reading, reading.pushes - shown))
-      some(_) => {}
+    product = reading.product
+    proof @past.only_rises(0, time, product)
+    if not @pushes_shown.has(product) {
+      foot = Reading { product, price: feet[product], pushes: 0 }
+      @add(foot, :start(foot))
     }
+
+    skipped = reading.pushes - @pushes_shown[product]
+    if skipped > 0 { @add(reading, :skip(reading, skipped)) }
   }
 }

@@ -100,7 +100,8 @@ test "a loop that runs away stops at the first ceiling, and its middle is skippe
         b  rises to    0.06  line 4: b > a (needs 0.06)
         a  rises to    0.07  line 3: a > b (needs 0.07)
         b  rises to    0.08  line 4: b > a (needs 0.08)
-        b  climbs to   9.94  ... by 493 more pushes round a loop
+        a  climbs to   9.93  ... by 493 more pushes round a loop
+        b  rises to    9.94  line 4: b > a (needs 9.94)
         a  rises to    9.95  line 3: a > b (needs 9.95)
         b  rises to    9.96  line 4: b > a (needs 9.96)
         a  rises to    9.97  line 3: a > b (needs 9.97)

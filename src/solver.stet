@@ -1,7 +1,7 @@
 // Starts every product at the foot of its ladder, and raises whichever prices break a rule.
 import ./agenda { Agenda }
 import ./constraint { is_at_most, never_pushes_down, only_inputs_count }
-import ./history { Detail, History, Link, last_shown }
+import ./history { Detail, History, Link, last_shown, usual_room }
 import ./money { Cents }
 import ./sheet { Product, Rule, Sheet }
 
@@ -35,7 +35,7 @@ pub type Outcome {
 }
   claim @history.past.ends_at(@prices)
 
-pub fn settle(sheet: Sheet, detail: Detail) -> Outcome {
+pub fn settle(sheet: Sheet, detail: Detail, room: Int = usual_room) -> Outcome {
   // Every price is on its ladder, and the settled prices meet every rule.
   claim if result.conflict is none { sheet.accepts(result.prices) }
 
@@ -65,7 +65,7 @@ pub fn settle(sheet: Sheet, detail: Detail) -> Outcome {
   claim terminates
 
   var prices = sheet.products.map(product => product.ladder.lowest())
-  var history = History.new(prices, detail)
+  var history = History.new(prices, detail, room)
   var agenda = Agenda.new(sheet)
   while agenda.next() is some(rule) {
     invariant sheet.permits(prices) and agenda.covers(sheet)

@@ -101,8 +101,8 @@ fn demand_of(constraint: Constraint, shown: [Int?]) -> Int {
   })
 }
 
-fn check_chains(sheet: Sheet, detail: Detail) {
-  outcome = settle(sheet, detail)
+fn check_chains(sheet: Sheet, detail: Detail, room: Int = usual_room) {
+  outcome = settle(sheet, detail, room)
   for product, price in outcome.prices {
     expect replay(sheet, outcome.chain_behind(product), detail)[product] == price
   }
@@ -195,5 +195,17 @@ test "a chain only skips between a product's first four and last four pushes in 
     })
 
     if pushes_in(short_chains[at]) == pushes { expect short_chains[at] == whole }
+  }
+}
+
+test "a history that runs out of room still blames only true causes" (seed: u64, room: u8) {
+  sheet = tangle(seed)
+  check_chains(sheet, each(Detail.all), room)
+  whole_chains = chains_of(sheet, settle(sheet, :every_push))
+  expect chains_of(sheet, settle(sheet, :every_push, room)) == whole_chains
+  for at, short in chains_of(sheet, settle(sheet, :ends_of_loops, room)) {
+    pushes = pushes_in(whole_chains[at])
+    expect pushes_in(short).all(push => pushes.has(push))
+    expect pushes_in(short).last() == pushes.last()
   }
 }

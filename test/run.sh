@@ -55,6 +55,10 @@ run 1 - < loop
 expect_line 'which stops at 100000\.00$'
 [ "$(wc -l < out)" -lt 30 ]
 
+# That's more than the history has room for, so the chain skips up from the foot of the ladder.
+expect_line '^  b  starts at +0\.00 '
+expect_line '^  b  climbs to +99999\.92 +\.\.\. by 4,999,996 more pushes'
+
 # Output that's lost doesn't pass for a settled list.
 if [ -w /dev/full ] && "$PROGRAM" store --list > /dev/full 2> err; then
   echo "a full disk went unreported"

@@ -33,7 +33,7 @@ pub spec fn Past.may_follow(self, above: [Link], link: Link, detail: Detail) -> 
       and (every input in push.inputs { shows(above, input) })
       and (shown is none or (shown is some(before) and before.price < push.raised.price))
     :skip(reading, count) => detail is :ends_of_loops
-      and (any time in 0..=@pushes.size { @had(time, reading) })
+      and @ever_had(reading)
       and shown is some(before)
       and before.price < reading.price
       and count == reading.pushes - before.pushes
@@ -77,20 +77,70 @@ spec fn are_in_order(events: [Event]) -> Bool {
   }
 }
 
-// It's the push that made this reading, or if some were dropped, an earlier one of that product.
-spec fn Event.leads_to(self, reading: Reading, detail: Detail) -> Bool {
-  raised = @push.raised
-  raised.product == reading.product
-    and raised.pushes <= reading.pushes
-    and (detail is :ends_of_loops or raised.pushes == reading.pushes)
+proof fn Past.rests_on_end(self, ends: [Reading], end: Reading) {
+  require ends.has(end)
+  claim @rests_on(ends, end)
+
+  @rests_after(ends, end, Steps { count: 0 })
 }
 
+proof fn Past.rests_on_input(self, ends: [Reading], push: Push, input: Reading) {
+  require @pushes.has(push), push.inputs.has(input), @rests_on(ends, push.raised)
+  claim @rests_on(ends, input)
+
+  prove every steps: Steps {
+    if @leads_to(ends, push.raised, steps.count) { @rests_on(ends, input) }
+  } by {
+    @rests_after(ends, input, Steps { count: max(steps.count, 0) + 1 })
+  }
+}
+
+proof fn Past.rests_after(self, ends: [Reading], reading: Reading, steps: Steps) {
+  require @leads_to(ends, reading, steps.count)
+  claim @rests_on(ends, reading)
+}
+
+proof fn Past.is_not_ahead(self, reading: Reading) {
+  require @is_in_order(), @ever_had(reading)
+  claim reading.pushes <= @now(reading.product).pushes
+
+  prove every time in 0..=@pushes.size {
+    if @had(time, reading) { reading.pushes <= @now(reading.product).pushes }
+  } by {
+    @only_rises(time, @pushes.size, reading.product)
+  }
+}
+
+// A product's price is fixed by how many times it has been pushed.
+proof fn Past.made_by(self, reading: Reading, event: Event) {
+  require @is_in_order(), @ever_had(reading), @numbers(event, reading.product, reading.pushes)
+  claim event.push.raised == reading
+
+  prove every time in 0..=@pushes.size {
+    if @had(time, reading) { event.push.raised == reading }
+  } by {
+    @only_rises(min(time, event.time), max(time, event.time), reading.product)
+  }
+}
+
+// The push that made this reading is among the events, unless the chain is allowed to skip it.
 spec fn has_cause(events: [Event], reading: Reading, detail: Detail) -> Bool {
-  reading.pushes == 0 or any event in events { event.leads_to(reading, detail) }
+  reading.pushes == 0
+    or detail is :ends_of_loops
+    or any event in events { event.push.raised == reading }
 }
 
 spec fn has_found(found: Map<Int, Event>, reading: Reading, detail: Detail) -> Bool {
-  reading.pushes == 0 or any _, event in found { event.leads_to(reading, detail) }
+  reading.pushes == 0
+    or detail is :ends_of_loops
+    or any _, event in found { event.push.raised == reading }
+}
+
+// Apart from starts, its new links are all for these readings.
+spec fn Chain.only_adds(self, before: Chain, readings: [Reading]) -> Bool {
+  every link in @links {
+    before.links.has(link) or link is :start(_) or readings.has(link.reading())
+  }
 }
 
 // It shows nothing that happened after this time.
@@ -116,9 +166,7 @@ spec fn Chain.is_ahead_of(self, before: Chain) -> Bool {
 
 // A start would be true of this reading, or a skip would, or neither is needed.
 spec fn Chain.is_ready_for(self, reading: Reading) -> Bool {
-  reading.pushes == 0
-    or @has_reached(reading)
-    or (@detail is :ends_of_loops and last_shown(@links, reading.product) is not none)
+  reading.pushes == 0 or @has_reached(reading) or @detail is :ends_of_loops
 }
 
 proof fn Chain.stays_behind(self, earlier: Int, later: Int) {
@@ -141,7 +189,7 @@ proof fn Chain.has_shown_cause(self, events: [Event], done: Int, time: Int, read
   require @past.had(time, reading), has_cause(events, reading, @detail)
   claim @is_ready_for(reading)
 
-  if events.find_where(event => event.leads_to(reading, @detail)) is some(at) {
+  if events.find_where(event => event.push.raised == reading) is some(at) {
     cause = events[at]
     if at >= done { @past.only_rises(time, cause.time - 1, reading.product) }
   }

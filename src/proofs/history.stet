@@ -28,6 +28,10 @@ pub spec fn Past.had(self, time: Int, reading: Reading) -> Bool {
 
 pub spec fn Past.has_now(self, reading: Reading) -> Bool { @had(@pushes.size, reading) }
 
+spec fn Past.ever_had(self, reading: Reading) -> Bool {
+  any time in 0..=@pushes.size { @had(time, reading) }
+}
+
 pub spec fn Past.ends_at(self, prices: [Cents]) -> Bool {
   prices.size == @feet.size and every product: Size {
     if product < prices.size { @now(product).price == prices[product] }
@@ -84,12 +88,10 @@ spec fn Past.numbers(self, event: Event, product: Int, number: Int) -> Bool {
   @has_event(event) and event.push.raised.product == product and event.push.raised.pushes == number
 }
 
-spec fn Trail.is_kept_from(self, past: Past, product: Size, detail: Detail) -> Bool {
+spec fn Trail.is_kept_from(self, past: Past, product: Size) -> Bool {
   opaque
   before_late = @count - @late.size
   @early.size <= before_late
-    and (@early.size == @count or (detail is :ends_of_loops and @early.size == kept_at_each_end))
-    and (detail is :every_push or @early.size <= kept_at_each_end)
     and (every at, event in @early { past.numbers(event, product, at + 1) })
     and every at in 0..@late.size { past.numbers(@late[at], product, before_late + at + 1) }
 }
