@@ -170,6 +170,13 @@ test "--set tries another cost" with scenarios {
   })
 }
 
+test "a comment doesn't hide the rules after a carriage return" with scenarios {
+  with_tool(() => {
+    result = run_with("# From the buyer's old Mac\rmini >= 2.00\r")
+    expect result.stdout.lines()[2] == "mini     2.49"
+  })
+}
+
 test "input that's refused prints no prices" with scenarios {
   with_tool(() => {
     expect run_with("store >= 3.00 - mini\nmini >= 1 / 0") == refused("""
