@@ -373,6 +373,31 @@ test "reordering a random file's rules changes only line numbers" (seed: u64) wi
   })
 }
 
+// All that Unicode says must end a line. Any of them can arrive in text that's pasted.
+const line_breaks: List<Text> = [
+  "\n",
+  "\r\n",
+  "\r",
+  "\u{b}",
+  "\u{c}",
+  "\u{85}",
+  "\u{2028}",
+  "\u{2029}",
+]
+
+test "neither comments nor the way that lines end change the answer" (seed: u64) with scenarios {
+  with_tool(() => {
+    var rng = random.new(seed), input = ""
+    lines = model.random_file(seed).lines()
+    for line in lines {
+      comment = ["", "#", " # p0 >= 99 # é"][rng.below(3)]
+      input.add(line + comment + line_breaks[rng.below(line_breaks.size)])
+    }
+
+    expect run_command("-", input: input) == run_command("-", input: lines.join("\n"))
+  })
+}
+
 // Rules that tie with each other, and often break several ceilings at once.
 type Letter = a | b | c | d | e
 data Ranking { higher: Letter, lower: Letter } where higher != lower
