@@ -28,6 +28,7 @@
   rest on, so `--every-push` may show fewer in its place.
 - Mistakes go to standard error with their line numbers. Those in syntax are reported first, then
   those in names, and then those in arithmetic and rules.
+- A line, and any comment on it, ends at LF, CR LF, CR or any other of Unicode's line breaks.
 - A name is letters, digits and underscores, doesn't start with a digit, and is case sensitive.
   `ladder`, `let`, `product` and `margin` can't be names. Nothing may be declared twice.
 - A file with no products is refused. So are a rule that no price affects, a margin of 100% or more,

@@ -3,6 +3,7 @@
 part proofs/loader
 
 import graph
+import unicode
 import ./constraint { Constraint, all_hold }
 import ./expression { Expression, Values }
 import ./formula { Formula, agree }
@@ -116,7 +117,8 @@ fn Scope.rules(self, file: [Parsed]) -> List<Rule> {
 
 fn parse_lines(text: Str) -> List<Parsed> {
   var file = List<Parsed>(), bad_lines = List<BadLine>()
-  for index, written in text.trim_prefix("\u{feff}").lines() {
+  unix_text = text.trim_prefix("\u{feff}").replace("\r\n", "\n")
+  for index, written in unicode.split_where(unix_text, is_line_break) {
     line = Line { number: index + 1, text: written.cut('#').0.words().list().join(" ") }
     if line.text.is_empty() { continue }
     file.push(Parsed { line, statement: statement.parse(line.text) }) catch mistake {
@@ -126,6 +128,11 @@ fn parse_lines(text: Str) -> List<Parsed> {
 
   if not bad_lines.is_empty() { fail Refusal.bad_lines(bad_lines) }
   file
+}
+
+// Whatever may be shown as a new line has to end a comment, or it would hide the rule below.
+fn is_line_break(c: Char) -> Bool {
+  c is '\n' | '\r' | '\u{b}' | '\u{c}' | '\u{85}' | '\u{2028}' | '\u{2029}'
 }
 
 fn apply_change(edit file: [Parsed], change: Str) {
