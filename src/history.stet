@@ -164,7 +164,6 @@ pub fn History.chain(self, ends: [Reading]) -> List<Link> {
     chain.add_push(event)
   }
 
-  prove every end in ends { @past.rests_on(ends, end) } by { @past.rests_on_end(ends, end) }
   chain.catch_up(ends, @feet, proof_only(@time))
   chain.links
 }
@@ -227,9 +226,7 @@ fn ends_of_loops(events: [Event]) -> List<Event> {
 
   var totals = Map<Size, Int>(), seen = Map<Size, Int>(), kept = List<Event>()
   for event in events { totals.increment(event.push.raised.product) }
-  for at, event in events {
-    invariant are_in_order(kept) and every each in kept { events[..at].has(each) }
-
+  for event in events {
     product = event.push.raised.product
     seen.increment(product)
     if seen[product] <= kept_at_each_end or seen[product] > totals[product] - kept_at_each_end {

@@ -146,7 +146,6 @@ pub proof fn zero_and_one(a: Ratio) {
   claim (a.sign() == 0) == (a == whole(0))
 
   is_a_fraction(a)
-  sum_of_ratios(a.top, a.bottom, 0, 1)
   product_of_ratios(a.top, a.bottom, 1, 1)
   product_of_ratios(a.top, a.bottom, 0, 1)
   equal_ratios(0, a.bottom, 0, 1)

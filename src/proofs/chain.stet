@@ -80,8 +80,6 @@ spec fn are_in_order(events: [Event]) -> Bool {
 proof fn Past.rests_on_end(self, ends: [Reading], end: Reading) {
   require ends.has(end)
   claim @rests_on(ends, end)
-
-  @rests_after(ends, end, Steps { count: 0 })
 }
 
 proof fn Past.rests_on_input(self, ends: [Reading], push: Push, input: Reading) {

@@ -94,7 +94,6 @@ proof fn surplus_in_cents(
   ratio.distributes(constant.times(scale), total.times(scale), ratio.whole(100))
   ratio.product_of_ratios(net, 100, 100, 1)
   ratio.equal_ratios(net * 100, 100, net, 1)
-  ratio.scaling_keeps_sign(surplus.value(prices), scale)
   ratio.scaling_keeps_sign(surplus.value(prices).times(scale), ratio.whole(100))
 }
 
