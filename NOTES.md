@@ -6,6 +6,17 @@
   `a <= 5.00 - b` is too. A floor on a total, such as `a + b >= 5.00`, is refused.
 - **Is a margin a share of the price or of the cost?** It's taken as a share of the price, as grocers
   use the word. A markup is written `price >= cost * 130%`.
+- **Should a percentage stay one when it's scaled?** With `let uplift = 20%`, `a >= b + uplift` is
+  refused, but `a >= b + uplift / 2` asks for ten cents more, without a warning. A percentage times
+  or divided by a plain number is an amount, since `2 * 10%` can't be told from 10% of 2.00.
+  Refusing the division would also refuse `b * (1 + uplift / 2)`, which is right today.
+- **Should `--set` refuse a plain number for a percentage?** With `let rate = 120%`, `--set rate=130`
+  means 130 times, just as it would in the file. Refusing it would also refuse `--set rate=1.3`.
+- **Should `ending 0.99` be refused?** Like `4.99`, it comes round every ten dollars, so a price that
+  needs 1.50 goes to 10.99. Whoever writes it may well mean `.99`. Likewise `ending 4.99, 9.99` is
+  one ending and one price, where `4.99 or 9.99` is two endings.
+- **Should a name allow combining marks?** It doesn't, so most Hindi and Thai words are refused, as
+  is an `ñ` that's stored as two characters. Allowing them lets two different names look the same.
 
 ## Rules that must always hold
 1. Every price that I'm given is a whole number of cents, and is on its product's ladder.
@@ -19,9 +30,9 @@
 
 ## Other rules
 - Products are listed in the order that they're declared.
-- Only the first ceiling to break is reported, on standard output. No list is printed then, and
-  `--list` and `--why` make no difference. If several would break, which comes first can depend on
-  the order that the products are declared in, but never on the order of the rules.
+- Only one broken ceiling is reported, on standard output. No list is printed then, and `--list` and
+  `--why` make no difference. If several would break, it needn't be the lowest. Which it is can
+  depend on the order that the products are declared in, but never on the order of the rules.
 - If two rules call for the same rung, the first to be checked gets the credit, which goes by their
   text and not by their place in the file.
 - A skip counts all of its product's pushes since its last row, even those that the price doesn't
@@ -33,7 +44,6 @@
   `ladder`, `let`, `product` and `margin` can't be names. Nothing may be declared twice.
 - A file with no products is refused. So are a rule that no price affects, a margin of 100% or more,
   and an ending that no price in its range has.
-- A percentage times or divided by anything but a percentage is an amount, so `2 * 10%` is 0.20.
 - If `--set` names a value twice, the last one wins.
 - Numbers are never rounded to fit. A line is refused if a price, or a rule scaled to whole numbers,
   doesn't fit in 64 bits, if a step of its arithmetic takes over 4,096 bits, or if its parentheses
