@@ -1,11 +1,6 @@
 # Notes
 
 ## Open questions
-- **Is a cap on a total a downward push?** `a + b <= 5.00` leaves less room for `a` as `b` rises,
-  but it never asks for a price to move. It's accepted as a ceiling, however it's written, so
-  `a <= 5.00 - b` is too. A floor on a total, such as `a + b >= 5.00`, is refused.
-- **Is a margin a share of the price or of the cost?** It's taken as a share of the price, as grocers
-  use the word. A markup is written `price >= cost * 130%`.
 - **Should a percentage stay one when it's scaled?** With `let uplift = 20%`, `a >= b + uplift` is
   refused, but `a >= b + uplift / 2` asks for ten cents more, without a warning. A percentage times
   or divided by a plain number is an amount, since `2 * 10%` can't be told from 10% of 2.00.
@@ -13,10 +8,7 @@
 - **Should `--set` refuse a plain number for a percentage?** With `let rate = 120%`, `--set rate=130`
   means 130 times, just as it would in the file. Refusing it would also refuse `--set rate=1.3`.
 - **Should `ending 0.99` be refused?** Like `4.99`, it comes round every ten dollars, so a price that
-  needs 1.50 goes to 10.99. Whoever writes it may well mean `.99`. Likewise `ending 4.99, 9.99` is
-  one ending and one price, where `4.99 or 9.99` is two endings.
-- **Should a name allow combining marks?** It doesn't, so most Hindi and Thai words are refused, as
-  is an `ñ` that's stored as two characters. Allowing them lets two different names look the same.
+  needs 1.50 goes to 10.99. Whoever writes it may well mean `.99`.
 
 ## Rules that must always hold
 1. Every price that I'm given is a whole number of cents, and is on its product's ladder.
@@ -29,6 +21,11 @@
    and none is blamed for a price that doesn't rest on it.
 
 ## Other rules
+- A cap on a total is a ceiling however it's written, since it moves no price. So `a <= 5.00 - b` is
+  accepted, as `a + b <= 5.00` is.
+- A margin is a share of the price. A markup is written `price >= cost * 130%`.
+- A comma in a ladder always starts a new price or range. So `ending 4.99, 9.99` is one ending and
+  one price, where `4.99 or 9.99` is two endings.
 - Products are listed in the order that they're declared.
 - Only one broken ceiling is reported, on standard output. No list is printed then, and `--list` and
   `--why` make no difference. If several would break, it needn't be the lowest. Which it is can
@@ -41,7 +38,8 @@
   those in names, and then those in arithmetic and rules.
 - A line, and any comment on it, ends at LF, CR LF, CR or any other of Unicode's line breaks.
 - A name is letters, digits and underscores, doesn't start with a digit, and is case sensitive.
-  `ladder`, `let`, `product` and `margin` can't be names. Nothing may be declared twice.
+  It takes no combining marks. `ladder`, `let`, `product` and `margin` can't be names. Nothing may
+  be declared twice.
 - A file with no products is refused. So are a rule that no price affects, a margin of 100% or more,
   and an ending that no price in its range has.
 - If `--set` names a value twice, the last one wins.

@@ -28,6 +28,10 @@ test "a ladder is made of prices, steps and endings" {
   expect rungs("0.00 to 1.50 ending .29 or .49 or .99") == "0.29 0.49 0.99 1.29 1.49"
 }
 
+test "a comma starts a new price, and not another ending" {
+  expect rungs("1.00 to 20.00 ending 4.99, 9.99") == "4.99 9.99 14.99"
+}
+
 // Generated ladders. The model judges an ending by how a price is printed, as README.md does.
 type Foot = Int where 0 <= it <= 300
 type Length = Int where 0 <= it <= 1200
@@ -136,6 +140,11 @@ test "each kind of statement" {
   // A name may start with a keyword.
   comparison = each(Comparison.all)
   expect parse("lettuce{comparison.sign}b") == :rule(:name("lettuce"), comparison, :name("b"))
+}
+
+test "a name takes no combining marks" {
+  expect mistake_in("let pi\u{f1}a = 1") == "none"
+  expect mistake_in("let pin\u{303}a = 1") == "expected `=`, but found `\u{303}a`"
 }
 
 test "an unfinished or overlong statement is refused" {
