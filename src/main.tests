@@ -452,3 +452,55 @@ test "every input of a rule counts" with scenarios {
     expect run_command("- --list", input: input).stdout == "a  1.09\nb  1.09\nc  1.09\nd  3.29\n"
   })
 }
+
+const in_cents = "ladder cents = 0.01 to 99.99 by 0.01\n"
+
+fn list_in_cents(lines: [Str], options: Str = "") -> CommandResult {
+  run_command("- --list {options}", input: in_cents + lines.join("\n"))
+}
+
+fn expect_refusal(result: CommandResult, words: Str) {
+  expect (result.exit_code, result.stdout) == (2, "")
+  expect result.stderr.contains(words)
+}
+
+test "a scaled percentage isn't added as cents" with scenarios {
+  with_tool(() => {
+    for price in ["b + uplift / 2", "b + (1 / 2) * uplift", "b * (1 + uplift / 2)"] {
+      result =
+        list_in_cents(["product a, b on cents", "let uplift = 20%", "b >= 4.00", "a >= {price}"])
+      expect_refusal(result, "input:5: a percentage is mixed with an amount")
+    }
+  })
+}
+
+test "a scaled percentage serves wherever a percentage does" with scenarios {
+  with_tool(() => {
+    expect list_in_cents([
+      "product a, b, c, d on cents",
+      "let uplift = 20%",
+      "let double = 2 * uplift",
+      "margin a >= uplift * 1.5 over 1.00",
+      "b >= a * (100% + uplift / 2)",
+      "margin c >= uplift / 2.50 over 4.60",
+      "margin d >= double over 1.20",
+    ]) == CommandResult { stdout: "a  1.43\nb  1.58\nc  5.00\nd  2.00\n" }
+  })
+}
+
+test "a percentage of an amount is an amount" with scenarios {
+  with_tool(() => {
+    expect list_in_cents([
+      "product a, b, c, d on cents",
+      "let cost = 2",
+      "margin a >= 30% over cost * 110%",
+      "b >= a + 2.00 * 10%",
+      "c >= 4 * 110% * cost",
+      "d >= 3 / 75%",
+    ]) == CommandResult { stdout: "a  3.15\nb  3.35\nc  8.80\nd  4.00\n" }
+
+    // A margin takes its share of the price, even of one that's written as a bare number.
+    expect list_in_cents(["product a on cents", "margin 2 = 30% over a"])
+      == CommandResult { stdout: "a  1.40\n" }
+  })
+}
