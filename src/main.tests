@@ -2,6 +2,7 @@
 import random
 import server/scenarios { CommandResult, run_command, write_file }
 import ./model
+import ./quantities
 import ./reader
 
 const family = """
@@ -455,7 +456,7 @@ test "every input of a rule counts" with scenarios {
 
 const in_cents = "ladder cents = 0.01 to 99.99 by 0.01\n"
 
-fn list_in_cents(lines: [Str], options: Str = "") -> CommandResult {
+fn list_in_cents(lines: [Text], options: Str = "") -> CommandResult {
   run_command("- --list {options}", input: in_cents + lines.join("\n"))
 }
 
@@ -502,5 +503,36 @@ test "a percentage of an amount is an amount" with scenarios {
     // A margin takes its share of the price, even of one that's written as a bare number.
     expect list_in_cents(["product a on cents", "margin 2 = 30% over a"])
       == CommandResult { stdout: "a  1.40\n" }
+  })
+}
+
+// A failure shows the file, since it's one of the values that are compared.
+fn check_kinds(lets: [Text], line: Str, is_accepted: Bool) {
+  lines = ["product a on cents", line] + lets
+  result = list_in_cents(lines)
+  expect (lines, result.exit_code != 2) == (lines, is_accepted)
+  if not is_accepted { expect_refusal(result, "percentage") }
+}
+
+test "a percentage and an amount each go only where their kind belongs" (seed: u64) with scenarios {
+  with_tool(() => {
+    var writer = quantities.Writer.new(seed)
+    quantity = writer.quantity()
+    (lets, written) = (writer.declarations(), quantity.written)
+    for line in [
+      "a >= 1.00 + {written}",
+      "{written} >= a",
+      "margin a >= 30% over {written}",
+      "margin {written} >= 30% over a",
+    ] {
+      check_kinds(lets, line, quantity.is_amount())
+    }
+
+    // A margin has to be under 100%, so it's divided by a billion.
+    for line in ["let all = 100% + {written}", "margin a >= ({written}) / 1000000000 over 1.00"] {
+      check_kinds(lets, line, quantity.is_percentage and not quantity.is_mixed)
+    }
+
+    check_kinds(lets, "let unused = {written}", not quantity.is_mixed)
   })
 }
