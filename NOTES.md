@@ -1,10 +1,6 @@
 # Notes
 
 ## Open questions
-- **Should a percentage stay one when it's scaled?** With `let uplift = 20%`, `a >= b + uplift` is
-  refused, but `a >= b + uplift / 2` asks for ten cents more, without a warning. A percentage times
-  or divided by a plain number is an amount, since `2 * 10%` can't be told from 10% of 2.00.
-  Refusing the division would also refuse `b * (1 + uplift / 2)`, which is right today.
 - **Should `--set` refuse a plain number for a percentage?** With `let rate = 120%`, `--set rate=130`
   means 130 times, just as it would in the file. Refusing it would also refuse `--set rate=1.3`.
 - **Should `ending 0.99` be refused?** Like `4.99`, it comes round every ten dollars, so a price that
@@ -19,6 +15,7 @@
 6. A rule that could push a price down as another rises is refused.
 7. The chain that I'm shown is what really happened: each push follows from the prices above it,
    and none is blamed for a price that doesn't rest on it.
+8. A percentage is never added to or compared with an amount.
 
 ## Other rules
 - A cap on a total is a ceiling however it's written, since it moves no price. So `a <= 5.00 - b` is

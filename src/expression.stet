@@ -4,11 +4,11 @@ import ./ratio { Ratio }
 import ./tokens { Mistake, Tokens }
 
 pub type Expression =
-  | number(Fraction)
-  | percentage(Fraction)  // 30% holds 30.
+  | number(Fraction, places: Size)  // 1.50 has two decimal places.
+  | percentage(Fraction)            // 30% holds 30.
   | name(Text)
   | negated(Expression)
-  | reciprocal(Expression)
+  | reciprocal(Expression)  // A factor that's written after `/`.
   | sum(List<Expression>)
   | multiple(List<Expression>)
 
@@ -18,7 +18,7 @@ pub type Values = SpecMap<Text, Ratio>
 // What an expression means, by plain arithmetic.
 pub spec fn Expression.value(self, values: Values) -> Ratio {
   match self {
-    :number(number) => number.value()
+    :number(number, _) => number.value()
     :percentage(percent) => percent.value().times(ratio.of(1, 100))
     :name(name) => values.get(name) else ratio.whole(0)
     :negated(inner) => inner.value(values).negated()
@@ -89,13 +89,14 @@ fn parse_operand(edit tokens: Tokens) -> Expression {
 
   digits = tokens.digits() else return :name(tokens.name("a number or a name"))
   number = Fraction.parse(digits) else fail Mistake { message: "can't read the number `{digits}`" }
-  if tokens.eat_sign("%") { :percentage(number) } else { :number(number) }
+  places = digits.cut('.').1 else ""
+  if tokens.eat_sign("%") { :percentage(number) } else { :number(number, places.size) }
 }
 
 // The names that it mentions, in order, with any repeats.
 pub fn Expression.names(self) -> List<Text> {
   match self {
-    :number(_) | :percentage(_) => []
+    :number(..) | :percentage(_) => []
     :name(name) => [name]
     :negated(inner) | :reciprocal(inner) => inner.names()
     :sum(parts) | :multiple(parts) => parts.flat_map(part => part.names())

@@ -11,8 +11,10 @@ fn mistake_in(text: Str) -> Text {
 }
 
 test "multiplying binds tighter than adding" {
-  expect parsed("a - b / 4")
-    == :sum([:name("a"), :negated(:multiple([:name("b"), :reciprocal(:number(Fraction.of(4)))]))])
+  expect parsed("a - b / 4") == :sum([
+    :name("a"),
+    :negated(:multiple([:name("b"), :reciprocal(:number(Fraction.of(4), 0))])),
+  ])
   expect parsed("(a+b)*-5%")
     == :multiple([:sum([:name("a"), :name("b")]), :negated(:percentage(Fraction.of(5)))])
 }

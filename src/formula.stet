@@ -13,7 +13,6 @@ const max_bits = 4096
 pub type Formula {
   pub readonly constant: Fraction,
   pub readonly multiples: Map<Size, Fraction> = Map(),  // By product. None of them is zero.
-  pub readonly is_percentage: Bool = false,
 }
 
 // What it comes to at these prices, in dollars.
@@ -70,7 +69,7 @@ pub fn Formula.percentage(percent: Fraction) -> Formula {
 
   proof ratio.reciprocal_of_ratio(100, 1)
   hundredth = Fraction.of(100).reciprocal() else panic("100 isn't zero")
-  Formula { constant: percent.times(hundredth), is_percentage: true }
+  Formula { constant: percent.times(hundredth) }
 }
 
 // Every name in the expression has to be in `known`.
@@ -85,7 +84,7 @@ pub fn evaluate(expression: Expression, known: Map<Text, Formula>) -> Formula {
   }
 
   match expression {
-    :number(number) => Formula.number(number)
+    :number(number, _) => Formula.number(number)
     :percentage(percent) => Formula.percentage(percent)
     :name(name) => known.get(name) else panic("names are checked before they're evaluated")
     :negated(inner) => evaluate(inner, known).negated()
@@ -142,11 +141,6 @@ pub fn Formula.plus(take self, other: Formula) -> Formula {
     }
   } by {
     is_sum(result, old self, other, prices)
-  }
-
-  // Whoever writes `store + 20%` doesn't mean twenty cents.
-  if @is_percentage != other.is_percentage {
-    fail Mistake { message: "a percentage is mixed with an amount: for 20% more, write `* 120%`" }
   }
 
   @constant = bounded(@constant.plus(other.constant))
@@ -229,7 +223,6 @@ pub fn Formula.times(self, other: Formula) -> Formula {
     } else {
       scaled(@multiples, other.constant)
     },
-    is_percentage: @is_percentage and other.is_percentage,
   }
 }
 
@@ -275,7 +268,7 @@ fn Formula.reciprocal(self) -> Formula {
   }
 
   constant = @constant.reciprocal() else fail Mistake { message: "this divides by zero" }
-  Formula { constant, is_percentage: @is_percentage }
+  Formula { constant }
 }
 
 pub fn too_large() -> Mistake {

@@ -20,11 +20,10 @@ test "like terms are collected exactly" {
   expect worked_out("0.1 + 0.2") == worked_out("0.3")
 }
 
-test "percentages scale amounts, and add only to each other" {
+test "percentages scale amounts" {
   expect worked_out("a * (100% + 20%)") == worked_out("1.2 * a")
   expect worked_out("0.70 / (100% - 30%)") == worked_out("1")
   expect worked_out("50% * 50%") == worked_out("25%")
-  expect mistake_in(each("a + 20%", "0.62 - 5%", "20% + 1")).contains("percentage is mixed")
 }
 
 test "arithmetic that has no straight answer is refused" {

@@ -7,6 +7,7 @@ import unicode
 import ./constraint { Constraint, all_hold }
 import ./expression { Expression, Values }
 import ./formula { Formula, agree }
+import ./kind
 import ./ladder { Ladder }
 import ./money { Cents }
 import ./sheet { Product, Rule, Sheet }
@@ -27,6 +28,7 @@ type Scope {
   products: List<Product> = [],
   definitions: Map<Text, Definition> = Map(),
   formulas: Map<Text, Formula> = Map(),
+  percentages: Set<Text> = Set(),
 }
 
 // Each change, such as "beans=0.71", takes the place of that value's `let`.
@@ -234,6 +236,12 @@ fn Scope.evaluate_definitions(edit self) {
     @formulas[name] = formula.evaluate(definition.expression, @formulas) catch mistake {
       fail refusal(definition.line, mistake.message)
     }
+
+    found = kind.of(definition.expression, @percentages) catch mistake {
+      fail refusal(definition.line, mistake.message)
+    }
+
+    if found is :percentage { @percentages.add(name) }
   }
 }
 
@@ -266,10 +274,16 @@ fn Scope.constraints(self, statement: Statement) -> List<Constraint> {
   }
 
   match statement {
-    :rule(left, comparison, right) =>
-      translate.rule(@evaluate(left), comparison, @evaluate(right), @products)
-    :margin(price, comparison, rate, cost) =>
-      translate.margin(@evaluate(price), comparison, @evaluate(rate), @evaluate(cost), @products)
+    :rule(left, comparison, right) => {
+      sides = (@evaluate(left), @evaluate(right))
+      kind.check_comparable(left, right, @percentages)
+      translate.rule(sides.0, comparison, sides.1, @products)
+    }
+    :margin(price, comparison, rate, cost) => {
+      parts = (@evaluate(price), @evaluate(rate), @evaluate(cost))
+      kind.check_margin(price, rate, cost, @percentages)
+      translate.margin(parts.0, comparison, parts.1, parts.2, @products)
+    }
     :ladder(_) | :value(..) | :products(..) => []
   }
 }

@@ -58,3 +58,21 @@ test "a value that can't be worked out is refused, even if no rule uses it" {
     == ["3: x is defined by itself: x uses y uses x"]
   expect mistakes_in("{start}let x = y\nlet y = 1 / 0") == ["4: this divides by zero"]
 }
+
+test "a percentage is only added to or compared with another" {
+  line =
+    each("let x = a + 20%", "a >= 0.62 - 5%", "a >= b * (20% + 1)", "a >= 30%", "a >= 2 * 110%")
+  expect mistakes_in("{start}{line}") == [
+    "3: a percentage is mixed with an amount: for 20% more, write `* 120%` or `* (100% + 20%)`, "
+      + "and for 20% of two dollars, write `2.00 * 20%`",
+  ]
+}
+
+test "a margin has to be a percentage" {
+  expect mistakes_in("{start}margin a >= {each("30", "20% * 1.25")} over 1.00")
+    == ["3: a margin is a percentage, such as 30%"]
+}
+
+test "a price can't divide even a percentage" {
+  expect mistakes_in("{start}a >= 10% / b")[0].contains("could push downward")
+}

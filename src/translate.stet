@@ -69,10 +69,6 @@ pub fn margin(
     share_covers_cost(price.value(prices), rate.value(prices), cost.value(prices))
   }
 
-  if not rate.is_percentage {
-    fail Mistake { message: "a margin is a percentage, such as 30%" }
-  }
-
   share = Formula.percentage(Fraction.of(100)).plus(rate.negated())
   if share.constant.sign() <= 0 {
     fail Mistake { message: "a margin is a share of the price, so it has to be under 100%" }

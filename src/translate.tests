@@ -90,8 +90,6 @@ test "a minus sign alone is no reason to refuse a rule" {
 
 test "other rules that are refused" {
   expect mistake_in(each("1 >= 0", "a >= a + 0.01")).contains("no product's price")
-  expect mistake_in("a >= 30%").contains("percentage is mixed")
-  expect mistake_in("margin a >= 30 over 1.00") == "a margin is a percentage, such as 30%"
   expect mistake_in("margin a >= {each(100, 150)}% over 1.00").contains("under 100%")
   expect mistake_in(
     each(
