@@ -536,3 +536,41 @@ test "a percentage and an amount each go only where their kind belongs" (seed: u
     check_kinds(lets, "let unused = {written}", not quantity.is_mixed)
   })
 }
+
+test "--set doesn't turn a percentage into a number, or back" with scenarios {
+  with_tool(() => {
+    markup: List<Text> = ["product a, b on cents", "let rate = 120%", "b >= 0.50", "a >= b * rate"]
+    for value in ["130", "1.3"] {
+      expect_refusal(list_in_cents(markup, "--set rate={value}"), "input:3: rate is a percentage")
+    }
+
+    pack: List<Text> = [
+      "product pack on cents",
+      "let cost = 0.60",
+      "let count = 4",
+      "margin pack >= 30% over count * cost",
+    ]
+    expect_refusal(list_in_cents(pack, "--set cost=112%"), "input:3: cost isn't a percentage")
+  })
+}
+
+test "only the last value that --set gives is judged" with scenarios {
+  with_tool(() => {
+    input = """
+      ladder fives = 0.99, 1.99 to 29.99 ending 4.99 or 9.99
+      ladder tens = 0.99 to 30.99 by 10.00
+      ladder round = 0.50 to 9.00 ending .00
+      product a on fives
+      product b on tens
+      product c on round
+      let cost = 0.60
+      let rate = 120%
+      a >= cost
+      b >= a * rate
+      c >= cost * 150%
+      """
+    expect run_command("- --list --set rate=130 --set cost=1 --set rate=130%", input: input)
+      == CommandResult { stdout: "a   4.99\nb  10.99\nc   2.00\n" }
+    expect_refusal(run_command("- --set rate=130% --set rate=130", input: input), "rate is a")
+  })
+}
