@@ -574,3 +574,28 @@ test "only the last value that --set gives is judged" with scenarios {
     expect_refusal(run_command("- --set rate=130% --set rate=130", input: input), "rate is a")
   })
 }
+
+test "--set acts as an edit of the file, unless the kind would change" (seed: u64) with scenarios {
+  with_tool(() => {
+    var writer = quantities.Writer.new(seed)
+    (before, ignored, after) = (writer.unmixed(), writer.unmixed(), writer.unmixed())
+
+    // The rule takes either kind. The blame belongs to `tried`, and not to the lets that use it.
+    start = writer.declarations() + [
+      "product a on cents",
+      "a >= 1.00 * same",
+      "let same = tried",
+      "let total = tried + {before.written}",
+    ]
+    lines = start + ["let tried = {before.written}"]
+    options = "--set same=tried --set tried={ignored.written} --set tried={after.written}"
+    result = list_in_cents(lines, options)
+    if before.is_percentage == after.is_percentage {
+      expect (lines, options, result)
+        == (lines, options, list_in_cents(start + ["let tried = {after.written}"]))
+    } else {
+      expect (lines, options, result.exit_code) == (lines, options, 2)
+      expect_refusal(result, "input:{lines.size + 1}: tried is")
+    }
+  })
+}

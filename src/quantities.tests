@@ -54,7 +54,7 @@ fn Quantity.plus(self, other: Quantity) -> Quantity {
 }
 
 // `lets` has each name that its quantities use, with the value that it stands for.
-pub type Writer { rng: Rng, pub readonly lets: List<(Text, Quantity)> = [] }
+pub type Writer { rng: Rng, lets: List<(Text, Quantity)> = [] }
 
 pub fn Writer.new(seed: u64) -> Writer { Writer { rng: random.new(seed) } }
 
@@ -76,6 +76,13 @@ pub fn Writer.quantity(edit self, depth: Int = 3) -> Quantity {
   }
 }
 
+pub fn Writer.unmixed(edit self) -> Quantity {
+  loop {
+    quantity = @quantity()
+    if not quantity.is_mixed { return quantity }
+  }
+}
+
 fn Writer.number(edit self) -> Quantity {
   match @rng.below(3) {
     0 => Quantity { written: ["2", "10", "1.5", ".5"][@rng.below(4)], is_bare: true }
@@ -85,7 +92,7 @@ fn Writer.number(edit self) -> Quantity {
 }
 
 // Declares a `let`, above or below those that it uses.
-pub fn Writer.named(edit self, value: Quantity) -> Quantity {
+fn Writer.named(edit self, value: Quantity) -> Quantity {
   name = "value{@lets.size}"
   @lets.insert(@rng.below(@lets.size + 1), (name, value))
   Quantity { ..value, written: name, is_bare: false, shape: :operand }
