@@ -1,8 +1,6 @@
 # Notes
 
 ## Open questions
-- **Should `--set` refuse a plain number for a percentage?** With `let rate = 120%`, `--set rate=130`
-  means 130 times, just as it would in the file. Refusing it would also refuse `--set rate=1.3`.
 - **Should `ending 0.99` be refused?** Like `4.99`, it comes round every ten dollars, so a price that
   needs 1.50 goes to 10.99. Whoever writes it may well mean `.99`.
 
@@ -15,7 +13,8 @@
 6. A rule that could push a price down as another rises is refused.
 7. The chain that I'm shown is what really happened: each push follows from the prices above it,
    and none is blamed for a price that doesn't rest on it.
-8. A percentage is never added to or compared with an amount.
+8. A percentage is never added to or compared with an amount, and `--set` never turns one into the
+   other.
 
 ## Other rules
 - A cap on a total is a ceiling however it's written, since it moves no price. So `a <= 5.00 - b` is
@@ -39,7 +38,10 @@
   be declared twice.
 - A file with no products is refused. So are a rule that no price affects, a margin of 100% or more,
   and an ending that no price in its range has.
-- If `--set` names a value twice, the last one wins.
+- If `--set` names a value twice, the last one wins, and only its kind is judged.
+- `--set` may replace a `let` that can't be worked out. Its kind still goes by how it's written, so
+  `100% / 0` is a percentage. One that mixes kinds isn't, and nor is a name that's undeclared or that
+  leads back to the `let`.
 - Numbers are never rounded to fit. A line is refused if a price, or a rule scaled to whole numbers,
   doesn't fit in 64 bits, if a step of its arithmetic takes over 4,096 bits, or if its parentheses
   nest 200 deep.

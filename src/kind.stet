@@ -1,5 +1,5 @@
 // Tells percentages from amounts. A kind goes by how an expression is written, and not by what it
-// comes to. Throughout, `percentages` has the names of the `let`s that are percentages.
+// comes to. Throughout, `percentages` has the names of the `let`s that the file makes percentages.
 import ./expression { Expression }
 import ./tokens { Mistake }
 
@@ -52,6 +52,18 @@ pub fn of(expression: Expression, percentages: Set<Text>) -> Kind {
 
       kind
     }
+  }
+}
+
+// A `let` has to keep the kind that the file gives it, whatever it's set to.
+pub fn check_value(name: Text, value: Expression, percentages: Set<Text>) {
+  if (of(value, percentages) is :percentage) == percentages.has(name) { return }
+  fail Mistake {
+    message: if percentages.has(name) {
+      "{name} is a percentage in the file, so set it to one, such as 130%"
+    } else {
+      "{name} isn't a percentage in the file, so set it to a number, such as 0.60 or 0.60*112%"
+    },
   }
 }
 

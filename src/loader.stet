@@ -28,22 +28,22 @@ type Scope {
   products: List<Product> = [],
   definitions: Map<Text, Definition> = Map(),
   formulas: Map<Text, Formula> = Map(),
-  percentages: Set<Text> = Set(),
 }
 
 // Each change, such as "beans=0.71", takes the place of that value's `let`.
 pub fn load(text: Str, changes: [Text] = []) -> Sheet {
   var file = parse_lines(text)
+  percentages = percentages_in(file)  // The file decides this, so it comes before the changes.
   for change in changes {
     apply_change(edit file, change) catch mistake {
       fail Refusal.bad_change(change, mistake.message)
     }
   }
 
-  sheet_of(file)
+  sheet_of(file, percentages)
 }
 
-fn sheet_of(file: [Parsed]) -> Sheet {
+fn sheet_of(file: [Parsed], percentages: Set<Text>) -> Sheet {
   // Each product has the ladder that the file gives it.
   claim if succeeds {
     every product in result.products { declares(file, product) }
@@ -72,12 +72,12 @@ fn sheet_of(file: [Parsed]) -> Sheet {
   var scope = declare(file)
   if scope.products.is_empty() { fail Refusal.no_products }
   pass(file, (_, statement) => scope.check_names(statement))
-  scope.evaluate_definitions()
-  rules = scope.rules(file)
+  scope.evaluate_definitions(percentages)
+  rules = scope.rules(file, percentages)
   Sheet { products: scope.products, rules }
 }
 
-fn Scope.rules(self, file: [Parsed]) -> List<Rule> {
+fn Scope.rules(self, file: [Parsed], percentages: Set<Text>) -> List<Rule> {
   claim every prices: List<Cents> {
     every values: Values {
       if succeeds and agree(@formulas, prices, values) {
@@ -101,7 +101,7 @@ fn Scope.rules(self, file: [Parsed]) -> List<Rule> {
       }
     }
 
-    constraints = @constraints(statement) catch mistake {
+    constraints = @constraints(statement, percentages) catch mistake {
       bad_lines.push(BadLine { line, message: mistake.message })
       continue
     }
@@ -135,6 +135,26 @@ fn parse_lines(text: Str) -> List<Parsed> {
 // Whatever may be shown as a new line has to end a comment, or it would hide the rule below.
 fn is_line_break(c: Char) -> Bool {
   c is '\n' | '\r' | '\u{b}' | '\u{c}' | '\u{85}' | '\u{2028}' | '\u{2029}'
+}
+
+// The `let`s that the file makes percentages. This refuses nothing, not even a `let` that's defined
+// by itself, since a change may yet replace the line that's wrong.
+fn percentages_in(file: [Parsed]) -> Set<Text> {
+  var definitions = Map<Text, Definition>(), percentages = Set<Text>()
+  for Parsed { line, statement } in file {
+    :value(name, expression) = statement else continue
+    definitions[name] = Definition { line, expression }
+  }
+
+  for names in graph.strongly_connected_components(definitions.keys(), uses_among(definitions)) {
+    found = names.filter(name => {
+      (kind.of(definitions[name].expression, percentages) is :percentage) catch Mistake(_) { false }
+    })
+
+    percentages.extend(found)
+  }
+
+  percentages
 }
 
 fn apply_change(edit file: [Parsed], change: Str) {
@@ -221,7 +241,7 @@ fn Scope.check_names(self, statement: Statement) {
 }
 
 // This stops at the first mistake, since later values may depend on that one.
-fn Scope.evaluate_definitions(edit self) {
+fn Scope.evaluate_definitions(edit self, percentages: Set<Text>) {
   claim identical(@products, old @products)
   claim every prices: List<Cents> {
     every values: Values {
@@ -233,27 +253,17 @@ fn Scope.evaluate_definitions(edit self) {
 
   for name in @definition_order() {
     definition = @definitions[name]
-    @formulas[name] = formula.evaluate(definition.expression, @formulas) catch mistake {
+    {
+      @formulas[name] = formula.evaluate(definition.expression, @formulas)
+      kind.check_value(name, definition.expression, percentages)
+    } catch mistake {
       fail refusal(definition.line, mistake.message)
     }
-
-    found = kind.of(definition.expression, @percentages) catch mistake {
-      fail refusal(definition.line, mistake.message)
-    }
-
-    if found is :percentage { @percentages.add(name) }
   }
 }
 
 fn Scope.definition_order(self) -> List<Text> {
-  var uses = List<(Text, Text)>()
-  for name, definition in @definitions {
-    for used in definition.expression.names() {
-      if @definitions.has(used) { uses.push((name, used)) }
-    }
-  }
-
-  match graph.dependency_order(@definitions.keys(), uses) {
+  match graph.dependency_order(@definitions.keys(), uses_among(@definitions)) {
     :sorted(names) => names
     :cycle(names) => fail refusal(
       @definitions[names[0]].line,
@@ -262,9 +272,20 @@ fn Scope.definition_order(self) -> List<Text> {
   }
 }
 
+fn uses_among(definitions: Map<Text, Definition>) -> List<(Text, Text)> {
+  var uses = List<(Text, Text)>()
+  for name, definition in definitions {
+    for used in definition.expression.names() {
+      if definitions.has(used) { uses.push((name, used)) }
+    }
+  }
+
+  uses
+}
+
 fn refusal(line: Line, message: Str) -> Refusal { :bad_lines([BadLine { line, message }]) }
 
-fn Scope.constraints(self, statement: Statement) -> List<Constraint> {
+fn Scope.constraints(self, statement: Statement, percentages: Set<Text>) -> List<Constraint> {
   claim every prices: List<Cents> {
     every values: Values {
       if succeeds and agree(@formulas, prices, values) {
@@ -276,12 +297,12 @@ fn Scope.constraints(self, statement: Statement) -> List<Constraint> {
   match statement {
     :rule(left, comparison, right) => {
       sides = (@evaluate(left), @evaluate(right))
-      kind.check_comparable(left, right, @percentages)
+      kind.check_comparable(left, right, percentages)
       translate.rule(sides.0, comparison, sides.1, @products)
     }
     :margin(price, comparison, rate, cost) => {
       parts = (@evaluate(price), @evaluate(rate), @evaluate(cost))
-      kind.check_margin(price, rate, cost, @percentages)
+      kind.check_margin(price, rate, cost, percentages)
       translate.margin(parts.0, comparison, parts.1, parts.2, @products)
     }
     :ladder(_) | :value(..) | :products(..) => []

@@ -2,8 +2,8 @@ import ./constraint { Term }
 
 const start = "ladder shelf = 0.99, 1.99\nproduct a, b on shelf\n"
 
-fn mistakes_in(text: Str) -> List<Text> {
-  _ = load(text) catch :bad_lines(lines) {
+fn mistakes_in(text: Str, changes: [Text] = []) -> List<Text> {
+  _ = load(text, changes) catch :bad_lines(lines) {
     return lines.map(bad => "{bad.line.number}: {bad.message}")
   }
 
@@ -75,4 +75,22 @@ test "a margin has to be a percentage" {
 
 test "a price can't divide even a percentage" {
   expect mistakes_in("{start}a >= 10% / b")[0].contains("could push downward")
+}
+
+test "the change that's blamed is the one of the wrong kind" {
+  file = "{start}let rate = 100% + uplift\nlet uplift = 20%\nlet cost = 0.60"
+  expect mistakes_in(file, ["rate=130%", "uplift=5"])
+    == ["4: uplift is a percentage in the file, so set it to one, such as 130%"]
+  expect mistakes_in(file, ["cost={each("uplift", "2*rate")}"])
+    == ["5: cost isn't a percentage in the file, so set it to a number, such as 0.60 or 0.60*112%"]
+}
+
+test "a change may replace a value that can't be worked out" {
+  file = "{start}let rate = 120%\nlet x = {each("1 / 0", "unknown", "x", "20% + 1")}"
+  expect mistakes_in(file, ["x=1", "rate=130%"]) == []
+  expect mistakes_in(file, ["x=1%"])[0].starts_with("4: x isn't a percentage")
+
+  shares = "{start}let share = 100% / count\nlet count = 0"
+  expect mistakes_in(shares, [each("count=4", "share=25%")]) == []
+  expect mistakes_in(shares, ["share=0.25"])[0].starts_with("3: share is a percentage")
 }
