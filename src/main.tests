@@ -599,3 +599,13 @@ test "--set acts as an edit of the file, unless the kind would change" (seed: u6
     }
   })
 }
+
+test "an ending of 0.99 doesn't skip nine dollars in ten" with scenarios {
+  with_tool(() => {
+    input = "ladder shelf = 0.49 to 29.99 ending 0.49 or 0.99\nproduct a on shelf\na >= 1.50\n"
+    write_file("shop.prices", input)
+    expect_refusal(run_command("shop.prices --list"), "shop.prices:1: write `.49`")
+    expect run_command("- --list", input: input.replace("0.49 or 0.99", ".49 or .99"))
+      == CommandResult { stdout: "a  1.99\n" }
+  })
+}
