@@ -114,6 +114,21 @@ test "every ending counts" (first: Ending, more: List<Ending>) {
   check_ladder([:endings(0, 999, first, more)])  // This range has a price for any ending.
 }
 
+// This tries all the ways to write up to two digits before the point.
+test "an ending of under a dollar comes round in every dollar, or is refused" {
+  (width, cents) = (each(0..=2), each("00", "05", "99"))
+  for whole in 0..10.pow(width) {
+    ending = "{if width == 0 { "" } else { whole.zero_pad(width) }}.{cents}"
+    definition = "100.00 to 199.99 ending {ending}"
+    if whole == 0 and width > 0 {
+      expect mistake_in("ladder shelf = {definition}").starts_with("write `.{cents}`")
+    } else {
+      prices = List.filled_by(100, dollar => "{100 + dollar}.{cents}")
+      expect rungs(definition) == prices.filter(price => price.ends_with(ending)).join(" ")
+    }
+  }
+}
+
 test "a doubtful ladder is refused" {
   expect mistake_in("ladder a = 2.00 to 1.00 by 0.01") == "the range 2.00 to 1.00 runs backward"
   expect mistake_in("ladder a = 1.00 to 2.00 by 0.00") == "a step has to be at least 0.01"
