@@ -1,8 +1,7 @@
 # Notes
 
 ## Open questions
-- **Should `ending 0.99` be refused?** Like `4.99`, it comes round every ten dollars, so a price that
-  needs 1.50 goes to 10.99. Whoever writes it may well mean `.99`.
+None.
 
 ## Rules that must always hold
 1. Every price that I'm given is a whole number of cents, and is on its product's ladder.

@@ -153,6 +153,12 @@ fn parse_stretch(edit tokens: Tokens) -> List<Run> {
     written = tokens.digits() else fail tokens.expected("an ending, such as .99")
     (ending, period) = read_ending(written)
       else fail Mistake { message: "write an ending like 9, .99 or 4.99, and not `{written}`" }
+    if ending < 100 and period > 100 {
+      fail Mistake {
+        message: "write `.{ending.zero_pad(2)}`, since the ending `{written}` would skip most dollars",
+      }
+    }
+
     run = Run.with_ending(low, high, ending, period)
       else fail Mistake { message: "no price from {range} ends in {written}" }
     runs.push(run)

@@ -23,6 +23,9 @@ test "a ladder is made of prices, steps and endings" {
   expect rungs("0.50 to 2.49 ending .99 or 49") == "0.99 1.49 1.99 2.49"
   expect rungs("0.00 to 0.30 ending 9") == "0.09 0.19 0.29"
   expect rungs("0.00 to 0.30 ending 09") == "0.09"
+  expect rungs("0.00 to 0.30 ending 0") == "0.00 0.10 0.20 0.30"
+  expect rungs("0.00 to 2.00 ending 00") == "0.00 1.00 2.00"
+  expect rungs("0.99, 10.99 to 30.99 by 10.00") == "0.99 10.99 20.99 30.99"
   expect rungs("1.00 to 20.00 ending 4.99 or 9.99") == "4.99 9.99 14.99 19.99"
   expect rungs("0.80 to 1.00 ending 9, 1.00 to 3.00 ending .99, 5.00") == "0.89 0.99 1.99 2.99 5.00"
   expect rungs("0.00 to 1.50 ending .29 or .49 or .99") == "0.29 0.49 0.99 1.29 1.49"
@@ -37,12 +40,13 @@ type Foot = Int where 0 <= it <= 300
 type Length = Int where 0 <= it <= 1200
 type Gap = Int where 1 <= it <= 150
 type Digit = Int where 0 <= it <= 9
+type Dollar = Int where 1 <= it <= 9  // An ending such as 0.99 is refused.
 
 type Ending =
   | last_digit(Digit)
   | last_two(Digit, Digit)
   | cents(Digit, Digit)
-  | dollar_and_cents(Digit, Digit, Digit)
+  | dollar_and_cents(Dollar, Digit, Digit)
 
 type Stretch =
   | single(Foot)
@@ -135,6 +139,8 @@ test "a doubtful ladder is refused" {
   expect mistake_in("ladder a = 1.00 to 2.00") == "expected `by` or `ending` at the end"
   expect mistake_in("ladder a = 1.00 to 1.50 ending .99")
     == "no price from 1.00 to 1.50 ends in .99"
+  expect mistake_in("ladder a = 1.00 to 9.00 ending {each("", ".49 or ")}0.99")
+    == "write `.99`, since the ending `0.99` would skip most dollars"
   expect mistake_in("ladder a =") == "expected a price at the end"
 
   ending = each(".9", "499", ".999", "..9", "12345678901234567.99")
