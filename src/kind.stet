@@ -1,5 +1,7 @@
 // Tells percentages from amounts. A kind goes by how an expression is written, and not by what it
 // comes to. Throughout, `percentages` has the names of the `let`s that the file makes percentages.
+part proofs/kind
+
 import ./expression { Expression }
 import ./tokens { Mistake }
 
@@ -33,6 +35,12 @@ fn sum(left: Kind, right: Kind) -> Kind {
 }
 
 pub fn of(expression: Expression, percentages: Set<Text>) -> Kind {
+  claim fails == is_mixed(expression, percentages)
+  claim if succeeds {
+    (result is :bare) == is_bare(expression)
+      and (result is :percentage) == is_percentage(expression, percentages)
+  }
+
   match expression {
     :number(_, places) => if places < 2 { :bare } else { :amount }
     :percentage(_) => :percentage
@@ -40,12 +48,22 @@ pub fn of(expression: Expression, percentages: Set<Text>) -> Kind {
     :negated(inner) | :reciprocal(inner) => of(inner, percentages)
     :sum(parts) => {
       var kind = of(parts[0], percentages)
-      for at in 1..parts.size { kind = sum(kind, of(parts[at], percentages)) }
+      for at in 1..parts.size {
+        invariant (kind is :bare) == every done in 0..at { is_bare(parts[done]) }
+        invariant every done in 0..at { is_pure(parts[done], kind is :percentage, percentages) }
+
+        kind = sum(kind, of(parts[at], percentages))
+      }
+
       kind
     }
     :multiple(factors) => {
       var kind: Kind = :bare
-      for factor in factors {
+      for at, factor in factors {
+        invariant (kind is :bare) == every done in 0..at { is_bare(factors[done]) }
+        invariant (kind is :percentage) == make_percentage(at, factors, percentages)
+        invariant every done in 0..at { not is_mixed(factors[done], percentages) }
+
         next = of(factor, percentages)
         kind = if factor is :reciprocal(_) { quotient(kind, next) } else { product(kind, next) }
       }
@@ -57,6 +75,8 @@ pub fn of(expression: Expression, percentages: Set<Text>) -> Kind {
 
 // A `let` has to keep the kind that the file gives it, whatever it's set to.
 pub fn check_value(name: Text, value: Expression, percentages: Set<Text>) {
+  claim succeeds == is_pure(value, percentages.has(name), percentages)
+
   if (of(value, percentages) is :percentage) == percentages.has(name) { return }
   fail Mistake {
     message: if percentages.has(name) {
@@ -68,10 +88,14 @@ pub fn check_value(name: Text, value: Expression, percentages: Set<Text>) {
 }
 
 pub fn check_comparable(left: Expression, right: Expression, percentages: Set<Text>) {
+  claim succeeds == are_alike(left, right, percentages)
+
   _ = sum(of(left, percentages), of(right, percentages))
 }
 
 pub fn check_margin(price: Expression, rate: Expression, cost: Expression, percentages: Set<Text>) {
+  claim succeeds == (is_pure(rate, true, percentages) and are_alike(price, cost, percentages))
+
   if of(rate, percentages) is not :percentage {
     fail Mistake { message: "a margin is a percentage, such as 30%" }
   }

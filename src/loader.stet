@@ -69,6 +69,11 @@ fn sheet_of(file: [Parsed], percentages: Set<Text>) -> Sheet {
     }
   }
 
+  // No rule adds a percentage to an amount, or compares it with one.
+  claim if succeeds {
+    every parsed in file { mixes_nothing(parsed.statement, percentages) }
+  }
+
   var scope = declare(file)
   if scope.products.is_empty() { fail Refusal.no_products }
   pass(file, (_, statement) => scope.check_names(statement))
@@ -90,6 +95,10 @@ fn Scope.rules(self, file: [Parsed], percentages: Set<Text>) -> List<Rule> {
     every rule in result { @cites_its_line(rule, file) }
   }
 
+  claim if succeeds {
+    every parsed in file { mixes_nothing(parsed.statement, percentages) }
+  }
+
   // This is `pass` written out, since the invariant has to know whether a line was refused.
   var rules = List<Rule>(), bad_lines = List<BadLine>()
   for at, Parsed { line, statement } in file {
@@ -99,6 +108,10 @@ fn Scope.rules(self, file: [Parsed], percentages: Set<Text>) -> List<Rule> {
           rules_hold(rules, prices) == all_met(file[..at], values)
         }
       }
+    }
+
+    invariant if bad_lines.is_empty() {
+      every parsed in file[..at] { mixes_nothing(parsed.statement, percentages) }
     }
 
     constraints = @constraints(statement, percentages) catch mistake {
@@ -251,6 +264,15 @@ fn Scope.evaluate_definitions(edit self, percentages: Set<Text>) {
     }
   }
 
+  // Each value that's worked out mixes nothing, and has the kind that the file gave it.
+  claim if succeeds {
+    every name, definition in @definitions {
+      if @formulas.has(name) and not (old @formulas).has(name) {
+        kind.is_pure(definition.expression, percentages.has(name), percentages)
+      }
+    }
+  }
+
   for name in @definition_order() {
     definition = @definitions[name]
     {
@@ -293,6 +315,8 @@ fn Scope.constraints(self, statement: Statement, percentages: Set<Text>) -> List
       }
     }
   }
+
+  claim if succeeds { mixes_nothing(statement, percentages) }
 
   match statement {
     :rule(left, comparison, right) => {

@@ -15,6 +15,15 @@ spec fn all_met(file: [Parsed], values: Values) -> Bool {
   every parsed in file { parsed.statement.is_met(values) }
 }
 
+spec fn mixes_nothing(statement: Statement, percentages: Set<Text>) -> Bool {
+  match statement {
+    :rule(left, _, right) => kind.are_alike(left, right, percentages)
+    :margin(price, _, rate, cost) =>
+      kind.is_pure(rate, true, percentages) and kind.are_alike(price, cost, percentages)
+    :ladder(_) | :value(..) | :products(..) => true
+  }
+}
+
 spec fn rules_hold(rules: [Rule], prices: [Cents]) -> Bool {
   every rule in rules { rule.constraint.holds(prices) }
 }
