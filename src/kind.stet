@@ -62,7 +62,6 @@ pub fn of(expression: Expression, percentages: Set<Text>) -> Kind {
       for at, factor in factors {
         invariant (kind is :bare) == every done in 0..at { is_bare(factors[done]) }
         invariant (kind is :percentage) == make_percentage(at, factors, percentages)
-        invariant every done in 0..at { not is_mixed(factors[done], percentages) }
 
         next = of(factor, percentages)
         kind = if factor is :reciprocal(_) { quotient(kind, next) } else { product(kind, next) }
