@@ -49,6 +49,17 @@ run 0 chain --why p100000
 expect_line '^Why p100000 is 1000\.00:$'
 [ "$(grep -c 'rises to' out)" = 100000 ]
 
+# A percentage keeps its kind through 100,000 lets, each of which uses the one below it.
+awk 'BEGIN {
+  print "ladder cents = 0.01 to 99.99 by 0.01\nproduct a on cents\nmargin a >= v0 over 1.00"
+  for (i = 0; i < 100000; i++) print "let v" i " = 2 * v" (i + 1) " / 2"
+  print "let v100000 = 20%"
+}' > lets
+run 0 lets --set v0=50%
+expect_line '^a +2\.00$'
+run 2 lets --set v0=0.50
+grep -q 'v0 is a percentage' err
+
 # A loop that takes ten million pushes to run off its ladder still has a short explanation.
 printf 'ladder cents = 0.00 to 100000.00 by 0.01\nproduct a, b on cents\na > b\nb > a\n' > loop
 run 1 - < loop
