@@ -1,12 +1,16 @@
 # Notes
 
 ## Open questions
-None.
+1. With `--all-conflicts`, say that `a = b`, that a product with no price pushes `b`, and that `a`'s
+   own margin is also more than its ladder has. Is `a`'s ladder broken? I took it that whatever
+   pushes one product of a loop pushes them all, so it isn't named until the trouble above is mended.
 
 ## Rules that must always hold
 1. Every price that I'm given is a whole number of cents, and is on its product's ladder.
-2. The prices that I'm given meet every rule and every ceiling exactly. No rounding shaves a margin.
-3. No product costs more than it has to: no list that meets the rules has a lower price for it.
+2. The prices that I'm given for the shelf meet every rule and every ceiling that reads them,
+   exactly. No rounding shaves a margin. That goes for the cleared prices of `--all-conflicts` too.
+3. No product costs more than it has to: no list that meets the rules that push has a lower price
+   for it.
 4. I'm only told of a conflict if no list of prices could meet the rules, and it never loops forever.
 5. Reordering my rules changes nothing but the line numbers.
 6. A rule that could push a price down as another rises is refused.
@@ -14,6 +18,8 @@ None.
    and none is blamed for a price that doesn't rest on it.
 8. A percentage is never added to or compared with an amount, and `--set` never turns one into the
    other.
+9. `--all-conflicts` hides no conflict and invents none. If no ladder breaks, lifting just the
+   ceilings that it names lets the file settle at the prices shown, and lifting fewer doesn't.
 
 ## Other rules
 - A cap on a total is a ceiling however it's written, since it moves no price. So `a <= 5.00 - b` is
@@ -22,9 +28,16 @@ None.
 - A comma in a ladder always starts a new price or range. So `ending 4.99, 9.99` is one ending and
   one price, where `4.99 or 9.99` is two endings.
 - Products are listed in the order that they're declared.
-- Only one broken ceiling is reported, on standard output. No list is printed then, and `--list` and
-  `--why` make no difference. If several would break, it needn't be the lowest. Which it is can
-  depend on the order that the products are declared in, but never on the order of the rules.
+- Without `--all-conflicts`, only one broken ceiling is reported, on standard output. No list is
+  printed then, and `--list` and `--why` make no difference. If several would break, it needn't be
+  the lowest. Which it is can depend on the order that the products are declared in, but never on
+  the order of the rules.
+- With `--all-conflicts`, broken and unchecked ceilings go by the earliest declared product that the
+  rule reads or the ladder's line names, then by the rule's text in code point order, and then by
+  line number.
+- With `--all-conflicts`, a broken ladder's `needs` row cites the rule that asks most in whole cents,
+  and the first by text if several do. In a loop, it names the first product to run out, and cites
+  the rule that it ran out on.
 - If two rules call for the same rung, the first to be checked gets the credit, which goes by their
   text and not by their place in the file.
 - A skip counts all of its product's pushes since its last row, even those that the price doesn't
