@@ -61,12 +61,12 @@ fn products_to_explain(sheet: Sheet, options: Options) -> List<Size> {
 fn print_outcome(sheet: Sheet, explained: [Size], detail: Detail) -> Exit {
   outcome = solver.settle(sheet, detail)
   if outcome.conflict is some(conflict) {
-    print(report.conflict(sheet, outcome, conflict))
+    print(report.conflict(sheet, outcome.climb, conflict))
     return :conflict
   }
 
-  print(report.price_list(sheet, outcome.prices))
-  for product in explained { print("\n" + report.reasons(sheet, outcome, product)) }
+  print(report.price_list(sheet, outcome.climb.prices))
+  for product in explained { print("\n" + report.reasons(sheet, outcome.climb, product)) }
   :settled
 }
 

@@ -3,7 +3,7 @@ import unicode
 import ./history { Link }
 import ./money { Cents }
 import ./sheet { Rule, Sheet }
-import ./solver { Conflict, Outcome }
+import ./solver { Climb, Conflict }
 
 type Row = List<Text>
 
@@ -13,14 +13,14 @@ pub fn price_list(sheet: Sheet, prices: [Cents]) -> Text {
   unicode.format_table(rows, [:left, :right])
 }
 
-pub fn reasons(sheet: Sheet, outcome: Outcome, product: Size) -> Text {
-  "Why {sheet.products[product].name} is {money.format(outcome.prices[product])}:\n"
-    + chain_table(outcome.chain_behind(product).map(link => link_row(sheet, link)))
+pub fn reasons(sheet: Sheet, climb: Climb, product: Size) -> Text {
+  "Why {sheet.products[product].name} is {money.format(climb.prices[product])}:\n"
+    + chain_table(climb.chain_behind(product).map(link => link_row(sheet, link)))
 }
 
-pub fn conflict(sheet: Sheet, outcome: Outcome, conflict: Conflict) -> Text {
+pub fn conflict(sheet: Sheet, climb: Climb, conflict: Conflict) -> Text {
   rule = sheet.rules[conflict.rule()]
-  var rows = outcome.chain_into(rule).map(link => link_row(sheet, link))
+  var rows = climb.chain_into(rule).map(link => link_row(sheet, link))
   ceiling = match conflict {
     :over_ceiling(_) => cite(rule)
     :off_ladder(_, product, need) => {

@@ -27,26 +27,27 @@ pub spec fn Conflict.is_true_of(self, sheet: Sheet, prices: [Cents]) -> Bool {
   }
 }
 
-// If there's a conflict, the prices are where they stood when it came up.
-pub type Outcome {
-  pub readonly prices: List<Cents>,
-  pub readonly history: History,
-  pub readonly conflict: Conflict?,
-}
+// Where the prices stand, and the pushes that brought them there.
+pub type Climb { pub readonly prices: List<Cents>, pub readonly history: History }
   claim @history.past.ends_at(@prices)
+
+// If there's a conflict, the prices are where they stood when it came up.
+pub data Outcome { climb: Climb, conflict: Conflict? }
 
 pub fn settle(sheet: Sheet, detail: Detail, room: Int = usual_room) -> Outcome {
   // Every price is on its ladder, and the settled prices meet every rule.
-  claim if result.conflict is none { sheet.accepts(result.prices) }
+  claim if result.conflict is none { sheet.accepts(result.climb.prices) }
 
   // If any list meets the rules there's no conflict, and none of that list's prices is lower.
   claim every other: List<Cents> {
-    if sheet.accepts(other) { result.conflict is none and is_at_most(result.prices, other) }
+    if sheet.accepts(other) {
+      result.conflict is none and is_at_most(result.climb.prices, other)
+    }
   }
 
   // The ceiling that a conflict names is really broken.
   claim if result.conflict is some(conflict) {
-    sheet.permits(result.prices) and conflict.is_true_of(sheet, result.prices)
+    sheet.permits(result.climb.prices) and conflict.is_true_of(sheet, result.climb.prices)
   }
 
   // It's never blamed unfairly: it couldn't be met even if every other ceiling were dropped.
@@ -55,60 +56,84 @@ pub fn settle(sheet: Sheet, detail: Detail, room: Int = usual_room) -> Outcome {
       not sheet.rules[conflict.rule()].constraint.holds(other)
     }
   } by {
-    if result.conflict is some(conflict) { no_rise_mends(conflict, sheet, result.prices, other) }
+    if result.conflict is some(conflict) {
+      no_rise_mends(conflict, sheet, result.climb.prices, other)
+    }
   }
 
   // The history leads from the foot of each ladder to these prices, by pushes that the rules made.
-  claim result.history.past.obeys(sheet) and result.history.detail == detail
+  claim result.climb.history.past.obeys(sheet) and result.climb.history.detail == detail
 
   // Even rules that push each other in a loop come to an end.
   claim terminates
 
-  var prices = sheet.products.map(product => product.ladder.lowest())
-  var history = History.new(prices, detail, room)
+  var climb = Climb.new(sheet, detail, room)
   var agenda = Agenda.new(sheet)
   while agenda.next() is some(rule) {
-    invariant sheet.permits(prices) and agenda.covers(sheet)
-    invariant history.past.ends_at(prices) and history.past.obeys(sheet)
+    invariant climb.follows(sheet, detail) and agenda.covers(sheet)
 
     // A rule that isn't due is met, so the list is settled once none is due.
-    invariant every at, each in sheet.rules { agenda.is_due[at] or each.constraint.holds(prices) }
+    invariant every at, each in sheet.rules {
+      agenda.is_due[at] or each.constraint.holds(climb.prices)
+    }
 
     // A push never overshoots: any list that meets the rule needs at least as much.
     invariant every other: List<Cents> {
-      if sheet.accepts_without_ceilings(other) { is_at_most(prices, other) }
+      if sheet.accepts_without_ceilings(other) { is_at_most(climb.prices, other) }
     }
 
     // Each turn raises a price, or else leaves one rule fewer to check.
-    decreases (headroom(prices), agenda.size())
+    decreases (climb.headroom(), agenda.size())
 
-    constraint = sheet.rules[rule].constraint
-    match constraint.check(prices) {
-      :met => {}
-      :over_ceiling => return Outcome { prices, history, conflict: :over_ceiling(rule) }
-      :needs(product, need) => {
-        price = lowest_from(sheet.products[product], need)
-          else return Outcome { prices, history, conflict: :off_ladder(rule, product, need) }
-        history.record(rule, history.inputs(constraint, prices), need, product, price)
-
-        // The push meets its own rule, and only breaks those that it's about to make due.
-        spec raised = prices.with_item_at(product, price)
-        proof only_inputs_count(constraint, prices, product, price)
-        prove constraint.reads(product) or constraint.holds(raised)
-        prove every at, each in sheet.rules {
-          agenda.is_due[at] or each.constraint.reads(product) or each.constraint.holds(raised)
-        } by {
-          only_inputs_count(each.constraint, prices, product, price)
-          cases at == rule
-        }
-
-        prices[product] = price
-        agenda.add_readers(product)
-      }
+    if climb.enforce(sheet, rule, edit agenda) is some(conflict) {
+      return Outcome { climb, conflict }
     }
   }
 
-  Outcome { prices, history, conflict: none }
+  Outcome { climb, conflict: none }
+}
+
+// Every product starts at the foot of its ladder.
+pub fn Climb.new(sheet: Sheet, detail: Detail, room: Int) -> Climb {
+  prices = sheet.products.map(product => product.ladder.lowest())
+  Climb { history: History.new(prices, detail, room), prices }
+}
+
+// Pushes the rule's product as far as the rule needs, and makes the rules that read it due. If the
+// rule can't be met, nothing changes.
+pub fn Climb.enforce(edit self, sheet: Sheet, rule: Size, edit agenda: Agenda) -> Conflict? {
+  constraint = sheet.rules[rule].constraint
+  match constraint.check(@prices) {
+    :met => {}
+    :over_ceiling => return :over_ceiling(rule)
+    :needs(product, need) => {
+      price =
+        lowest_from(sheet.products[product], need) else return :off_ladder(rule, product, need)
+      @history.record(rule, @history.inputs(constraint, @prices), need, product, price)
+
+      // The push meets its own rule, and only breaks those that it's about to make due.
+      spec raised = @prices.with_item_at(product, price)
+      proof only_inputs_count(constraint, @prices, product, price)
+      prove constraint.reads(product) or constraint.holds(raised)
+      prove every each in sheet.rules {
+        if each.constraint.holds(@prices) {
+          each.constraint.reads(product) or each.constraint.holds(raised)
+        }
+      } by {
+        only_inputs_count(each.constraint, @prices, product, price)
+      }
+
+      @prices[product] = price
+      agenda.add_readers(product)
+    }
+  }
+
+  none
+}
+
+// The prices are on their ladders, and got there from the foot by pushes that the rules made.
+pub spec fn Climb.follows(self, sheet: Sheet, detail: Detail) -> Bool {
+  sheet.permits(@prices) and @history.past.obeys(sheet) and @history.detail == detail
 }
 
 proof fn no_rise_mends(conflict: Conflict, sheet: Sheet, prices: [Cents], higher: [Cents]) {
@@ -120,7 +145,7 @@ proof fn no_rise_mends(conflict: Conflict, sheet: Sheet, prices: [Cents], higher
   never_pushes_down(sheet.rules[conflict.rule()].constraint, prices, higher)
 }
 
-spec fn headroom(prices: [Cents]) -> Int { prices.sum(price => Int.max_value() - price) }
+pub spec fn Climb.headroom(self) -> Int { @prices.sum(price => Int.max_value() - price) }
 
 // Reordering the rules, or repeating some, changes neither the prices nor whether they settle.
 pub proof fn rule_order_is_ignored(a: Sheet, b: Sheet, detail: Detail) {
@@ -128,7 +153,7 @@ pub proof fn rule_order_is_ignored(a: Sheet, b: Sheet, detail: Detail) {
 
   claim if settle(a, detail) returns first and settle(b, detail) returns second {
     (first.conflict is none) == (second.conflict is none)
-      and (first.conflict is not none or first.prices == second.prices)
+      and (first.conflict is not none or first.climb.prices == second.climb.prices)
   }
 }
 
@@ -142,7 +167,7 @@ fn lowest_from(product: Product, need: i128) -> Cents? {
   product.ladder.lowest_from(try Cents.of(need))
 }
 
-pub fn Outcome.chain_behind(self, product: Size) -> List<Link> {
+pub fn Climb.chain_behind(self, product: Size) -> List<Link> {
   claim @is_explained_by(result) and @is_shown_by(result, product)
   claim @history.past.blames_fairly(result, [@history.past.now(product)])
 
@@ -150,7 +175,7 @@ pub fn Outcome.chain_behind(self, product: Size) -> List<Link> {
 }
 
 // The chain behind the inputs of a rule, such as the one that couldn't be met.
-pub fn Outcome.chain_into(self, rule: Rule) -> List<Link> {
+pub fn Climb.chain_into(self, rule: Rule) -> List<Link> {
   claim @is_explained_by(result)
   claim every input in rule.constraint.inputs { @is_shown_by(result, input.product) }
   claim @history.past.blames_fairly(
@@ -162,11 +187,11 @@ pub fn Outcome.chain_into(self, rule: Rule) -> List<Link> {
 }
 
 // Each link really happened, and follows from the ones above it.
-pub spec fn Outcome.is_explained_by(self, chain: [Link]) -> Bool {
+pub spec fn Climb.is_explained_by(self, chain: [Link]) -> Bool {
   @history.past.is_chain(chain, @history.detail)
 }
 
 // The last price that the chain gives this product is the one that it ended with.
-pub spec fn Outcome.is_shown_by(self, chain: [Link], product: Size) -> Bool {
+pub spec fn Climb.is_shown_by(self, chain: [Link], product: Size) -> Bool {
   last_shown(chain, product) is some(reading) and @prices.get(product) == reading.price
 }

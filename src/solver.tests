@@ -33,7 +33,7 @@ fn lowest_by_search(sample: Sample) -> List<Int>? {
 fn settled_prices(sheet: Sheet) -> List<Int>? {
   outcome = settle(sheet, :ends_of_loops)
   if outcome.conflict is not none { return none }
-  outcome.prices.map(price => Int(price))
+  outcome.climb.prices.map(price => Int(price))
 }
 
 test "the solver finds what an exhaustive search does" (sample: Sample, count: samples.Foot) {
@@ -103,14 +103,14 @@ fn demand_of(constraint: Constraint, shown: [Int?]) -> Int {
 
 fn check_chains(sheet: Sheet, detail: Detail, room: Int = usual_room) {
   outcome = settle(sheet, detail, room)
-  for product, price in outcome.prices {
-    expect replay(sheet, outcome.chain_behind(product), detail)[product] == price
+  for product, price in outcome.climb.prices {
+    expect replay(sheet, outcome.climb.chain_behind(product), detail)[product] == price
   }
 
   conflict = outcome.conflict else return
   (:over_ceiling(at) | :off_ladder(at, _, _)) = conflict
   rule = sheet.rules[at]
-  demand = demand_of(rule.constraint, replay(sheet, outcome.chain_into(rule), detail))
+  demand = demand_of(rule.constraint, replay(sheet, outcome.climb.chain_into(rule), detail))
   match rule.constraint.target {
     none => expect conflict is :over_ceiling(_) and demand > 0
     some(target) => {
@@ -137,8 +137,8 @@ test "so does each link of a loop that runs away" (sample: Sample, count: sample
 
 test "the middle of a long loop is skipped" {
   sheet = with_loop(Sample { rungs: [samples.Rungs { foot: 0, step: 1 }; 3], shapes: [] })
-  expect settle(sheet, :every_push).chain_behind(1).size == 21
-  expect settle(sheet, :ends_of_loops).chain_behind(1).count(link => link is :skip(..)) == 1
+  expect settle(sheet, :every_push).climb.chain_behind(1).size == 21
+  expect settle(sheet, :ends_of_loops).climb.chain_behind(1).count(link => link is :skip(..)) == 1
   check_chains(sheet, :ends_of_loops)
 }
 
@@ -171,9 +171,9 @@ fn tangle(seed: u64) -> Sheet {
 
 // Each product's chain, and then the chain into the rule that couldn't be met.
 fn chains_of(sheet: Sheet, outcome: Outcome) -> List<List<Link>> {
-  var chains = List.filled_by(sheet.products.size, product => outcome.chain_behind(product))
+  var chains = List.filled_by(sheet.products.size, product => outcome.climb.chain_behind(product))
   if outcome.conflict is some(conflict) {
-    chains.push(outcome.chain_into(sheet.rules[conflict.rule()]))
+    chains.push(outcome.climb.chain_into(sheet.rules[conflict.rule()]))
   }
 
   chains
