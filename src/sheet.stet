@@ -28,3 +28,14 @@ pub spec fn Sheet.accepts_without_ceilings(self, prices: [Cents]) -> Bool {
     rule.constraint.target is none or rule.constraint.holds(prices)
   }
 }
+
+// A pair for each input of each rule that pushes: that input, and the product that it pushes.
+pub fn Sheet.pushes(self) -> List<(Int, Int)> {
+  var pushes = List<(Int, Int)>()
+  for rule in @rules {
+    target = rule.constraint.target else continue
+    for input in rule.constraint.inputs { pushes.push((input.product, target.product)) }
+  }
+
+  pushes
+}

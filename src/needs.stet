@@ -1,0 +1,52 @@
+// What each product needs: its lowest price under the rules that push, with ceilings set aside.
+// Where `solver.settle` stops at the top of a ladder, this carries on with the rest of the store.
+import graph { Graph }
+import ./agenda { Agenda }
+import ./history { Detail, usual_room }
+import ./money { Cents }
+import ./sheet { Sheet }
+import ./solver { Climb, Conflict }
+
+pub data Needs {
+  climb: Climb,  // A product with no price is left where it stood when it lost it.
+  has_no_price: List<Bool>,
+  broken_ladders: Map<Size, Conflict>,  // By the product that ran out.
+}
+
+pub fn find(sheet: Sheet, detail: Detail, room: Int = usual_room) -> Needs {
+  pushes = Graph.from_edges(sheet.products.size, sheet.pushes())
+    else panic("a rule only names the sheet's products")
+  var climb = Climb.new(sheet, detail, room), agenda = Agenda.new(sheet)
+  var has_no_price = List.filled(sheet.products.size, false), broken_ladders = Map<Size, Conflict>()
+  while agenda.next() is some(rule) {
+    target = sheet.rules[rule].constraint.target else continue
+    if has_no_price[target.product] { continue }
+    conflict = climb.enforce(sheet, rule, edit agenda) else continue
+
+    // The agenda settles all that pushes a loop before it starts on the loop, so the trouble starts
+    // here. The rest of the loop and all that it pushes lose their prices before they can run out.
+    broken_ladders[target.product] = conflict
+    _ = pushes.mark_reached(edit has_no_price, [target.product], (_, _) => true)
+  }
+
+  cite_what_asks_most(edit broken_ladders, sheet, climb.prices, pushes.cycles())
+  Needs { climb, has_no_price, broken_ladders }
+}
+
+// The first rule to run a product off its ladder needn't be the one that asks most. In a loop there
+// is no most, since the rules' inputs have no price.
+fn cite_what_asks_most(
+  edit broken_ladders: Map<Size, Conflict>,
+  sheet: Sheet,
+  prices: [Cents],
+  loops: [Int?],
+) {
+  for at, rule in sheet.rules {
+    :needs(product, need) = rule.constraint.check(prices) else continue
+    some(:off_ladder(cited, _, most)) = broken_ladders.get(product) else continue
+    asks_more = need > most or (need == most and rule.text < sheet.rules[cited].text)
+    if asks_more and loops[product] is none {
+      broken_ladders[product] = :off_ladder(at, product, need)
+    }
+  }
+}

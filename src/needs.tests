@@ -1,0 +1,84 @@
+import ./loader
+import ./samples { Sample }
+
+// In the search, this stands for no price, and is above every price.
+const no_price = samples.top + 1
+
+fn meets_pushes(sheet: Sheet, prices: [Int]) -> Bool {
+  sheet.rules.all(rule => {
+    (inputs, base) = (rule.constraint.inputs, rule.constraint.base)
+    target = rule.constraint.target else return true
+    demand = base + inputs.sum(input => input.weight * prices[input.product])
+    prices[target.product] == no_price
+      or (inputs.all(input => prices[input.product] != no_price)
+        and target.weight * prices[target.product] >= demand)
+  })
+}
+
+// Tries every list in which each product is on its ladder or has no price.
+fn lowest_by_search(sample: Sample) -> [Int; 3] {
+  sheet = sample.sheet()
+  choices = sample.rungs.map(rungs => {
+    List.filled_by((samples.top - rungs.foot) / rungs.step + 1, at => rungs.foot + at * rungs.step)
+      + [no_price]
+  })
+
+  var lowest = [no_price; 3]
+  for x in choices[0] {
+    for y in choices[1] {
+      for z in choices[2] {
+        if not meets_pushes(sheet, [x, y, z]) { continue }
+        lowest = [min(lowest[0], x), min(lowest[1], y), min(lowest[2], z)]
+      }
+    }
+  }
+
+  lowest
+}
+
+test "products need what an exhaustive search says" (all: Sample, count: samples.Foot) {
+  // Long lists of rules nearly always leave nothing with a price, so a short one is tried too.
+  for sample in [all, Sample { ..all, shapes: all.shapes.first_items(count + 1) }] {
+    needs = find(sample.sheet(), :ends_of_loops)
+    found = List.filled_by(3, product => {
+      if needs.has_no_price[product] { no_price } else { needs.climb.prices[product] }
+    })
+
+    expect found == lowest_by_search(sample)
+    expect needs.broken_ladders.is_empty() == not needs.has_no_price.has(true)
+  }
+}
+
+// The rules start on line 3.
+fn broken_ladders(rules: [Text]) -> List<Text> {
+  start = "ladder shelf = 0.49 to 4.99 ending 9\nproduct a, b, c, d on shelf\n"
+  sheet = loader.load(start + rules.join("\n")) catch _ { panic("the file is refused") }
+  find(sheet, :ends_of_loops).broken_ladders
+    .map((_, conflict) => {
+      :off_ladder(rule, product, need) = conflict else panic("only ladders are listed")
+      "{sheet.products[product].name} needs {need} by line {sheet.rules[rule].line}"
+    })
+    .sorted()
+}
+
+test "a ladder is only broken where the trouble starts" {
+  expect broken_ladders(["a >= 9", "a >= d", "b >= 7", "c >= b - 8", "d >= c"])
+    == ["b needs 700 by line 5"]
+  expect broken_ladders(["a >= 6", "b >= 7", "c >= a + b"])
+    == ["a needs 600 by line 3", "b needs 700 by line 4"]
+}
+
+test "a loop is reported once, and only if all that pushes it has a price" {
+  expect broken_ladders(["a = b", "a >= 6", "a >= 8", "b >= 7"]) == ["a needs 600 by line 4"]
+  expect broken_ladders(["a = b", "a >= 6", "b >= c", "c >= 7"]) == ["c needs 700 by line 6"]
+  expect broken_ladders(["a > b", "b > a", "c > d", "d > c"]).size == 2
+}
+
+test "outside a loop, the rule that asks most is cited, and then the first by text" {
+  expect broken_ladders(["a >= 6", "a >= b * 4", "a >= 7", "b >= 2"]) == ["a needs 836 by line 4"]
+  expect broken_ladders(["a >= 7.00", "a >= 6.995", "a >= 6", "a >= 6.995"])
+    == ["a needs 700 by line 4"]
+
+  // What pushes it is in a loop, but it isn't.
+  expect broken_ladders(["b = c", "a >= b + 5", "a >= c + 6"]) == ["a needs 649 by line 5"]
+}
