@@ -5,6 +5,7 @@ import ./loader { Refusal }
 import ./report
 import ./sheet { Sheet }
 import ./solver
+import ./survey
 
 table Exit | code: u8 {
   settled  | 0
@@ -19,6 +20,7 @@ data Options {
   list: Bool,            // print the settled list without its chains
   why: List<Text>,       // print the chain behind only this product
   every_push: Bool,      // don't skip the middle of a long loop
+  all_conflicts: Bool,   // show every conflict, and price the rest of the store
 } where not list or why.is_empty(), "--list leaves out the chains that --why asks for"
 
 Options is cli.Cli {
@@ -38,36 +40,61 @@ fn run(options: Options) -> Exit {
 
   text = bytes.utf8() else return refuse("{name}: this isn't UTF-8 text")
   sheet = loader.load(text, options.set) catch refusal { return refuse(explain(refusal, name)) }
-  explained = products_to_explain(sheet, options) catch UnknownProduct(unknown) {
+  named = products_named(sheet, options.why) catch UnknownProduct(unknown) {
     return refuse("prices: --why: there's no product named {unknown.name}")
   }
 
-  print_outcome(sheet, explained, if options.every_push { :every_push } else { :ends_of_loops })
+  if options.all_conflicts {
+    print_survey(sheet, named, options)
+  } else {
+    print_outcome(sheet, named, options)
+  }
+}
+
+fn Options.detail(self) -> Detail {
+  if @every_push { :every_push } else { :ends_of_loops }
 }
 
 data UnknownProduct { name: Text }
 
-fn products_to_explain(sheet: Sheet, options: Options) -> List<Size> {
-  if options.list { return [] }
-  if options.why.is_empty() {
-    return List.filled_by(sheet.products.size, product => Size(product))
-  }
-
-  options.why.map(name => {
+fn products_named(sheet: Sheet, names: [Text]) -> List<Size> {
+  names.map(name => {
     sheet.products.find_where(product => product.name == name) else fail UnknownProduct { name }
   })
 }
 
-fn print_outcome(sheet: Sheet, explained: [Size], detail: Detail) -> Exit {
-  outcome = solver.settle(sheet, detail)
+fn print_outcome(sheet: Sheet, named: [Size], options: Options) -> Exit {
+  outcome = solver.settle(sheet, options.detail())
   if outcome.conflict is some(conflict) {
     print(report.conflict(sheet, outcome.climb, conflict))
     return :conflict
   }
 
-  print(report.price_list(sheet, outcome.climb.prices))
-  for product in explained { print("\n" + report.reasons(sheet, outcome.climb, product)) }
+  products = List.filled_by(sheet.products.size, product => Size(product))
+  print(report.price_list(sheet, outcome.climb.prices, products))
+  if not options.list {
+    for product in if named.is_empty() { products } else { named } {
+      print("\n" + report.reasons(sheet, outcome.climb, product))
+    }
+  }
+
   :settled
+}
+
+fn print_survey(sheet: Sheet, named: [Size], options: Options) -> Exit {
+  found = survey.of(sheet, options.detail())
+  print(report.summary(sheet, found))
+  if not options.list {
+    for conflict in found.broken {
+      print("\n" + report.surveyed_conflict(sheet, found, conflict))
+    }
+
+    for product in if named.is_empty() { found.cleared() } else { named } {
+      print("\n" + report.surveyed_reasons(sheet, found, product))
+    }
+  }
+
+  if found.broken.is_empty() { :settled } else { :conflict }
 }
 
 fn print(lines: Str) { Console.print(lines.trim_suffix("\n")) }

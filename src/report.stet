@@ -4,34 +4,90 @@ import ./history { Link }
 import ./money { Cents }
 import ./sheet { Rule, Sheet }
 import ./solver { Climb, Conflict }
+import ./survey { Survey }
 
 type Row = List<Text>
 
-pub fn price_list(sheet: Sheet, prices: [Cents]) -> Text {
-  var rows = List<Row>()
-  for at, product in sheet.products { rows.push([product.name, money.format(prices[at])]) }
+pub fn price_list(sheet: Sheet, prices: [Cents], products: [Size]) -> Text {
+  rows: List<Row> = products.map(at => [sheet.products[at].name, money.format(prices[at])])
   unicode.format_table(rows, [:left, :right])
 }
 
-pub fn reasons(sheet: Sheet, climb: Climb, product: Size) -> Text {
-  "Why {sheet.products[product].name} is {money.format(climb.prices[product])}:\n"
+pub fn reasons(sheet: Sheet, climb: Climb, product: Size, verb: Str = "is") -> Text {
+  "Why {sheet.products[product].name} {verb} {money.format(climb.prices[product])}:\n"
     + chain_table(climb.chain_behind(product).map(link => link_row(sheet, link)))
 }
 
 pub fn conflict(sheet: Sheet, climb: Climb, conflict: Conflict) -> Text {
-  rule = sheet.rules[conflict.rule()]
-  var rows = climb.chain_into(rule).map(link => link_row(sheet, link))
-  ceiling = match conflict {
-    :over_ceiling(_) => cite(rule)
-    :off_ladder(_, product, need) => {
+  "No prices meet every rule. This ceiling breaks:\n  {ceiling(sheet, conflict)}\n\n"
+    + "The chain that broke it:\n{chain_to(sheet, climb, conflict)}"
+}
+
+// All that --all-conflicts prints above its chains. With no conflict, that's just the list.
+pub fn summary(sheet: Sheet, survey: Survey) -> Text {
+  broken = survey.broken.map(conflict => "  {ceiling(sheet, conflict)}\n")
+  unchecked = survey.unchecked.map(rule => "  {cite(sheet.rules[rule])}\n")
+  blocks = [
+    ("", price_list(sheet, survey.needs.climb.prices, survey.cleared())),
+    ("Held back, with the prices that they need:\n", held_list(sheet, survey)),
+    ("Broken ceilings:\n", broken.join("")),
+    ("Unchecked ceilings:\n", unchecked.join("")),
+  ]
+
+  blocks
+    .filter(((_, body)) => not body.is_empty())
+    .map(((heading, body)) => heading + body)
+    .join("\n")
+}
+
+fn held_list(sheet: Sheet, survey: Survey) -> Text {
+  var rows = List<Row>()
+  for at, product in sheet.products {
+    if not survey.is_held[at] { continue }
+    need = if survey.needs.has_no_price[at] {
+      "no price"
+    } else {
+      money.format(survey.needs.climb.prices[at])
+    }
+
+    rows.push(["", product.name, need])
+  }
+
+  unicode.format_table(rows, [:left, :left, :right])
+}
+
+pub fn surveyed_conflict(sheet: Sheet, survey: Survey, conflict: Conflict) -> Text {
+  harm = match conflict {
+    :over_ceiling(rule) => "broke line {sheet.rules[rule].line}"
+    :off_ladder(_, product, _) => "took {sheet.products[product].name} off its ladder"
+  }
+
+  "The chain that {harm}:\n{chain_to(sheet, survey.needs.climb, conflict)}"
+}
+
+pub fn surveyed_reasons(sheet: Sheet, survey: Survey, product: Size) -> Text {
+  if survey.needs.has_no_price[product] { return "{sheet.products[product].name} has no price.\n" }
+  reasons(sheet, survey.needs.climb, product, if survey.is_held[product] { "needs" } else { "is" })
+}
+
+fn ceiling(sheet: Sheet, conflict: Conflict) -> Text {
+  match conflict {
+    :over_ceiling(rule) => cite(sheet.rules[rule])
+    :off_ladder(_, product, _) => {
       (name, ladder) = (sheet.products[product].name, sheet.products[product].ladder)
-      rows.push(row(name, "needs", need, cite(rule)))
       "{name} is on ladder {ladder.name}, which stops at {money.format(ladder.highest())}"
     }
   }
+}
 
-  "No prices meet every rule. This ceiling breaks:\n  {ceiling}\n\n"
-    + "The chain that broke it:\n{chain_table(rows)}"
+fn chain_to(sheet: Sheet, climb: Climb, conflict: Conflict) -> Text {
+  rule = sheet.rules[conflict.rule()]
+  var rows = climb.chain_into(rule).map(link => link_row(sheet, link))
+  if conflict is :off_ladder(_, product, need) {
+    rows.push(row(sheet.products[product].name, "needs", need, cite(rule)))
+  }
+
+  chain_table(rows)
 }
 
 fn link_row(sheet: Sheet, link: Link) -> Row {

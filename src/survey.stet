@@ -37,6 +37,10 @@ pub fn of(sheet: Sheet, detail: Detail) -> Survey {
   Survey { needs: found, broken, unchecked, is_held: with_families(sheet, is_troubled) }
 }
 
+pub fn Survey.cleared(self) -> List<Size> {
+  List.filled_by(@is_held.size, product => Size(product)).filter(product => not @is_held[product])
+}
+
 // A rule that pushes is only listed for a broken ladder, whose line names the product it pushes.
 fn place_of(sheet: Sheet, at: Size) -> (Size, Str, Int) {
   rule = sheet.rules[at]
