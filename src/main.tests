@@ -1,6 +1,7 @@
 // These tests run the real main on a simulated machine.
 import random
 import server/scenarios { CommandResult, run_command, write_file }
+import ./auditor
 import ./model
 import ./quantities
 import ./reader
@@ -324,9 +325,9 @@ test "damaged input is priced or refused" (position: u16, new_byte: u8?) with sc
   })
 }
 
-fn run_file(file: model.File) -> CommandResult {
-  options = file.changes.map(change => " --set {change}").join("")
-  run_command("-{options}", input: file.lines().join("\n"))
+fn run_file(file: model.File, options: Str = "") -> CommandResult {
+  changes = file.changes.map(change => " --set {change}").join("")
+  run_command("-{changes} {options}", input: file.lines().join("\n"))
 }
 
 // The file is one of the values that are compared, so that a failure shows it.
@@ -403,12 +404,13 @@ test "neither comments nor the way that lines end change the answer" (seed: u64)
 type Letter = a | b | c | d | e
 data Ranking { higher: Letter, lower: Letter } where higher != lower
 
-fn check_orders(rules: [Text], seed: u64) {
+fn check_orders(rules: [Text], seed: u64, options: Str = "") {
   start = "ladder shelf = 0.09 to 9.99 ending 9\nproduct a, b, c, d, e on shelf\n"
-  expected = without_line_numbers(run_command("-", input: start + rules.join("\n")))
+  expected = without_line_numbers(run_command("- {options}", input: start + rules.join("\n")))
   var shuffled = rules.reversed(), rng = random.new(seed)
   for _ in 0..3 {
-    expect without_line_numbers(run_command("-", input: start + shuffled.join("\n"))) == expected
+    expect without_line_numbers(run_command("- {options}", input: start + shuffled.join("\n")))
+      == expected
     rng.shuffle(edit shuffled)
   }
 }
@@ -841,5 +843,60 @@ test "--all-conflicts skips the middle of a loop, but not with --every-push" wit
     expect short.ends_with("  a  needs      100.01  line 3: a > b\n")
     whole = run_command("- --all-conflicts --every-push", input: runaway).stdout
     expect whole.count("rises to") == 10_000 and not whole.contains("climbs")
+  })
+}
+
+fn survey_file(file: model.File) -> CommandResult {
+  whys = List.filled_by(file.ladders.size, product => " --why {model.name_of(product)}")
+  run_file(file, "--all-conflicts{whys.join("")}")
+}
+
+test "--all-conflicts prints just what the model says" (seed: u64) with scenarios {
+  with_tool(() => {
+    file = auditor.troubled_file(seed)
+    result = survey_file(file)
+    auditor.check(file, result.stdout, result.exit_code)
+  })
+}
+
+test "--all-conflicts only changes what's printed for a conflict" (seed: u64) with scenarios {
+  with_tool(() => {
+    for file in [model.random_file(seed), auditor.troubled_file(seed)] {
+      (first, all) = (run_file(file), run_file(file, "--all-conflicts"))
+      expect (file.lines(), all.exit_code) == (file.lines(), first.exit_code)
+      if first.exit_code != 1 { expect all == first }
+    }
+  })
+}
+
+test "reordering changes only the line numbers of --all-conflicts" (seed: u64) with scenarios {
+  with_tool(() => {
+    file = auditor.troubled_file(seed)
+    var shuffled = copy file, rng = random.new(seed)
+    rng.shuffle(edit shuffled.rules)
+    expect (file.lines(), without_line_numbers(survey_file(file)))
+      == (file.lines(), without_line_numbers(survey_file(shuffled)))
+  })
+}
+
+test "troubled files have each kind of trouble often enough" with scenarios {
+  with_tool(() => {
+    results = List.filled_by(100, seed => survey_file(auditor.troubled_file(u64(seed))))
+    for words in ["broke line", "off its ladder", "Unchecked", "Why p0 is", "Why p0 needs"] {
+      count = results.count(result => result.exit_code == 1 and result.stdout.contains(words))
+      expect (words, count >= 10) == (words, true)
+    }
+  })
+}
+
+test "nor does order decide which product of a loop runs out" (
+  rankings: List<Ranking>,
+  too_dear: Set<Letter>,
+  seed: u64,
+) with scenarios {
+  with_tool(() => {
+    gaps = rankings.first_items(8).map(rule => "{rule.higher.name} >= {rule.lower.name} + 1")
+    check_orders(gaps, seed, "--all-conflicts")
+    check_orders(gaps + too_dear.map(letter => "{letter.name} >= 20"), seed, "--all-conflicts")
   })
 }

@@ -19,7 +19,7 @@ pub fn check_chains(file: File, output: Str) {
   }
 }
 
-fn check_conflict(file: File, ceiling: Str, rows: [Str]) {
+pub fn check_conflict(file: File, ceiling: Str, rows: [Str]) {
   if ceiling.starts_with("line ") {
     rule = cited_rule(file, ceiling)
     prices = follow(file, rows).inputs_of(rule, none)
@@ -38,6 +38,8 @@ fn check_conflict(file: File, ceiling: Str, rows: [Str]) {
   expect ceiling == "{name} is on ladder {ladder.name}, which stops at {dollars(top)}"
   expect cents(need) > top
 }
+
+pub fn prices_after(file: File, rows: [Str]) -> List<Int?> { follow(file, rows).shown }
 
 fn follow(file: File, rows: [Str]) -> Reader {
   var reader = Reader { file, shown: List<Int?>.filled(file.ladders.size, none) }
