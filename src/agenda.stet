@@ -6,21 +6,15 @@
 import graph
 import ./sheet { Sheet }
 
-data Entry { stage: Int, turn: Int, rule: Size }
-
-fn goes_first(a: Entry, b: Entry) -> Bool { (a.stage, a.turn) < (b.stage, b.turn) }
-
 pub type Agenda {
   stages: List<Int>,
   pub readonly readers: List<List<Size>>,  // For each product, the rules that have it as an input.
   pub readonly is_due: List<Bool>,
-  queue: Heap<Entry>,
-  turns: Int = 0,
+  queue: Deque<Size> = Deque(),  // The rules of the stage that's being settled.
+  waiting: List<Size>,           // Those of later stages, with the next one last.
 }
   claim every rule, is_due in @is_due {
-    if is_due {
-      any entry in @queue.items() { entry.rule == rule }
-    }
+    if is_due { @queue.items().has(rule) or @waiting.has(rule) }
   }
 
 // Every rule is listed as a reader of each of its inputs.
@@ -35,31 +29,25 @@ spec fn lists(readers: [List<Size>], sheet: Sheet, rule: Int) -> Bool {
   }
 }
 
-pub spec fn Agenda.size(self) -> Int { @queue.size }
+pub spec fn Agenda.size(self) -> Int { @queue.size + @waiting.size }
 
 // Every rule starts out due.
 pub fn Agenda.new(sheet: Sheet) -> Agenda {
   claim result.covers(sheet)
   claim every is_due in result.is_due { is_due }
 
-  var agenda = Agenda {
-    stages: stages(sheet),
-    readers: List.filled(sheet.products.size, List<Size>()),
-    is_due: List.filled(sheet.rules.size, false),
-    queue: Heap(),
-  }
-
   order = turn_order(sheet)
+  var readers = List.filled(sheet.products.size, List<Size>())
   for turn, rule in order {
-    invariant every done in order[..turn] {
-      agenda.is_due[done] and lists(agenda.readers, sheet, done)
-    }
+    invariant every done in order[..turn] { lists(readers, sheet, done) }
 
-    list_reader(edit agenda.readers, sheet, rule)
-    agenda.add(rule)
+    list_reader(edit readers, sheet, rule)
   }
 
-  agenda
+  stages = stages_of(sheet)
+  var waiting = order.reversed()
+  waiting.sort_by_int(rule => -stages[rule])
+  Agenda { stages, readers, is_due: List.filled(sheet.rules.size, true), waiting }
 }
 
 fn list_reader(edit readers: [List<Size>], sheet: Sheet, rule: Size) {
@@ -84,10 +72,10 @@ pub fn Agenda.add_readers(edit self, product: Size) {
 fn Agenda.add(edit self, rule: Size) {
   claim @readers == old @readers and @is_due == (old @is_due).with_item_at(rule, true)
 
+  // No rule of an earlier stage reads this stage's products, and those of later ones are still due.
   if @is_due[rule] { return }
   @is_due[rule] = true
-  @queue.push(Entry { stage: @stages[rule], turn: @turns, rule }, goes_first)
-  @turns += 1
+  @queue.push_back(rule)
 }
 
 pub fn Agenda.next(edit self) -> Size? {
@@ -97,9 +85,18 @@ pub fn Agenda.next(edit self) -> Size? {
     none => @is_due == old @is_due and not @is_due.has(true)
   }
 
-  entry = try @queue.pop(goes_first)
-  @is_due[entry.rule] = false
-  entry.rule
+  if @queue.is_empty() { @start_stage() }
+  rule = try @queue.pop_front()
+  @is_due[rule] = false
+  rule
+}
+
+fn Agenda.start_stage(edit self) {
+  stage = @stages[@waiting.last() else return]
+  while @waiting.last() is some(rule) and @stages[rule] == stage {
+    @queue.push_back(rule)
+    _ = @waiting.pop()
+  }
 }
 
 // Rules take their turns in the order of their text, so that where they stand in the file
@@ -115,7 +112,7 @@ fn turn_order(sheet: Sheet) -> List<Size> {
 
 // Products that push each other share a stage, which comes after those of their other inputs. A
 // rule has the latest stage of the products that it names.
-fn stages(sheet: Sheet) -> List<Int> {
+fn stages_of(sheet: Sheet) -> List<Int> {
   var pushed_by = List.filled(sheet.products.size, List<Int>())
   for rule in sheet.rules {
     target = rule.constraint.target else continue

@@ -101,7 +101,7 @@ pub fn Climb.new(sheet: Sheet, detail: Detail, room: Int) -> Climb {
 
 // Pushes the rule's product as far as the rule needs, and makes the rules that read it due. If the
 // rule can't be met, nothing changes.
-pub fn Climb.enforce(edit self, sheet: Sheet, rule: Size, edit agenda: Agenda) -> Conflict? {
+pub inline fn Climb.enforce(edit self, sheet: Sheet, rule: Size, edit agenda: Agenda) -> Conflict? {
   constraint = sheet.rules[rule].constraint
   match constraint.check(@prices) {
     :met => {}
