@@ -40,6 +40,8 @@ fn Run.lowest_from(self, need: Cents) -> Cents? {
   }
 
   if need <= @first { return @first }
+  if need > @limit { return none }
+  if @step == 1 { return need }  // Loops climb longest on these, and dividing is slow.
   steps = (need - @first).ceil_div(@step)
   if steps > (@limit - @first) / @step { return none }
   @first + steps * @step
