@@ -4,20 +4,43 @@ import graph { Graph }
 import ./agenda { Agenda }
 import ./history { Detail, usual_room }
 import ./money { Cents }
-import ./sheet { Sheet }
+import ./sheet { Rule, Sheet }
 import ./solver { Climb, Conflict }
 
 pub data Needs {
   climb: Climb,  // A product with no price is left where it stood when it lost it.
   has_no_price: List<Bool>,
   broken_ladders: Map<Size, Conflict>,  // By the product that ran out.
+  retraced: Climb? = none,              // The climb again, of just the products that have a price.
 }
 
 pub fn find(sheet: Sheet, detail: Detail, room: Int = usual_room) -> Needs {
+  found = find_without(List.filled(sheet.products.size, false), sheet, detail, room)
+  if found.broken_ladders.is_empty() { return found }
+
+  // Loops that run away can fill the history, which mustn't cost other products their chains.
+  retraced = find_without(found.has_no_price, sheet, detail, room).climb
+  Needs { ..found, retraced }
+}
+
+pub fn Needs.can_check(self, rule: Rule) -> Bool {
+  rule.constraint.inputs.all(input => not @has_no_price[input.product])
+}
+
+// The climb that has the fullest chains for the products that have a price.
+pub fn Needs.priced_climb(self) -> read Climb { @retraced else @climb }
+
+// The one that has the fullest chain behind this rule's inputs.
+pub fn Needs.climb_into(self, rule: Rule) -> read Climb {
+  if @can_check(rule) { @priced_climb() } else { @climb }
+}
+
+// The products that are left out count as having no price from the start.
+fn find_without(is_left_out: [Bool], sheet: Sheet, detail: Detail, room: Int) -> Needs {
   pushes = Graph.from_edges(sheet.products.size, sheet.pushes())
     else panic("a rule only names the sheet's products")
   var climb = Climb.new(sheet, detail, room), agenda = Agenda.new(sheet)
-  var has_no_price = List.filled(sheet.products.size, false), broken_ladders = Map<Size, Conflict>()
+  var has_no_price = copy is_left_out, broken_ladders = Map<Size, Conflict>()
   while agenda.next() is some(rule) {
     target = sheet.rules[rule].constraint.target else continue
     if has_no_price[target.product] { continue }

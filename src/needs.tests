@@ -50,9 +50,13 @@ test "products need what an exhaustive search says" (all: Sample, count: samples
 }
 
 // The rules start on line 3.
-fn broken_ladders(rules: [Text]) -> List<Text> {
+fn sheet_of(rules: [Text]) -> Sheet {
   start = "ladder shelf = 0.49 to 4.99 ending 9\nproduct a, b, c, d on shelf\n"
-  sheet = loader.load(start + rules.join("\n")) catch _ { panic("the file is refused") }
+  loader.load(start + rules.join("\n")) catch _ { panic("the file is refused") }
+}
+
+fn broken_ladders(rules: [Text]) -> List<Text> {
+  sheet = sheet_of(rules)
   find(sheet, :ends_of_loops).broken_ladders
     .map((_, conflict) => {
       :off_ladder(rule, product, need) = conflict else panic("only ladders are listed")
@@ -81,4 +85,14 @@ test "outside a loop, the rule that asks most is cited, and then the first by te
 
   // What pushes it is in a loop, but it isn't.
   expect broken_ladders(["b = c", "a >= b + 5", "a >= c + 6"]) == ["a needs 649 by line 5"]
+}
+
+test "a loop that runs away takes no room from the chains of other products" {
+  settling: List<Text> = ["c >= 1.00", "d >= c + 0.20", "c >= d * 95%"]
+  sheet = sheet_of(settling + ["d <= 1.00", "a > b", "b > a"])
+  alone = solver.settle(sheet_of(settling), :ends_of_loops).climb
+  needs = find(sheet, :ends_of_loops, room: 100)
+  expect needs.climb.chain_behind(3) != alone.chain_behind(3)  // The room did run out.
+  expect needs.priced_climb().chain_behind(3) == alone.chain_behind(3)
+  expect needs.climb_into(sheet.rules[3]).chain_into(sheet.rules[3]) == alone.chain_behind(3)
 }

@@ -62,12 +62,14 @@ pub fn surveyed_conflict(sheet: Sheet, survey: Survey, conflict: Conflict) -> Te
     :off_ladder(_, product, _) => "took {sheet.products[product].name} off its ladder"
   }
 
-  "The chain that {harm}:\n{chain_to(sheet, survey.needs.climb, conflict)}"
+  climb = survey.needs.climb_into(sheet.rules[conflict.rule()])
+  "The chain that {harm}:\n{chain_to(sheet, climb, conflict)}"
 }
 
 pub fn surveyed_reasons(sheet: Sheet, survey: Survey, product: Size) -> Text {
   if survey.needs.has_no_price[product] { return "{sheet.products[product].name} has no price.\n" }
-  reasons(sheet, survey.needs.climb, product, if survey.is_held[product] { "needs" } else { "is" })
+  verb = if survey.is_held[product] { "needs" } else { "is" }
+  reasons(sheet, survey.needs.priced_climb(), product, verb)
 }
 
 fn ceiling(sheet: Sheet, conflict: Conflict) -> Text {

@@ -21,7 +21,7 @@ pub fn of(sheet: Sheet, detail: Detail) -> Survey {
   for at, rule in sheet.rules {
     constraint = rule.constraint
     if constraint.target is not none { continue }
-    if constraint.inputs.any(input => found.has_no_price[input.product]) {
+    if not found.can_check(rule) {
       unchecked.push(at)
     } else if constraint.check(found.climb.prices) is :over_ceiling {
       broken.push(:over_ceiling(at))

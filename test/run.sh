@@ -70,6 +70,21 @@ expect_line 'which stops at 100000\.00$'
 expect_line '^  b  starts at +0\.00 '
 expect_line '^  b  climbs to +99999\.92 +\.\.\. by 4,999,996 more pushes'
 
+# That loop doesn't cost a cleared product the start of its own long chain.
+cat > settling <<END
+ladder shelf = 0.09 to 9.99 ending 9
+product own, brand on shelf
+margin own >= 30% over 1.40
+brand >= own + 0.30
+own >= brand * 95%
+END
+run 0 settling --why own
+sed -n '/^Why/,$ s/line [0-9]*:/line:/p' out > alone
+cat loop settling > both
+run 1 both --all-conflicts --why own
+sed -n '/^Why/,$ s/line [0-9]*:/line:/p' out | cmp - alone
+expect_line 'margin own'
+
 # Output that's lost doesn't pass for a settled list.
 if [ -w /dev/full ] && "$PROGRAM" store --list > /dev/full 2> err; then
   echo "a full disk went unreported"
