@@ -40,6 +40,27 @@ sort -r rules | cat products - > store
 run 0 store
 sed 's/line [0-9]*:/line:/' out | cmp - forward
 
+# The same store with 15,000 conflicts: ceilings, ladders, and loops that run away.
+awk 'BEGIN {
+  for (i = 0; i < 25000; i += 5) {
+    print "brand" i " <= 0.29"
+    print "pack" (i + 1) " >= 200\npack" (i + 1) " + own" (i + 2) " <= 5"
+    print "own" (i + 3) " >= brand" (i + 3)
+  }
+}' > troubles
+cat products rules troubles > troubled
+run 1 troubled --all-conflicts
+expect_line '^brand59 +1\.49$'
+[ "$(grep -c '^The chain that broke line' out)" = 5000 ]
+[ "$(grep -c '^The chain that took' out)" = 10000 ]
+[ "$(grep -c '^  line .* <= 5$' out)" = 5000 ]
+[ "$(grep -c 'no price$' out)" = 35000 ]  # A pack takes its family of 4 with it, and a loop has 3.
+[ "$(grep -c '^Why .* is' out)" = 20000 ]
+sed 's/line [0-9]*:/line:/' out > forward
+sort -r rules troubles | cat products - > troubled
+run 1 troubled --all-conflicts
+sed 's/line [0-9]*:/line:/' out | cmp - forward
+
 # One chain that's 100,000 pushes long.
 awk 'BEGIN {
   print "ladder cents = 0.00 to 1000.00 by 0.01\nproduct p0 on cents"
