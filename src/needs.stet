@@ -1,8 +1,8 @@
 // What each product needs: its lowest price under the rules that push, with ceilings set aside.
 // Where `solver.settle` stops at the top of a ladder, this carries on with the rest of the store.
-import graph { Graph }
 import ./agenda { Agenda }
 import ./history { Detail, usual_room }
+import ./links { Links }
 import ./money { Cents }
 import ./sheet { Rule, Sheet }
 import ./solver { Climb, Conflict }
@@ -37,8 +37,7 @@ pub fn Needs.climb_into(self, rule: Rule) -> read Climb {
 
 // The products that are left out count as having no price from the start.
 fn find_without(is_left_out: [Bool], sheet: Sheet, detail: Detail, room: Int) -> Needs {
-  pushes = Graph.from_edges(sheet.products.size, sheet.pushes())
-    else panic("a rule only names the sheet's products")
+  pushes = Links.new(sheet.products.size, sheet.pushes())
   var climb = Climb.new(sheet, detail, room), agenda = Agenda.new(sheet)
   var has_no_price = copy is_left_out, broken_ladders = Map<Size, Conflict>()
   while agenda.next() is some(rule) {
@@ -49,10 +48,10 @@ fn find_without(is_left_out: [Bool], sheet: Sheet, detail: Detail, room: Int) ->
     // The agenda settles all that pushes a loop before it starts on the loop, so the trouble starts
     // here. The rest of the loop and all that it pushes lose their prices before they can run out.
     broken_ladders[target.product] = conflict
-    _ = pushes.mark_reached(edit has_no_price, [target.product], (_, _) => true)
+    pushes.spread(edit has_no_price, target.product)
   }
 
-  cite_what_asks_most(edit broken_ladders, sheet, climb.prices, pushes.cycles())
+  cite_what_asks_most(edit broken_ladders, sheet, climb.prices, pushes.loops())
   Needs { climb, has_no_price, broken_ladders }
 }
 

@@ -1,7 +1,7 @@
 // Judges every ceiling at the prices that the products need, and holds back the families that are
 // in trouble.
-import graph { Graph }
 import ./history { Detail }
+import ./links { Links }
 import ./needs { Needs }
 import ./sheet { Sheet }
 import ./solver { Conflict }
@@ -53,7 +53,11 @@ fn place_of(sheet: Sheet, at: Size) -> (Size, Str, Int) {
 // These products, and all that are joined to them by rules that push, in either direction.
 fn with_families(sheet: Sheet, is_chosen: [Bool]) -> List<Bool> {
   pushes = sheet.pushes()
-  joins = Graph.from_edges(sheet.products.size, pushes + pushes.map(((from, to)) => (to, from)))
-    else panic("a rule only names the sheet's products")
-  joins.descendants(is_chosen)
+  joins = Links.new(sheet.products.size, pushes + pushes.map(((from, to)) => (to, from)))
+  var is_joined = List.filled(sheet.products.size, false)
+  for product in 0..is_chosen.size {
+    if is_chosen[product] { joins.spread(edit is_joined, product) }
+  }
+
+  is_joined
 }
