@@ -1,8 +1,11 @@
 // What each product needs: its lowest price under the rules that push, with ceilings set aside.
 // Where `solver.settle` stops at the top of a ladder, this carries on with the rest of the store.
+part proofs/needs
+
 import ./agenda { Agenda }
+import ./constraint { Constraint, never_pushes_down }
 import ./history { Detail, usual_room }
-import ./links { Links }
+import ./links { Links, is_closed, is_marked, is_within }
 import ./money { Cents }
 import ./sheet { Rule, Sheet }
 import ./solver { Climb, Conflict }
@@ -14,16 +17,95 @@ pub data Needs {
   retraced: Climb? = none,              // The climb again, of just the products that have a price.
 }
 
+// A list in which some products may have no price. What `prices` has for those means nothing.
+pub spec data Partial { prices: List<Cents>, has_no_price: List<Bool> }
+
+pub spec fn Needs.list(self) -> Partial {
+  Partial { prices: @climb.prices, has_no_price: @has_no_price }
+}
+
+pub spec fn Partial.has_price(self, product: Int) -> Bool { not is_marked(@has_no_price, product) }
+
+pub spec fn Partial.has_inputs(self, rule: Rule) -> Bool {
+  every input in rule.constraint.inputs { @has_price(input.product) }
+}
+
+// A rule that pushes a product with a price reads only products with prices, and is met.
+pub spec fn Partial.meets_pushes(self, sheet: Sheet) -> Bool {
+  sheet.permits(@prices) and @has_no_price.size == @prices.size and every rule in sheet.rules {
+    if rule.constraint.target is some(target) and @has_price(target.product) {
+      @has_inputs(rule) and rule.constraint.holds(@prices)
+    }
+  }
+}
+
+// Whatever the other list has a price for, this one has a price that's no higher.
+pub spec fn Partial.is_at_most(self, other: Partial) -> Bool {
+  is_within(@has_no_price, other.has_no_price)
+    and @prices.size == other.prices.size
+    and every at in 0..@prices.size { not other.has_price(at) or @prices[at] <= other.prices[at] }
+}
+
+pub spec fn Needs.names_ladders(self, sheet: Sheet) -> Bool {
+  every product, conflict in @broken_ladders {
+    not @list().has_price(product) and ran_out(product, conflict, sheet, @climb.prices)
+  }
+}
+
+// The rule that's cited asks at least `need` of this product, and its ladder stops short of that.
+pub spec fn ran_out(product: Size, conflict: Conflict, sheet: Sheet, prices: [Cents]) -> Bool {
+  :off_ladder(rule, named, need) = conflict else return false
+  if named != product or product >= sheet.products.size or rule >= sheet.rules.size { return false }
+  constraint = sheet.rules[rule].constraint
+  constraint.target is some(target)
+    and target.product == product
+    and (need - 1) * target.weight < constraint.exact_demand(prices)
+    and every price: Int {
+      not sheet.products[product].ladder.permits(price) or price < need
+    }
+}
+
 pub fn find(sheet: Sheet, detail: Detail, room: Int = usual_room) -> Needs {
+  claim result.list().meets_pushes(sheet)
+
+  // No product needs less, and one only has no price if no list could give it one.
+  claim every other: Partial {
+    if other.meets_pushes(sheet) { result.list().is_at_most(other) }
+  }
+
+  // If a product has no price then some ladder is named, and each that's named is really too short.
+  claim result.names_ladders(sheet)
+  claim if result.broken_ladders.is_empty() { not result.has_no_price.has(true) }
+
+  // The chains are made of pushes that the rules called for, and lead to the same prices.
+  claim result.climb.follows(sheet, detail) and result.priced_climb().follows(sheet, detail)
+  claim every product, price in result.climb.prices {
+    result.has_no_price[product] or result.priced_climb().prices[product] == price
+  }
+
+  claim terminates
+
   found = find_without(List.filled(sheet.products.size, false), sheet, detail, room)
   if found.broken_ladders.is_empty() { return found }
 
   // Loops that run away can fill the history, which mustn't cost other products their chains.
-  retraced = find_without(found.has_no_price, sheet, detail, room).climb
-  Needs { ..found, retraced }
+  again = find_without(found.has_no_price, sheet, detail, room)
+  prove again.list().is_at_most(found.list()) and found.list().is_at_most(again.list())
+  Needs { ..found, retraced: again.climb }
+}
+
+// Reordering the rules, or repeating some, changes nothing that a product needs.
+pub proof fn rule_order_is_ignored(a: Sheet, b: Sheet, detail: Detail) {
+  require a.products == b.products, solver.has_rules_of(a, b), solver.has_rules_of(b, a)
+
+  claim if find(a, detail) returns first and find(b, detail) returns second {
+    first.list().is_at_most(second.list()) and second.list().is_at_most(first.list())
+  }
 }
 
 pub fn Needs.can_check(self, rule: Rule) -> Bool {
+  claim result == @list().has_inputs(rule)
+
   rule.constraint.inputs.all(input => not @has_no_price[input.product])
 }
 
@@ -37,13 +119,70 @@ pub fn Needs.climb_into(self, rule: Rule) -> read Climb {
 
 // The products that are left out count as having no price from the start.
 fn find_without(is_left_out: [Bool], sheet: Sheet, detail: Detail, room: Int) -> Needs {
+  proved require is_left_out.size == sheet.products.size, passes_on(is_left_out, sheet)
+
+  claim result.list().meets_pushes(sheet) and result.climb.follows(sheet, detail)
+  claim every other: Partial {
+    if other.meets_pushes(sheet) and is_within(is_left_out, other.has_no_price) {
+      result.list().is_at_most(other)
+    }
+  }
+
+  claim result.names_ladders(sheet) and result.retraced is none
+  claim if result.broken_ladders.is_empty() { result.has_no_price == is_left_out }
+  claim terminates
+
   pushes = Links.new(sheet.products.size, sheet.pushes())
   var climb = Climb.new(sheet, detail, room), agenda = Agenda.new(sheet)
   var has_no_price = copy is_left_out, broken_ladders = Map<Size, Conflict>()
+  prove every marks: List<Bool> { is_closed(marks, pushes.pairs) == passes_on(marks, sheet) }
   while agenda.next() is some(rule) {
+    invariant climb.follows(sheet, detail) and agenda.covers(sheet)
+    invariant has_no_price.size == sheet.products.size and passes_on(has_no_price, sheet)
+    invariant every product, conflict in broken_ladders {
+      is_marked(has_no_price, product) and ran_out(product, conflict, sheet, climb.prices)
+    }
+
+    invariant if broken_ladders.is_empty() { has_no_price == is_left_out }
+
+    // A rule that isn't due is met, unless it's set aside.
+    invariant every at, each in sheet.rules {
+      if each.constraint.target is some(target) {
+        agenda.is_due[at] or has_no_price[target.product] or each.constraint.holds(climb.prices)
+      }
+    }
+
+    // No push overshoots, and no product loses a price that it could have had.
+    invariant every other: Partial {
+      if other.meets_pushes(sheet) and is_within(is_left_out, other.has_no_price) {
+        Partial { prices: climb.prices, has_no_price }.is_at_most(other)
+      }
+    }
+
+    decreases (climb.headroom(), agenda.size())
+
     target = sheet.rules[rule].constraint.target else continue
     if has_no_price[target.product] { continue }
-    conflict = climb.enforce(sheet, rule, edit agenda) else continue
+    prove every other: Partial {
+      if other.meets_pushes(sheet)
+          and is_within(is_left_out, other.has_no_price)
+          and other.has_price(target.product) {
+        sheet.rules[rule].constraint.exact_demand(climb.prices)
+          <= sheet.rules[rule].constraint.exact_demand(other.prices)
+      }
+    } by {
+      asks_no_less(sheet.rules[rule].constraint, climb.prices, other.prices)
+    }
+
+    spec before = climb.prices
+    failure = climb.enforce(sheet, rule, edit agenda)
+    prove every product, conflict in broken_ladders {
+      ran_out(product, conflict, sheet, climb.prices)
+    } by {
+      never_pushes_down(sheet.rules[conflict.rule()].constraint, before, climb.prices)
+    }
+
+    conflict = failure else continue
 
     // The agenda settles all that pushes a loop before it starts on the loop, so the trouble starts
     // here. The rest of the loop and all that it pushes lose their prices before they can run out.
@@ -63,6 +202,15 @@ fn cite_what_asks_most(
   prices: [Cents],
   loops: [Int?],
 ) {
+  proved require every product, conflict in broken_ladders {
+    ran_out(product, conflict, sheet, prices)
+  }
+
+  claim broken_ladders.is_empty() == (old broken_ladders).is_empty()
+  claim every product, conflict in broken_ladders {
+    (old broken_ladders).has(product) and ran_out(product, conflict, sheet, prices)
+  }
+
   for at, rule in sheet.rules {
     :needs(product, need) = rule.constraint.check(prices) else continue
     some(:off_ladder(cited, _, most)) = broken_ladders.get(product) else continue

@@ -29,8 +29,24 @@ pub spec fn Sheet.accepts_without_ceilings(self, prices: [Cents]) -> Bool {
   }
 }
 
+pub spec fn Rule.pushes(self, from: Int, to: Int) -> Bool {
+  @constraint.target is some(target)
+    and target.product == to
+    and any input in @constraint.inputs { input.product == from }
+}
+
+pub spec fn Rule.is_among(self, pushes: [(Int, Int)]) -> Bool {
+  target = @constraint.target else return true
+  every input in @constraint.inputs { pushes.has((input.product, target.product)) }
+}
+
 // A pair for each input of each rule that pushes: that input, and the product that it pushes.
 pub fn Sheet.pushes(self) -> List<(Int, Int)> {
+  claim every rule in @rules { rule.is_among(result) }
+  claim every pair in result {
+    any rule in @rules { rule.pushes(pair.0, pair.1) }
+  }
+
   var pushes = List<(Int, Int)>()
   for rule in @rules {
     target = rule.constraint.target else continue

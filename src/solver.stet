@@ -157,7 +157,7 @@ pub proof fn rule_order_is_ignored(a: Sheet, b: Sheet, detail: Detail) {
   }
 }
 
-spec fn has_rules_of(sheet: Sheet, other: Sheet) -> Bool {
+pub spec fn has_rules_of(sheet: Sheet, other: Sheet) -> Bool {
   every wanted in other.rules {
     any rule in sheet.rules { rule.constraint == wanted.constraint }
   }
