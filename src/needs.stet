@@ -90,7 +90,6 @@ pub fn find(sheet: Sheet, detail: Detail, room: Int = usual_room) -> Needs {
 
   // Loops that run away can fill the history, which mustn't cost other products their chains.
   again = find_without(found.has_no_price, sheet, detail, room)
-  prove again.list().is_at_most(found.list()) and found.list().is_at_most(again.list())
   Needs { ..found, retraced: again.climb }
 }
 

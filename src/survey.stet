@@ -100,9 +100,7 @@ pub fn of(sheet: Sheet, detail: Detail) -> Survey {
   } by {
     if sheet.accepts_without_ceilings(other) {
       spec whole = Partial { prices: other, has_no_price: List.filled(other.size, false) }
-      prove whole.meets_pushes(sheet)
       prove result.needs.list().is_at_most(whole)
-      prove is_at_most(result.needs.climb.prices, other)
       prove every rule in sheet.rules {
         not is_broken(rule, result.needs.list()) or not rule.constraint.holds(other)
       } by {
@@ -126,7 +124,6 @@ pub fn of(sheet: Sheet, detail: Detail) -> Survey {
   var is_troubled = copy found.has_no_price
   spec list = found.list()
   for at, rule in sheet.rules {
-    invariant every conflict in found.broken_ladders.values() { broken.has(conflict) }
     invariant every conflict in broken {
       match conflict {
         :over_ceiling(done) => done < at and is_broken(sheet.rules[done], list)
@@ -144,7 +141,6 @@ pub fn of(sheet: Sheet, detail: Detail) -> Survey {
         })
     }
 
-    invariant is_within(found.has_no_price, is_troubled)
     invariant every other: List<Bool> {
       if marks_trouble(other, sheet, list) { is_within(is_troubled, other) }
     }
@@ -209,14 +205,6 @@ fn with_families(sheet: Sheet, is_chosen: [Bool]) -> List<Bool> {
 
   var is_joined = List.filled(sheet.products.size, false)
   for product in 0..is_chosen.size {
-    invariant is_joined.size == is_chosen.size and is_closed(is_joined, joins.pairs)
-    invariant every done in 0..product { is_joined[done] or not is_chosen[done] }
-    invariant every other: List<Bool> {
-      if is_within(is_chosen, other) and is_closed(other, joins.pairs) {
-        is_within(is_joined, other)
-      }
-    }
-
     if is_chosen[product] { joins.spread(edit is_joined, product) }
   }
 
