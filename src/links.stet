@@ -29,6 +29,8 @@ pub fn Links.new(product_count: Size, pairs: [(Int, Int)]) -> Links {
 
 // Marks this product and all that it leads to. It only takes time for those that weren't marked.
 pub fn Links.spread(self, edit marks: [Bool], start: Size) {
+  require start < marks.size, marks.size == @graph.node_count
+
   claim is_marked(marks, start) and is_within(old marks, marks)
   claim if is_closed(old marks, @pairs) { is_closed(marks, @pairs) }
 
