@@ -3,7 +3,8 @@
 ## Open questions
 1. With `--all-conflicts`, say that `a = b`, that a product with no price pushes `b`, and that `a`'s
    own margin is also more than its ladder has. Is `a`'s ladder broken? I took it that whatever
-   pushes one product of a loop pushes them all, so it isn't named until the trouble above is mended.
+   pushes one product of a loop pushes them all, so it isn't named until the trouble above is
+   mended.
 
 ## Rules that must always hold
 1. Every price that I'm given is a whole number of cents, and is on its product's ladder.
@@ -35,8 +36,8 @@
 - With `--all-conflicts`, broken and unchecked ceilings go by the earliest declared product that the
   rule reads or the ladder's line names, then by the rule's text in code point order, and then by
   line number.
-- With `--all-conflicts`, a broken ladder's `needs` row cites the rule that asks most in whole cents,
-  and the first by text if several do. In a loop, it names the first product to run out, and cites
+- With `--all-conflicts`, a broken ladder's `needs` row cites the rule that asks most in whole
+  cents, and the first by text if several do. In a loop, the first product to run out is named, with
   the rule that it ran out on.
 - If two rules call for the same rung, the first to be checked gets the credit, which goes by their
   text and not by their place in the file.
