@@ -1,17 +1,17 @@
 # Notes
 
 ## Open questions
-1. With `--all-conflicts`, say that `a = b`, that a product with no price pushes `b`, and that `a`'s
-   own margin is also more than its ladder has. Is `a`'s ladder broken? I took it that whatever
-   pushes one product of a loop pushes them all, so it isn't named until the trouble above is
-   mended.
+1. What if today's price isn't on its product's ladder, say 1.00 where prices end in 9? The ticket
+   starts the product there, but rule 1 forbids that price and rule 10 forbids a cut. So I raise it
+   to the ladder's next price, even if no rule pushes it. If it's above the ladder's top, that's a
+   broken ladder, with exit code 1. Would you rather have such a list refused?
 
 ## Rules that must always hold
 1. Every price that I'm given is a whole number of cents, and is on its product's ladder.
 2. The prices that I'm given for the shelf meet every rule and every ceiling that reads them,
    exactly. No rounding shaves a margin. That goes for the cleared prices of `--all-conflicts` too.
 3. No product costs more than it has to: no list that meets the rules that push has a lower price
-   for it.
+   for it. With `--today`, only lists that cut no price count, here and in rule 4.
 4. I'm only told of a conflict if no list of prices could meet the rules, and it never loops forever.
 5. Reordering my rules changes nothing but the line numbers.
 6. A rule that could push a price down as another rises is refused.
@@ -21,6 +21,8 @@
    other.
 9. `--all-conflicts` hides no conflict and invents none. If no ladder breaks, lifting just the
    ceilings that it names lets the file settle at the prices shown, and lifting fewer doesn't.
+10. With `--today`, no price comes out below today's, whether it's settled, cleared or needed.
+11. The order of the lines in today's list never changes the prices or their chains.
 
 ## Other rules
 - A cap on a total is a ceiling however it's written, since it moves no price. So `a <= 5.00 - b` is
@@ -38,13 +40,18 @@
   line number.
 - With `--all-conflicts`, a broken ladder's `needs` row cites the rule that asks most in whole
   cents, and the first by text if several do. In a loop, the first product to run out is named, with
-  the rule that it ran out on.
+  the rule that it ran out on. Today's price counts as asking too, and wins a tie. If it's above the
+  ladder's top, its product runs out before any push, and the earliest declared does so first.
+- With `--all-conflicts`, whatever pushes one product of a loop pushes them all. So if that has no
+  price, no ladder in the loop is named, even one that's too short for a margin or today's price.
 - If two rules call for the same rung, the first to be checked gets the credit, which goes by their
   text and not by their place in the file.
 - A skip counts all of its product's pushes since its last row, even those that the price doesn't
   rest on, so `--every-push` may show fewer in its place.
 - Mistakes go to standard error with their line numbers. Those in syntax are reported first, then
   those in names, and then those in arithmetic and rules.
+- Today's list is only read once the pricing file and `--set` are accepted. All of its bad lines are
+  then reported together, in order. It has to be UTF-8, and can't be named `-`.
 - A line, and any comment on it, ends at LF, CR LF, CR or any other of Unicode's line breaks.
 - A name is letters, digits and underscores, doesn't start with a digit, and is case sensitive.
   It takes no combining marks. `ladder`, `let`, `product` and `margin` can't be names. Nothing may
