@@ -132,10 +132,7 @@ fn Scope.rules(self, file: [Parsed], percentages: Set<Text>) -> List<Rule> {
 
 fn parse_lines(text: Str) -> List<Parsed> {
   var file = List<Parsed>(), bad_lines = List<BadLine>()
-  unix_text = text.trim_prefix("\u{feff}").replace("\r\n", "\n")
-  for index, written in unicode.split_where(unix_text, is_line_break) {
-    line = Line { number: index + 1, text: written.cut('#').0.words().list().join(" ") }
-    if line.text.is_empty() { continue }
+  for line in lines_of(text) {
     file.push(Parsed { line, statement: statement.parse(line.text) }) catch mistake {
       bad_lines.push(BadLine { line, message: mistake.message })
     }
@@ -143,6 +140,17 @@ fn parse_lines(text: Str) -> List<Parsed> {
 
   if not bad_lines.is_empty() { fail Refusal.bad_lines(bad_lines) }
   file
+}
+
+pub fn lines_of(text: Str) -> List<Line> {
+  var lines = List<Line>()
+  unix_text = text.trim_prefix("\u{feff}").replace("\r\n", "\n")
+  for index, written in unicode.split_where(unix_text, is_line_break) {
+    line = Line { number: index + 1, text: written.cut('#').0.words().list().join(" ") }
+    if not line.text.is_empty() { lines.push(line) }
+  }
+
+  lines
 }
 
 // Whatever may be shown as a new line has to end a comment, or it would hide the rule below.

@@ -3,7 +3,8 @@ import ./constraint { Constraint }
 import ./ladder { Ladder }
 import ./money { Cents }
 
-pub data Product { name: Text, ladder: Frozen<Ladder> }
+// `today` is its price on the shelf, if that was given. It needn't be on the ladder.
+pub data Product { name: Text, ladder: Frozen<Ladder>, today: Cents? = none }
 
 // A constraint, and the line that it came from.
 pub data Rule { line: Int, text: Text, constraint: Constraint }

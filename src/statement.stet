@@ -167,7 +167,10 @@ fn parse_stretch(edit tokens: Tokens) -> List<Run> {
 }
 
 fn parse_price(edit tokens: Tokens) -> Cents {
-  written = tokens.digits() else fail tokens.expected("a price")
+  price_from(tokens.digits() else fail tokens.expected("a price"))
+}
+
+pub fn price_from(written: Str) -> Cents {
   money.parse(written) else fail Mistake {
     message: "`{written}` isn't a price: write whole cents, with two decimal places, as in 1299.00",
   }
