@@ -22,7 +22,7 @@ pub data Reading { product: Size, price: Cents, pushes: Int }
 pub data Push { rule: Size, inputs: List<Reading>, need: i128, raised: Reading }
 
 pub type Link =
-  | start(Reading)  // An input that was still at the foot of its ladder.
+  | start(Reading)  // An input that hadn't been pushed yet.
   | push(Push)
   | skip(Reading, count: Int)  // An input that got here by pushes that aren't shown.
 

@@ -54,8 +54,10 @@ pub spec fn Needs.names_ladders(self, sheet: Sheet) -> Bool {
 
 // The rule that's cited asks at least `need` of this product, and its ladder stops short of that.
 pub spec fn ran_out(product: Size, conflict: Conflict, sheet: Sheet, prices: [Cents]) -> Bool {
-  :off_ladder(rule, named, need) = conflict else return false
-  if named != product or product >= sheet.products.size or rule >= sheet.rules.size { return false }
+  :off_ladder(cited, named, need) = conflict else return false
+  if named != product or product >= sheet.products.size { return false }
+  rule = cited else return conflict.is_true_of_today(sheet)
+  if rule >= sheet.rules.size { return false }
   constraint = sheet.rules[rule].constraint
   constraint.target is some(target)
     and target.product == product
@@ -178,7 +180,9 @@ fn find_without(is_left_out: [Bool], sheet: Sheet, detail: Detail, room: Int) ->
     prove every product, conflict in broken_ladders {
       ran_out(product, conflict, sheet, climb.prices)
     } by {
-      never_pushes_down(sheet.rules[conflict.rule()].constraint, before, climb.prices)
+      if conflict.rule() is some(cited) {
+        never_pushes_down(sheet.rules[cited].constraint, before, climb.prices)
+      }
     }
 
     conflict = failure else continue
@@ -213,7 +217,8 @@ fn cite_what_asks_most(
   for at, rule in sheet.rules {
     :needs(product, need) = rule.constraint.check(prices) else continue
     some(:off_ladder(cited, _, most)) = broken_ladders.get(product) else continue
-    asks_more = need > most or (need == most and rule.text < sheet.rules[cited].text)
+    wins_tie = cited is some(other) and rule.text < sheet.rules[other].text
+    asks_more = need > most or (need == most and wins_tie)
     if asks_more and loops[product] is none {
       broken_ladders[product] = :off_ladder(at, product, need)
     }

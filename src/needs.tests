@@ -59,7 +59,7 @@ fn broken_ladders(rules: [Text]) -> List<Text> {
   sheet = sheet_of(rules)
   find(sheet, :ends_of_loops).broken_ladders
     .map((_, conflict) => {
-      :off_ladder(rule, product, need) = conflict else panic("only ladders are listed")
+      :off_ladder(some(rule), product, need) = conflict else panic("only ladders are listed")
       "{sheet.products[product].name} needs {need} by line {sheet.rules[rule].line}"
     })
     .sorted()

@@ -8,6 +8,8 @@ import ./survey { Survey }
 
 type Row = List<Text>
 
+const todays_price = "today's price"
+
 pub fn price_list(sheet: Sheet, prices: [Cents], products: [Size]) -> Text {
   rows: List<Row> = products.map(at => [sheet.products[at].name, money.format(prices[at])])
   unicode.format_table(rows, [:left, :right])
@@ -62,7 +64,12 @@ pub fn surveyed_conflict(sheet: Sheet, survey: Survey, conflict: Conflict) -> Te
     :off_ladder(_, product, _) => "took {sheet.products[product].name} off its ladder"
   }
 
-  climb = survey.needs.climb_into(sheet.rules[conflict.rule()])
+  climb = if conflict.rule() is some(rule) {
+    survey.needs.climb_into(sheet.rules[rule])
+  } else {
+    survey.needs.climb
+  }
+
   "The chain that {harm}:\n{chain_to(sheet, climb, conflict)}"
 }
 
@@ -83,10 +90,14 @@ fn ceiling(sheet: Sheet, conflict: Conflict) -> Text {
 }
 
 fn chain_to(sheet: Sheet, climb: Climb, conflict: Conflict) -> Text {
-  rule = sheet.rules[conflict.rule()]
-  var rows = climb.chain_into(rule).map(link => link_row(sheet, link))
+  var rows = List<Row>(), reason = copy todays_price
+  if conflict.rule() is some(at) {
+    rows = climb.chain_into(sheet.rules[at]).map(link => link_row(sheet, link))
+    reason = cite(sheet.rules[at])
+  }
+
   if conflict is :off_ladder(_, product, need) {
-    rows.push(row(sheet.products[product].name, "needs", need, cite(rule)))
+    rows.push(row(sheet.products[product].name, "needs", need, reason))
   }
 
   chain_table(rows)

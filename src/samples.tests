@@ -8,6 +8,8 @@ pub type Factor = Int where 1 <= it <= 3
 pub type Offset = Int where -12 <= it <= 4
 pub type Foot = Int where 0 <= it <= 4
 
+pub type Today = Int where 0 <= it <= 22  // It may be on a rung, between two, or beyond either end.
+
 pub data Rungs { foot: Foot, step: Factor }
 pub data Part { product: Which, factor: Factor }
 
@@ -40,11 +42,15 @@ fn Shape.constraint(self) -> Constraint {
   }
 }
 
-pub fn Sample.sheet(self) -> Sheet {
+pub fn Sample.sheet(self, today: [Today?; 3] = [none; 3]) -> Sheet {
   var sheet = Sheet { products: [], rules: [] }
   for at, Rungs { foot, step } in @rungs {
     ladder = Ladder { name: "ladder{at}", runs: [Run { first: foot, step, limit: top }] }
-    sheet.products.push(Product { name: "product{at}", ladder: Frozen.of(ladder) })
+    sheet.products.push(Product {
+      name: "product{at}",
+      ladder: Frozen.of(ladder),
+      today: today[at],
+    })
   }
 
   for at, shape in @shapes {

@@ -6,6 +6,22 @@ import ./money { Cents }
 // `today` is its price on the shelf, if that was given. It needn't be on the ladder.
 pub data Product { name: Text, ladder: Frozen<Ladder>, today: Cents? = none }
 
+pub spec fn Product.is_cut_at(self, price: Int) -> Bool { @today is some(today) and price < today }
+
+// Every price on its ladder would be a cut.
+pub spec fn Product.is_above_ladder(self) -> Bool {
+  every price: Int { not @ladder.permits(price) or @is_cut_at(price) }
+}
+
+pub spec fn Product.starts_at(self, price: Int) -> Bool {
+  @ladder.is_lowest_from(@today else 0, price) or (@is_above_ladder() and @ladder.permits(price))
+}
+
+// The lowest price on its ladder that isn't a cut. It's none if today's is above the ladder's top.
+pub fn Product.start(self) -> Cents? {
+  if @today is some(today) { @ladder.lowest_from(today) } else { @ladder.lowest() }
+}
+
 // A constraint, and the line that it came from.
 pub data Rule { line: Int, text: Text, constraint: Constraint }
 
@@ -18,14 +34,21 @@ pub spec fn Sheet.permits(self, prices: [Cents]) -> Bool {
     and every at, product in @products { product.ladder.permits(prices[at]) }
 }
 
-// Each price is on its ladder, and each rule is met.
+pub spec fn Sheet.cuts_nothing(self, prices: [Cents]) -> Bool {
+  prices.size == @products.size
+    and every at, product in @products { not product.is_cut_at(prices[at]) }
+}
+
+// Each price is on its ladder and no lower than today's, and each rule is met.
 pub spec fn Sheet.accepts(self, prices: [Cents]) -> Bool {
-  @permits(prices) and every rule in @rules { rule.constraint.holds(prices) }
+  @permits(prices)
+    and @cuts_nothing(prices)
+    and every rule in @rules { rule.constraint.holds(prices) }
 }
 
 // The same, but for the rules that are ceilings.
 pub spec fn Sheet.accepts_without_ceilings(self, prices: [Cents]) -> Bool {
-  @permits(prices) and every rule in @rules {
+  @permits(prices) and @cuts_nothing(prices) and every rule in @rules {
     rule.constraint.target is none or rule.constraint.holds(prices)
   }
 }

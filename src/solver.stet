@@ -1,22 +1,26 @@
-// Starts every product at the foot of its ladder, and raises whichever prices break a rule.
+// Starts every product at today's price or the foot of its ladder, and raises whichever prices
+// break a rule.
 import ./agenda { Agenda }
 import ./constraint { is_at_most, never_pushes_down, only_inputs_count }
 import ./history { Detail, History, Link, last_shown, usual_room }
 import ./money { Cents }
 import ./sheet { Product, Rule, Sheet }
 
-// The rule that couldn't be met.
-pub type Conflict = over_ceiling(rule: Size) | off_ladder(rule: Size, product: Size, need: i128)
+// The rule that couldn't be met. With no rule, it's today's price that the ladder is too short for.
+pub type Conflict = over_ceiling(rule: Size) | off_ladder(rule: Size?, product: Size, need: i128)
 
-pub fn Conflict.rule(self) -> Size {
-  (:over_ceiling(rule) | :off_ladder(rule, _, _)) = self
-  rule
+pub fn Conflict.rule(self) -> Size? {
+  match self {
+    :over_ceiling(rule) => rule
+    :off_ladder(rule, _, _) => rule
+  }
 }
 
 // These prices break the ceiling, or the rule needs more for them than the ladder has.
 pub spec fn Conflict.is_true_of(self, sheet: Sheet, prices: [Cents]) -> Bool {
-  if @rule() >= sheet.rules.size { return false }
-  constraint = sheet.rules[@rule()].constraint
+  rule = @rule() else return @is_true_of_today(sheet)
+  if rule >= sheet.rules.size { return false }
+  constraint = sheet.rules[rule].constraint
   match self {
     :over_ceiling(_) => constraint.target is none and not constraint.holds(prices)
     :off_ladder(_, product, need) => constraint.asks(constraint.exact_demand(prices), product, need)
@@ -27,6 +31,26 @@ pub spec fn Conflict.is_true_of(self, sheet: Sheet, prices: [Cents]) -> Bool {
   }
 }
 
+pub spec fn Conflict.is_true_of_today(self, sheet: Sheet) -> Bool {
+  self is :off_ladder(none, product, need)
+    and product < sheet.products.size
+    and sheet.products[product].today is some(today)
+    and need == today
+    and sheet.products[product].is_above_ladder()
+}
+
+// There's one for each product whose price today is above its ladder, in the order that they're
+// declared.
+pub fn conflicts_at_start(sheet: Sheet) -> Map<Size, Conflict> {
+  var conflicts = Map<Size, Conflict>()
+  for at, product in sheet.products {
+    today = product.today else continue
+    if product.start() is none { conflicts[at] = :off_ladder(none, at, today) }
+  }
+
+  conflicts
+}
+
 // Where the prices stand, and the pushes that brought them there.
 pub type Climb { pub readonly prices: List<Cents>, pub readonly history: History }
   claim @history.past.ends_at(@prices)
@@ -35,7 +59,7 @@ pub type Climb { pub readonly prices: List<Cents>, pub readonly history: History
 pub data Outcome { climb: Climb, conflict: Conflict? }
 
 pub fn settle(sheet: Sheet, detail: Detail, room: Int = usual_room) -> Outcome {
-  // Every price is on its ladder, and the settled prices meet every rule.
+  // Every price is on its ladder and no lower than today's, and the settled prices meet every rule.
   claim if result.conflict is none { sheet.accepts(result.climb.prices) }
 
   // If any list meets the rules there's no conflict, and none of that list's prices is lower.
@@ -53,7 +77,7 @@ pub fn settle(sheet: Sheet, detail: Detail, room: Int = usual_room) -> Outcome {
   // It's never blamed unfairly: it couldn't be met even if every other ceiling were dropped.
   claim every other: List<Cents> {
     if result.conflict is some(conflict) and sheet.accepts_without_ceilings(other) {
-      not sheet.rules[conflict.rule()].constraint.holds(other)
+      conflict.rule() is some(rule) and not sheet.rules[rule].constraint.holds(other)
     }
   } by {
     if result.conflict is some(conflict) {
@@ -61,16 +85,21 @@ pub fn settle(sheet: Sheet, detail: Detail, room: Int = usual_room) -> Outcome {
     }
   }
 
-  // The history leads from the foot of each ladder to these prices, by pushes that the rules made.
+  // The history leads from each product's start to these prices, by pushes that the rules made.
   claim result.climb.history.past.obeys(sheet) and result.climb.history.detail == detail
 
   // Even rules that push each other in a loop come to an end.
   claim terminates
 
   var climb = Climb.new(sheet, detail, room)
+  if conflicts_at_start(sheet).values().first() is some(conflict) {
+    return Outcome { climb, conflict }
+  }
+
   var agenda = Agenda.new(sheet)
   while agenda.next() is some(rule) {
     invariant climb.follows(sheet, detail) and agenda.covers(sheet)
+    invariant sheet.cuts_nothing(climb.prices)
 
     // A rule that isn't due is met, so the list is settled once none is due.
     invariant every at, each in sheet.rules {
@@ -93,9 +122,9 @@ pub fn settle(sheet: Sheet, detail: Detail, room: Int = usual_room) -> Outcome {
   Outcome { climb, conflict: none }
 }
 
-// Every product starts at the foot of its ladder.
+// A product whose price today is above its ladder is left at the top, and is a conflict.
 pub fn Climb.new(sheet: Sheet, detail: Detail, room: Int) -> Climb {
-  prices = sheet.products.map(product => product.ladder.lowest())
+  prices = sheet.products.map(product => product.start() else product.ladder.highest())
   Climb { history: History.new(prices, detail, room), prices }
 }
 
@@ -131,18 +160,21 @@ pub inline fn Climb.enforce(edit self, sheet: Sheet, rule: Size, edit agenda: Ag
   none
 }
 
-// The prices are on their ladders, and got there from the foot by pushes that the rules made.
+// The prices are on their ladders, and got there from the start by pushes that the rules made.
 pub spec fn Climb.follows(self, sheet: Sheet, detail: Detail) -> Bool {
   sheet.permits(@prices) and @history.past.obeys(sheet) and @history.detail == detail
 }
 
 proof fn no_rise_mends(conflict: Conflict, sheet: Sheet, prices: [Cents], higher: [Cents]) {
   require conflict.is_true_of(sheet, prices), sheet.permits(higher), is_at_most(prices, higher)
+  require sheet.cuts_nothing(higher)
 
-  claim not sheet.rules[conflict.rule()].constraint.holds(higher)
+  claim conflict.rule() is some(rule) and not sheet.rules[rule].constraint.holds(higher)
 
   // Higher prices ask at least as much, and neither a ceiling nor a ladder has more to give.
-  never_pushes_down(sheet.rules[conflict.rule()].constraint, prices, higher)
+  if conflict.rule() is some(rule) {
+    never_pushes_down(sheet.rules[rule].constraint, prices, higher)
+  }
 }
 
 pub spec fn Climb.headroom(self) -> Int { @prices.sum(price => Int.max_value() - price) }

@@ -1,7 +1,7 @@
 import random
 import ./constraint { Constraint, Term }
 import ./ladder { Ladder, Run }
-import ./samples { Part, Sample }
+import ./samples { Part, Sample, Today }
 
 fn is_met(constraint: Constraint, prices: [Int]) -> Bool {
   left = if constraint.target is some(term) { term.weight * prices[term.product] } else { 0 }
@@ -10,13 +10,14 @@ fn is_met(constraint: Constraint, prices: [Int]) -> Bool {
 
 // Tries every list of permitted prices, and keeps each product's lowest in any that meets the
 // rules.
-fn lowest_by_search(sample: Sample) -> List<Int>? {
+fn lowest_by_search(sample: Sample, today: [Today?; 3] = [none; 3]) -> List<Int>? {
   rules = sample.sheet().rules
   [a, b, c] = sample.rungs
   var lowest: List<Int>? = none
   for x in a.foot..=samples.top by a.step {
     for y in b.foot..=samples.top by b.step {
       for z in c.foot..=samples.top by c.step {
+        if x < (today[0] else 0) or y < (today[1] else 0) or z < (today[2] else 0) { continue }
         if not rules.all(rule => is_met(rule.constraint, [x, y, z])) { continue }
         lowest = if lowest is some(best) {
           [min(best[0], x), min(best[1], y), min(best[2], z)]
@@ -41,6 +42,18 @@ test "the solver finds what an exhaustive search does" (sample: Sample, count: s
   expect settled_prices(sample.sheet()) == lowest_by_search(sample)
   short = Sample { ..sample, shapes: sample.shapes.first_items(count + 1) }
   expect settled_prices(short.sheet()) == lowest_by_search(short)
+}
+
+test "so it does from today's prices" (all: Sample, today: [Today?; 3], count: samples.Foot) {
+  for sample in [all, Sample { ..all, shapes: all.shapes.first_items(count) }] {
+    expect settled_prices(sample.sheet(today)) == lowest_by_search(sample, today)
+  }
+}
+
+test "of the products that are above their ladders today, the first is the conflict" {
+  sample = Sample { rungs: [samples.Rungs { foot: 0, step: 3 }; 3], shapes: [] }
+  expect settled_prices(sample.sheet([18, 16, none])) == [18, 18, 0]
+  expect settle(sample.sheet([18, 19, 22]), :ends_of_loops).conflict == :off_ladder(none, 1, 19)
 }
 
 test "a need that's too large for any price is off the ladder" {
@@ -108,7 +121,7 @@ fn check_chains(sheet: Sheet, detail: Detail, room: Int = usual_room) {
   }
 
   conflict = outcome.conflict else return
-  (:over_ceiling(at) | :off_ladder(at, _, _)) = conflict
+  at = conflict.rule() else panic("these sheets have no prices for today")
   rule = sheet.rules[at]
   demand = demand_of(rule.constraint, replay(sheet, outcome.climb.chain_into(rule), detail))
   match rule.constraint.target {
@@ -173,7 +186,7 @@ fn tangle(seed: u64) -> Sheet {
 fn chains_of(sheet: Sheet, outcome: Outcome) -> List<List<Link>> {
   var chains = List.filled_by(sheet.products.size, product => outcome.climb.chain_behind(product))
   if outcome.conflict is some(conflict) {
-    chains.push(outcome.climb.chain_into(sheet.rules[conflict.rule()]))
+    chains.push(outcome.climb.chain_into(sheet.rules[conflict.rule() else panic("a rule broke")]))
   }
 
   chains

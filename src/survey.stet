@@ -158,7 +158,11 @@ pub fn of(sheet: Sheet, detail: Detail) -> Survey {
     mark_inputs(edit is_troubled, rule)
   }
 
-  broken.sort_by(conflict => place_of(sheet, conflict.rule()))
+  broken.sort_by(conflict => match conflict {
+    :over_ceiling(rule) => place_of(sheet, rule)
+    :off_ladder(_, product, _) => (product, "", 0)  // No ceiling that reads this product is broken.
+  })
+
   unchecked.sort_by(rule => place_of(sheet, rule))
   Survey { needs: found, broken, unchecked, is_held: with_families(sheet, is_troubled) }
 }
@@ -179,11 +183,9 @@ pub fn Survey.cleared(self) -> List<Size> {
   List.filled_by(@is_held.size, product => Size(product)).filter(product => not @is_held[product])
 }
 
-// A rule that pushes is only listed for a broken ladder, whose line names the product it pushes.
 fn place_of(sheet: Sheet, at: Size) -> (Size, Str, Int) {
   rule = sheet.rules[at]
-  product = rule.constraint.target?.product
-    else rule.constraint.inputs.map(input => input.product).min()
+  product = rule.constraint.inputs.map(input => input.product).min()
     else panic("a rule that reads no product is refused")
   (product, rule.text[..], rule.line)
 }

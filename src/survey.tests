@@ -36,7 +36,8 @@ test "ceilings go by their earliest product, then by text, and then by line" {
   ])
 
   survey = of(sheet, :ends_of_loops)
-  expect survey.broken.map(conflict => sheet.rules[conflict.rule()].line) == [5, 6, 4, 7, 3]
+  expect survey.broken.filter_map(conflict => conflict.rule()).map(rule => sheet.rules[rule].line)
+    == [5, 6, 4, 7, 3]
   expect survey.unchecked.map(rule => sheet.rules[rule].line) == [10, 9, 8]
 }
 
@@ -51,7 +52,7 @@ test "lifting the ceilings named settles the file, and lifting fewer doesn't" (a
   expect survey.broken.is_empty() == (solver.settle(sheet, :ends_of_loops).conflict is none)
   if survey.broken.any(conflict => conflict is :off_ladder(..)) { return }
 
-  named = survey.broken.map(conflict => conflict.rule())
+  named = survey.broken.filter_map(conflict => conflict.rule())
   lifted = solver.settle(without(sheet, named), :ends_of_loops)
   expect lifted.conflict is none and lifted.climb.prices == survey.needs.climb.prices
   for kept in named {

@@ -52,10 +52,10 @@ spec fn Past.could_make(self, time: Int, push: Push) -> Bool {
     and every input in push.inputs { @had(time, input) }
 }
 
-// Every product starts at the foot of its ladder, and every push is one that its rule called for.
+// Every product starts where it should, and every push is one that its rule called for.
 pub spec fn Past.obeys(self, sheet: Sheet) -> Bool {
   @feet.size == sheet.products.size
-    and (every at, product in sheet.products { product.ladder.is_lowest_from(0, @feet[at]) })
+    and (every at, product in sheet.products { product.starts_at(@feet[at]) })
     and every push in @pushes { push.is_called_for(sheet) }
 }
 
