@@ -64,5 +64,10 @@ proof fn Links.stays_within(self, bound: [Bool], reached: [u32], count: Int) {
   if count > 0 { @stays_within(bound, reached, count - 1) }
 }
 
+// A number for each product, which is lower than that of any that it leads to, outside its loop.
+pub fn Links.stages(self) -> List<Int> {
+  @graph.strongly_connected_components().labels.map(label => -Int(label))
+}
+
 // For each product that leads back to itself, a number for its loop.
 pub fn Links.loops(self) -> List<Int?> { @graph.cycles() }

@@ -30,13 +30,23 @@ pub spec fn Partial.has_inputs(self, rule: Rule) -> Bool {
   every input in rule.constraint.inputs { @has_price(input.product) }
 }
 
-// A rule that pushes a product with a price reads only products with prices, and is met.
-pub spec fn Partial.meets_pushes(self, sheet: Sheet) -> Bool {
-  sheet.permits(@prices) and @has_no_price.size == @prices.size and every rule in sheet.rules {
-    if rule.constraint.target is some(target) and @has_price(target.product) {
-      @has_inputs(rule) and rule.constraint.holds(@prices)
-    }
+pub spec fn Partial.cuts_nothing(self, sheet: Sheet) -> Bool {
+  @prices.size == sheet.products.size and every at, product in sheet.products {
+    not @has_price(at) or not product.is_cut_at(@prices[at])
   }
+}
+
+// No price is below today's. A rule that pushes a product with a price reads only products with
+// prices, and is met.
+pub spec fn Partial.meets_pushes(self, sheet: Sheet) -> Bool {
+  sheet.permits(@prices)
+    and @cuts_nothing(sheet)
+    and @has_no_price.size == @prices.size
+    and every rule in sheet.rules {
+      if rule.constraint.target is some(target) and @has_price(target.product) {
+        @has_inputs(rule) and rule.constraint.holds(@prices)
+      }
+    }
 }
 
 // Whatever the other list has a price for, this one has a price that's no higher.
@@ -52,7 +62,8 @@ pub spec fn Needs.names_ladders(self, sheet: Sheet) -> Bool {
   }
 }
 
-// The rule that's cited asks at least `need` of this product, and its ladder stops short of that.
+// The rule that's cited, or else today's price, asks at least `need` of this product, and its
+// ladder stops short of that.
 pub spec fn ran_out(product: Size, conflict: Conflict, sheet: Sheet, prices: [Cents]) -> Bool {
   :off_ladder(cited, named, need) = conflict else return false
   if named != product or product >= sheet.products.size { return false }
@@ -137,6 +148,9 @@ fn find_without(is_left_out: [Bool], sheet: Sheet, detail: Detail, room: Int) ->
   var climb = Climb.new(sheet, detail, room), agenda = Agenda.new(sheet)
   var has_no_price = copy is_left_out, broken_ladders = Map<Size, Conflict>()
   prove every marks: List<Bool> { is_closed(marks, pushes.pairs) == passes_on(marks, sheet) }
+  above_ladders = solver.conflicts_at_start(sheet)
+  for product, _ in above_ladders { pushes.spread(edit has_no_price, product) }
+
   while agenda.next() is some(rule) {
     invariant climb.follows(sheet, detail) and agenda.covers(sheet)
     invariant has_no_price.size == sheet.products.size and passes_on(has_no_price, sheet)
@@ -144,7 +158,11 @@ fn find_without(is_left_out: [Bool], sheet: Sheet, detail: Detail, room: Int) ->
       is_marked(has_no_price, product) and ran_out(product, conflict, sheet, climb.prices)
     }
 
-    invariant if broken_ladders.is_empty() { has_no_price == is_left_out }
+    invariant if broken_ladders.is_empty() and above_ladders.is_empty() {
+      has_no_price == is_left_out
+    }
+
+    invariant Partial { prices: climb.prices, has_no_price }.cuts_nothing(sheet)
 
     // A rule that isn't due is met, unless it's set aside.
     invariant every at, each in sheet.rules {
@@ -193,8 +211,30 @@ fn find_without(is_left_out: [Bool], sheet: Sheet, detail: Detail, room: Int) ->
     pushes.spread(edit has_no_price, target.product)
   }
 
+  name_where_trouble_starts(edit broken_ladders, above_ladders, pushes, sheet.products.size)
   cite_what_asks_most(edit broken_ladders, sheet, climb.prices, pushes.loops())
   Needs { climb, has_no_price, broken_ladders }
+}
+
+// Adds the ladders that are too short for today's prices, but not one whose product would have lost
+// its price anyway, to trouble above it or in its loop.
+fn name_where_trouble_starts(
+  edit broken_ladders: Map<Size, Conflict>,
+  above_ladders: Map<Size, Conflict>,
+  pushes: Links,
+  product_count: Size,
+) {
+  if above_ladders.is_empty() { return }
+
+  var is_explained = List.filled(product_count, false)
+  for product, _ in broken_ladders { pushes.spread(edit is_explained, product) }
+
+  stages = pushes.stages()
+  for product in above_ladders.keys().sorted_by(product => stages[product]) {
+    if is_explained[product] { continue }
+    broken_ladders[product] = above_ladders[product]
+    pushes.spread(edit is_explained, product)
+  }
 }
 
 // The first rule to run a product off its ladder needn't be the one that asks most. In a loop there
