@@ -6,6 +6,7 @@ import ./report
 import ./sheet { Sheet }
 import ./solver
 import ./survey
+import ./today
 
 table Exit | code: u8 {
   settled  | 0
@@ -17,6 +18,7 @@ table Exit | code: u8 {
 data Options {
   file: cli.FileOrDash,  // the pricing file, or - for standard input
   set: List<Text>,       // try another value for one of the file's lets, such as a cost
+  today: cli.File?,      // start from the shelf prices in this file, and cut none of them
   list: Bool,            // print the settled list without its chains
   why: List<Text>,       // print the chain behind only this product
   every_push: Bool,      // don't skip the middle of a long loop
@@ -24,7 +26,7 @@ data Options {
 } where not list or why.is_empty(), "--list leaves out the chains that --why asks for"
 
 Options is cli.Cli {
-  file as "FILE", set as "--set NAME=VALUE", why as "--why PRODUCT"
+  file as "FILE", set as "--set NAME=VALUE", today as "--today LIST", why as "--why PRODUCT"
 }
 
 fn main() -> u8 {
@@ -33,13 +35,7 @@ fn main() -> u8 {
 }
 
 fn run(options: Options) -> Exit {
-  name = if options.file.file() is some(file) { file.text() } else { "standard input" }
-  bytes = io.reader_or_stdin(options.file.path()).read_all() catch e {
-    return refuse("prices: {e.unquoted()}")
-  }
-
-  text = bytes.utf8() else return refuse("{name}: this isn't UTF-8 text")
-  sheet = loader.load(text, options.set) catch refusal { return refuse(explain(refusal, name)) }
+  sheet = load(options) catch Refused(refused) { return refuse(refused.message) }
   named = products_named(sheet, options.why) catch UnknownProduct(unknown) {
     return refuse("prices: --why: there's no product named {unknown.name}")
   }
@@ -50,6 +46,31 @@ fn run(options: Options) -> Exit {
     print_outcome(sheet, named, options)
   }
 }
+
+data Refused { message: Text }
+
+// Mistakes in the pricing file come before any in today's list.
+fn load(options: Options) -> Sheet {
+  file = options.file.file()
+  sheet = loader.load(read_text(file), options.set) catch Refusal(refusal) {
+    fail Refused { message: explain(refusal, name_of(file)) }
+  }
+
+  list = options.today else return sheet
+  today.load(read_text(list), sheet) catch Refusal(refusal) {
+    fail Refused { message: explain(refusal, name_of(list)) }
+  }
+}
+
+fn read_text(file: cli.File?) -> Text {
+  bytes = io.reader_or_stdin(file?.path()).read_all() catch e {
+    fail Refused { message: "prices: {e.unquoted()}" }
+  }
+
+  bytes.into_text() else fail Refused { message: "{name_of(file)}: this isn't UTF-8 text" }
+}
+
+fn name_of(file: cli.File?) -> Text { file?.text() else "standard input" }
 
 fn Options.detail(self) -> Detail {
   if @every_push { :every_push } else { :ends_of_loops }

@@ -900,3 +900,201 @@ test "nor does order decide which product of a loop runs out" (
     check_orders(gaps + too_dear.map(letter => "{letter.name} >= 20"), seed, "--all-conflicts")
   })
 }
+
+const cans = """
+  ladder shelf = 0.49 to 4.99 ending 9
+  let beans = 0.60
+  product can, premium, tea on shelf
+  margin can >= 30% over beans
+  premium >= can + 0.40
+  premium <= 1.69
+
+  """
+
+fn run_today(list: Str, options: Str = "", file: Str = cans) -> CommandResult {
+  write_file("store.prices", file)
+  write_file("today.txt", list)
+  run_command("store.prices --today today.txt {options}")
+}
+
+test "--today starts the products that it lists at today's prices" with scenarios {
+  with_tool(() => {
+    stdout = """
+      can      0.99
+      premium  1.39
+      tea      0.49
+
+      Why can is 0.99:
+        can  starts at  0.99  today's price
+
+      Why premium is 1.39:
+        can      starts at  0.99  today's price
+        premium  rises to   1.39  line 5: premium >= can + 0.40 (needs 1.39)
+
+      Why tea is 0.49:
+        tea  starts at  0.49  the foot of ladder shelf
+
+      """
+    expect run_today("can      0.99\npremium  1.29\n") == CommandResult { stdout }
+  })
+}
+
+test "a cost that rises only moves the prices that it has to" with scenarios {
+  with_tool(() => {
+    stdout = """
+      can      1.09
+      premium  1.59
+      tea      0.49
+
+      Why can is 1.09:
+        can  rises to  1.09  line 4: margin can >= 30% over beans (needs 1.08)
+
+      Why premium is 1.59:
+        premium  starts at  1.59  today's price
+
+      """
+    expect run_today("can 0.99\npremium 1.59\n", "--set beans=0.75 --why can --why premium")
+      == CommandResult { stdout }
+  })
+}
+
+test "today's prices push others, however the list is laid out" with scenarios {
+  with_tool(() => {
+    file = """
+      ladder shelf = 0.49 to 4.99 ending 9
+      product can, lite, pack on shelf
+      lite = can
+      pack / 4 <= can * 90%
+      """
+    expect run_today(
+      "# week 2\r\npack\t3.99  # four cans\r\n\r\n  lite 0.79\r\ncan 0.99",
+      "--list",
+      file,
+    ) == CommandResult { stdout: "can   1.19\nlite  1.19\npack  3.99\n" }
+  })
+}
+
+test "a ceiling that can't be met without a cut is a conflict" with scenarios {
+  with_tool(() => {
+    stdout = """
+      No prices meet every rule. This ceiling breaks:
+        line 6: premium <= 1.69
+
+      The chain that broke it:
+        can      starts at  1.39  today's price
+        premium  rises to   1.79  line 5: premium >= can + 0.40 (needs 1.79)
+
+      """
+    expect run_today("can 1.39\n") == CommandResult { exit_code: 1, stdout }
+  })
+}
+
+test "with --all-conflicts, a product needs at least today's price" with scenarios {
+  with_tool(() => {
+    stdout = """
+      tea  0.49
+
+      Held back, with the prices that they need:
+        can      0.89
+        premium  1.99
+
+      Broken ceilings:
+        line 6: premium <= 1.69
+
+      The chain that broke line 6:
+        premium  starts at  1.99  today's price
+
+      Why tea is 0.49:
+        tea  starts at  0.49  today's price
+
+      """
+    expect run_today("tea 0.49\npremium 1.99\n", "--all-conflicts")
+      == CommandResult { exit_code: 1, stdout }
+  })
+}
+
+test "a price that's not on its ladder rises to the next that is" with scenarios {
+  with_tool(() => {
+    stdout = """
+      can      1.09
+      premium  1.49
+      tea      0.49
+
+      Why premium is 1.49:
+        can      starts at  1.00  today's price
+        can      rises to   1.09  the next price on ladder shelf
+        premium  rises to   1.49  line 5: premium >= can + 0.40 (needs 1.49)
+
+      Why tea is 0.49:
+        tea  starts at  0.29  today's price
+        tea  rises to   0.49  the next price on ladder shelf
+
+      """
+    expect run_today("can 1.00\ntea 0.29\n", "--why premium --why tea") == CommandResult { stdout }
+  })
+}
+
+test "a price that's above its ladder isn't cut to fit" with scenarios {
+  with_tool(() => {
+    stdout = """
+      No prices meet every rule. This ceiling breaks:
+        tea is on ladder shelf, which stops at 4.99
+
+      The chain that broke it:
+        tea  needs  5.00  today's price
+
+      """
+    expect run_today("tea 5.00\n") == CommandResult { exit_code: 1, stdout }
+  })
+}
+
+test "with --all-conflicts, it has no price, and nor has what it pushes" with scenarios {
+  with_tool(() => {
+    stdout = """
+      tea  4.99
+
+      Held back, with the prices that they need:
+        can      no price
+        premium  no price
+
+      Broken ceilings:
+        can is on ladder shelf, which stops at 4.99
+
+      Unchecked ceilings:
+        line 6: premium <= 1.69
+
+      The chain that took can off its ladder:
+        can  needs  5.49  today's price
+
+      can has no price.
+
+      """
+    expect run_today("premium 6.00\ncan 5.49\ntea 4.99\n", "--all-conflicts --why can")
+      == CommandResult { exit_code: 1, stdout }
+  })
+}
+
+test "a list that's empty changes nothing" with scenarios {
+  with_tool(() => expect run_today("") == run_command("-", input: cans))
+}
+
+test "a list that's wrong, or can't be read, is refused" with scenarios {
+  with_tool(() => {
+    expect run_today("can 0.99\nbeans 0.69\n")
+      == refused("today.txt:2: there's no product named beans\n    beans 0.69\n")
+    expect_refusal(run_today("can 0.99\ntea 0.59\ncan 0.99\n"), "today.txt:3: can is listed twice")
+    expect_refusal(run_today("\ncan 99\n"), "today.txt:2: `99` isn't a price")
+    expect run_command("in --today missing") == refused("prices: missing: no such file or folder\n")
+    write_file("binary", [0xff])
+    expect run_command("in --today binary") == refused("binary: this isn't UTF-8 text\n")
+    expect_refusal(run_command("in --today -"), "--today")
+  })
+}
+
+test "mistakes in the pricing file come before those in the list" with scenarios {
+  with_tool(() => {
+    expected = refused("store.prices:7: this divides by zero\n    tea >= 1 / 0\n")
+    expect run_today("can 99", file: cans + "tea >= 1 / 0") == expected
+    expect run_command("store.prices --today missing") == expected
+  })
+}

@@ -2,7 +2,7 @@
 import unicode
 import ./history { Link }
 import ./money { Cents }
-import ./sheet { Rule, Sheet }
+import ./sheet { Product, Rule, Sheet }
 import ./solver { Climb, Conflict }
 import ./survey { Survey }
 
@@ -17,7 +17,7 @@ pub fn price_list(sheet: Sheet, prices: [Cents], products: [Size]) -> Text {
 
 pub fn reasons(sheet: Sheet, climb: Climb, product: Size, verb: Str = "is") -> Text {
   "Why {sheet.products[product].name} {verb} {money.format(climb.prices[product])}:\n"
-    + chain_table(climb.chain_behind(product).map(link => link_row(sheet, link)))
+    + chain_table(climb.chain_behind(product).flat_map(link => link_rows(sheet, link)))
 }
 
 pub fn conflict(sheet: Sheet, climb: Climb, conflict: Conflict) -> Text {
@@ -92,7 +92,7 @@ fn ceiling(sheet: Sheet, conflict: Conflict) -> Text {
 fn chain_to(sheet: Sheet, climb: Climb, conflict: Conflict) -> Text {
   var rows = List<Row>(), reason = copy todays_price
   if conflict.rule() is some(at) {
-    rows = climb.chain_into(sheet.rules[at]).map(link => link_row(sheet, link))
+    rows = climb.chain_into(sheet.rules[at]).flat_map(link => link_rows(sheet, link))
     reason = cite(sheet.rules[at])
   }
 
@@ -103,25 +103,38 @@ fn chain_to(sheet: Sheet, climb: Climb, conflict: Conflict) -> Text {
   chain_table(rows)
 }
 
-fn link_row(sheet: Sheet, link: Link) -> Row {
+fn link_rows(sheet: Sheet, link: Link) -> List<Row> {
   match link {
-    :start(reading) => {
-      product = sheet.products[reading.product]
-      row(product.name, "starts at", reading.price, "the foot of ladder {product.ladder.name}")
-    }
-    :push(push) => row(
-      sheet.products[push.raised.product].name,
-      "rises to",
-      push.raised.price,
-      "{cite(sheet.rules[push.rule])} (needs {money.format(push.need)})",
-    )
-    :skip(reading, count) => row(
-      sheet.products[reading.product].name,
-      "climbs to",
-      reading.price,
-      "... by {count.with_noun("more push", "more pushes")} round a loop",
-    )
+    :start(reading) => start_rows(sheet.products[reading.product], reading.price)
+    :push(push) => [
+      row(
+        sheet.products[push.raised.product].name,
+        "rises to",
+        push.raised.price,
+        "{cite(sheet.rules[push.rule])} (needs {money.format(push.need)})",
+      ),
+    ]
+    :skip(reading, count) => [
+      row(
+        sheet.products[reading.product].name,
+        "climbs to",
+        reading.price,
+        "... by {count.with_noun("more push", "more pushes")} round a loop",
+      ),
+    ]
   }
+}
+
+// If today's price isn't on the ladder, a second row takes the product to where the solver began.
+fn start_rows(product: Product, start: Cents) -> List<Row> {
+  (name, ladder) = (product.name, product.ladder.name)
+  today = product.today else return [row(name, "starts at", start, "the foot of ladder {ladder}")]
+  var rows: List<Row> = [row(name, "starts at", today, todays_price)]
+  if start != today {
+    rows.push(row(name, "rises to", start, "the next price on ladder {ladder}"))
+  }
+
+  rows
 }
 
 // The empty first cell indents the row.
