@@ -53,7 +53,7 @@ fn Audit.new(file: File) -> Audit {
     file,
     halves: halves_of(file),
     products: List.filled_by(file.ladders.size, product => product),
-    needs: file.ladders.map(ladder => ladder.prices.first()),
+    needs: List.filled_by(file.ladders.size, product => file.choices(product).first()),
   }
 
   while audit.climb_a_rung() {}
@@ -169,7 +169,7 @@ pub fn check(file: File, output: Str, exit_code: Int) {
 
   blocks = output.split_text("\n\n").map(block => block.lines())
   printed = blocks.map(block => block.map(row => row.words().list().join(" ")))
-  expect (file.lines(), printed.first_items(lists.size)) == (file.lines(), lists[..])
+  expect (file.inputs(), printed.first_items(lists.size)) == (file.inputs(), lists[..])
   expect blocks.size == lists.size + breaches.size + audit.products.size
   for at, breach in breaches { audit.check_breach(breach, blocks[lists.size + at]) }
   for product, block in blocks.last_items(audit.products.size) {
@@ -194,10 +194,25 @@ fn Audit.check_breach(self, breach: Breach, block: [Str]) {
 
   product = breach.first
   expect block[0] == "The chain that took {name_of(product)} off its ladder:"
-  if @loop_of(product).size > 1 { return }
-  most = @halves
-      .filter(half => half.pushed == product)
-      .min_by(half => (-@asked_by(half, product), half.text[..], half.line))
+  members = @loop_of(product)
+  cites_today = block[block.size - 1].ends_with("today's price")
+  if members.size > 1 {
+    first_above = members.first_where(it => @file.choices(it).is_empty())
+    expect if first_above is some(first) {
+      product == first and cites_today
+    } else {
+      not cites_today
+    }
+
+    return
+  }
+
+  pushing = @halves.filter(half => half.pushed == product)
+  expect cites_today
+    == (@file.today.get(product) is some(today)
+      and pushing.all(half => @asked_by(half, product) <= today))
+  if cites_today { return }
+  most = pushing.min_by(half => (-@asked_by(half, product), half.text[..], half.line))
     else panic("something pushed it off its ladder")
   expect block[block.size - 1].ends_with(" {dollars(@asked_by(most, product))}  {most.citation()}")
   @check_ends(block[1..block.size - 1], most.reads.filter(it => it != product))

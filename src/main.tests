@@ -327,12 +327,14 @@ test "damaged input is priced or refused" (position: u16, new_byte: u8?) with sc
 
 fn run_file(file: model.File, options: Str = "") -> CommandResult {
   changes = file.changes.map(change => " --set {change}").join("")
-  run_command("-{changes} {options}", input: file.lines().join("\n"))
+  write_file("today.txt", file.list().join("\n"))
+  list = if file.today.is_empty() { "" } else { " --today today.txt" }
+  run_command("-{changes}{list} {options}", input: file.lines().join("\n"))
 }
 
 // The file is one of the values that are compared, so that a failure shows it.
 fn check_file(file: model.File) {
-  (lines, result) = (file.lines() + file.changes, run_file(file))
+  (lines, result) = (file.inputs(), run_file(file))
   refused_rules = file.refused_rules().map(rule => "    {rule.written()}")
   quoted = result.stderr.lines().filter(line => line.starts_with(" "))
   expect (lines, quoted.join("\n")) == (lines, refused_rules.join("\n"))
@@ -1096,5 +1098,71 @@ test "mistakes in the pricing file come before those in the list" with scenarios
     expected = refused("store.prices:7: this divides by zero\n    tea >= 1 / 0\n")
     expect run_today("can 99", file: cans + "tea >= 1 / 0") == expected
     expect run_command("store.prices --today missing") == expected
+  })
+}
+
+test "from today's prices, a random file is priced just as the model says" (seed: u64)
+    with scenarios {
+  with_tool(() => {
+    for file in [
+      model.random_file(seed).with_today(seed),
+      auditor.troubled_file(seed).with_today(seed),
+    ] {
+      check_file(file)
+      if file.refused_rules().is_empty() { reader.check_chains(file, run_file(file).stdout) }
+    }
+  })
+}
+
+test "from today's prices, --all-conflicts prints just what the model says" (seed: u64)
+    with scenarios {
+  with_tool(() => {
+    file = auditor.troubled_file(seed).with_today(seed)
+    result = survey_file(file)
+    auditor.check(file, result.stdout, result.exit_code)
+  })
+}
+
+test "neither the list's order nor the rules' changes prices or chains" (seed: u64) with scenarios {
+  with_tool(() => {
+    file = auditor.troubled_file(seed).with_today(seed)
+    var entries = file.today.map((product, price) => (product, price)), rng = random.new(seed)
+    rng.shuffle(edit entries)
+    var shuffled = model.File { ..file, today: Map.of_pairs(entries) }
+    (first, all) = (run_file(file), survey_file(file))
+    expect (file.inputs(), run_file(shuffled), survey_file(shuffled)) == (file.inputs(), first, all)
+    rng.shuffle(edit shuffled.rules)
+    expect without_line_numbers(run_file(shuffled)) == without_line_numbers(first)
+    expect without_line_numbers(survey_file(shuffled)) == without_line_numbers(all)
+  })
+}
+
+test "a settled list serves as next week's, and nothing is pushed" (seed: u64) with scenarios {
+  with_tool(() => {
+    file = model.random_file(seed).with_today(seed)
+    settled = run_file(file, "--list")
+    if settled.exit_code != 0 { return }
+    write_file("saved", settled.stdout)
+    again = run_file(model.File { ..file, today: Map() }, "--today saved")
+    expect again.stdout.starts_with(settled.stdout) and not again.stdout.contains("rises")
+    expect again.stdout.count("today's price") == file.ladders.size
+  })
+}
+
+test "random lists start on, between and above the rungs, each often enough" with scenarios {
+  with_tool(() => {
+    results = List.filled_by(
+      100,
+      seed => survey_file(auditor.troubled_file(u64(seed)).with_today(u64(seed))),
+    )
+    rows = results.flat_map(result => result.stdout.lines().map(row => "{row}"))
+    for (verb, reason) in [
+      ("starts", "today's"),
+      ("rises", "the next price"),
+      ("needs", "today's"),
+    ] {
+      count = rows.count(row => row.contains(verb) and row.contains(reason))
+      expect (verb, count >= 10) == (verb, true)
+    }
   })
 }

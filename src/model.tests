@@ -122,6 +122,19 @@ pub data File {
   changes: List<Text> = [],    // For --set. The rules hold what their names stand for after these.
   ladders: List<Ladder> = [],  // By product.
   rules: List<Rule> = [],
+  today: Map<Int, Int> = Map(),  // For --today, by product.
+}
+
+pub fn File.list(self) -> List<Text> {
+  @today.map((product, price) => "{name_of(product)} {dollars(price)}")
+}
+
+// All that the program is given, to show in a failure.
+pub fn File.inputs(self) -> List<Text> { @lines() + @changes + @list() }
+
+// The prices on this product's ladder that aren't cuts.
+pub fn File.choices(self, product: Int) -> List<Int> {
+  @ladders[product].prices.filter(price => price >= (@today.get(product) else 0))
 }
 
 pub fn File.lines(self) -> List<Text> { @declarations + @rules.map(rule => rule.written()) }
@@ -132,8 +145,8 @@ pub fn File.refused_rules(self) -> List<Rule> {
 
 pub fn File.lists_that_meet_the_rules(self) -> List<List<Int>> {
   var lists: List<List<Int>> = [[]]
-  for ladder in @ladders {
-    lists = lists.flat_map(start => ladder.prices.map(price => start + [price]))
+  for product in 0..@ladders.size {
+    lists = lists.flat_map(start => @choices(product).map(price => start + [price]))
   }
 
   lists.filter(prices => @rules.all(rule => rule.is_met(prices)))
@@ -171,6 +184,18 @@ pub fn random_file(seed: u64) -> File {
   }
 
   writer.file
+}
+
+// Lists about half of the products, mostly on a rung, and otherwise just above or below one.
+pub fn File.with_today(take self, seed: u64) -> File {
+  var rng = random.new(~seed)
+  for product in 0..@ladders.size {
+    rungs = @ladders[product].prices
+    price = rungs[rng.below(rungs.size)] + [0, 0, 0, -1, 1, 30][rng.below(6)]
+    if price >= 0 and rng.below(2) == 0 { @today[product] = price }
+  }
+
+  self
 }
 
 fn Writer.between(edit self, low: Int, high: Int) -> Int { low + @rng.below(high - low + 1) }

@@ -31,7 +31,12 @@ pub fn check_conflict(file: File, ceiling: Str, rows: [Str]) {
   words = rows[rows.size - 1].words().list()
   [name, "needs", need, ..] = words else panic("the last row says what was needed")
   product = product_named(name)
-  follow(file, rows[..rows.size - 1]).check_need(words[3..].join(" "), product, cents(need))
+  reason = words[3..].join(" ")
+  if reason == "today's price" {
+    expect rows.size == 1 and file.today.get(product) == cents(need)
+  } else {
+    follow(file, rows[..rows.size - 1]).check_need(reason, product, cents(need))
+  }
 
   ladder = file.ladders[product]
   top = ladder.prices[ladder.prices.size - 1]
@@ -44,6 +49,10 @@ pub fn prices_after(file: File, rows: [Str]) -> List<Int?> { follow(file, rows).
 fn follow(file: File, rows: [Str]) -> Reader {
   var reader = Reader { file, shown: List<Int?>.filled(file.ladders.size, none) }
   for row in rows { reader.check_row(row) }
+  for product, price in reader.shown {
+    if price is some(last) { expect file.choices(product).has(last) }
+  }
+
   reader
 }
 
@@ -53,9 +62,17 @@ fn Reader.check_row(edit self, row: Str) {
   (product, price, reason) = (product_named(name), cents(printed), words[4..].join(" "))
   ladder = @file.ladders[product]
   match verb {
+    "starts" if @file.today.has(product) => {
+      expect @shown[product] is none and price == @file.today[product]
+      expect reason == "today's price"
+    }
     "starts" => {
       expect @shown[product] is none and price == ladder.prices[0]
       expect reason == "the foot of ladder {ladder.name}"
+    }
+    "rises" if reason == "the next price on ladder {ladder.name}" => {
+      expect @shown[product] == @file.today[product] and price > @file.today[product]
+      expect price == @file.choices(product)[0]
     }
     "rises" => {
       (citation, some(need)) =
@@ -79,7 +96,7 @@ fn Reader.check_need(self, citation: Str, product: Int, need: Int) {
   expect rule.wants_more_for(product, prices)
   prices[product] = need
   expect not rule.wants_more_for(product, prices)
-  expect need > (@shown[product] else @file.ladders[product].prices[0])
+  expect need > (@shown[product] else @file.choices(product).first() else @file.today[product])
 }
 
 // Every price that matters to the rule has to have been shown, but for the one that it pushes.
