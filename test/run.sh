@@ -61,6 +61,31 @@ sort -r rules troubles | cat products - > troubled
 run 1 troubled --all-conflicts
 sed 's/line [0-9]*:/line:/' out | cmp - forward
 
+# The store's own list holds every price through a dip in costs, whatever order it's in.
+run 0 store --list
+mv out today
+sed 's| / 100$| / 103|' store > dipped
+run 0 dipped --list
+if cmp -s out today; then
+  echo "the dip cut no price"
+  exit 1
+fi
+run 0 dipped --today today --list
+cmp out today
+run 0 dipped --today today
+[ "$(grep -c "today's price$" out)" = 100000 ]
+mv out forward
+sort -r today > backward
+run 0 dipped --today backward
+cmp out forward
+
+# Every price is above its ladder, but the trouble only starts at the pack in each family.
+sed 's/ .*/ 100.00/' today > too_dear
+run 1 store --today too_dear --all-conflicts
+[ "$(grep -c 'no price$' out)" = 100000 ]
+[ "$(grep -c '^The chain that took' out)" = 25000 ]
+[ "$(grep -c '^The chain that took pack' out)" = 25000 ]
+
 # One chain that's 100,000 pushes long.
 awk 'BEGIN {
   print "ladder cents = 0.00 to 1000.00 by 0.01\nproduct p0 on cents"
