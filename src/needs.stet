@@ -224,13 +224,22 @@ fn name_where_trouble_starts(
   pushes: Links,
   product_count: Size,
 ) {
+  claim broken_ladders.is_empty() == ((old broken_ladders).is_empty() and above_ladders.is_empty())
+  claim every product, conflict in broken_ladders {
+    (old broken_ladders).get(product) == conflict or above_ladders.get(product) == conflict
+  }
+
   if above_ladders.is_empty() { return }
 
   var is_explained = List.filled(product_count, false)
   for product, _ in broken_ladders { pushes.spread(edit is_explained, product) }
 
   stages = pushes.stages()
-  for product in above_ladders.keys().sorted_by(product => stages[product]) {
+  for at, product in above_ladders.keys().sorted_by(product => stages[product]) {
+    invariant if broken_ladders.is_empty() {
+      at == 0 and (old broken_ladders).is_empty() and not is_explained.has(true)
+    }
+
     if is_explained[product] { continue }
     broken_ladders[product] = above_ladders[product]
     pushes.spread(edit is_explained, product)

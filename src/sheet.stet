@@ -19,6 +19,9 @@ pub spec fn Product.starts_at(self, price: Int) -> Bool {
 
 // The lowest price on its ladder that isn't a cut. It's none if today's is above the ladder's top.
 pub fn Product.start(self) -> Cents? {
+  claim (result is none) == @is_above_ladder()
+  claim if result is some(price) { @ladder.is_lowest_from(@today else 0, price) }
+
   if @today is some(today) { @ladder.lowest_from(today) } else { @ladder.lowest() }
 }
 

@@ -42,8 +42,18 @@ pub spec fn Conflict.is_true_of_today(self, sheet: Sheet) -> Bool {
 // There's one for each product whose price today is above its ladder, in the order that they're
 // declared.
 pub fn conflicts_at_start(sheet: Sheet) -> Map<Size, Conflict> {
+  claim every at, product in sheet.products { result.has(at) == product.is_above_ladder() }
+  claim every at, conflict in result {
+    conflict is :off_ladder(_, product, _) and product == at and conflict.is_true_of_today(sheet)
+  }
+
   var conflicts = Map<Size, Conflict>()
   for at, product in sheet.products {
+    invariant every done, each in sheet.products {
+      conflicts.has(done) == (done < at and each.is_above_ladder())
+    }
+
+    prove product.ladder.permits(product.ladder.lowest())
     today = product.today else continue
     if product.start() is none { conflicts[at] = :off_ladder(none, at, today) }
   }
