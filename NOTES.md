@@ -34,7 +34,8 @@
 - Without `--all-conflicts`, only one broken ceiling is reported, on standard output. No list is
   printed then, and `--list` and `--why` make no difference. If several would break, it needn't be
   the lowest. Which it is can depend on the order that the products are declared in, but never on
-  the order of the rules.
+  the order of the rules. If any of today's prices is above its ladder, it's that of the earliest
+  declared such product.
 - With `--all-conflicts`, broken and unchecked ceilings go by the earliest declared product that the
   rule reads or the ladder's line names, then by the rule's text in code point order, and then by
   line number.
@@ -51,7 +52,8 @@
 - Mistakes go to standard error with their line numbers. Those in syntax are reported first, then
   those in names, and then those in arithmetic and rules.
 - Today's list is only read once the pricing file and `--set` are accepted. All of its bad lines are
-  then reported together, in order. It has to be UTF-8, and can't be named `-`.
+  then reported together, in order. It has to be UTF-8, and can't be named `-`. If `--today` is
+  given twice, the last one wins.
 - A line, and any comment on it, ends at LF, CR LF, CR or any other of Unicode's line breaks.
 - A name is letters, digits and underscores, doesn't start with a digit, and is case sensitive.
   It takes no combining marks. `ladder`, `let`, `product` and `margin` can't be names. Nothing may

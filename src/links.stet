@@ -64,7 +64,7 @@ proof fn Links.stays_within(self, bound: [Bool], reached: [u32], count: Int) {
   if count > 0 { @stays_within(bound, reached, count - 1) }
 }
 
-// A number for each product, which is lower than that of any that it leads to, outside its loop.
+// A number for each product. Those in a loop share one, and otherwise a link leads to a higher one.
 pub fn Links.stages(self) -> List<Int> {
   @graph.strongly_connected_components().labels.map(label => -Int(label))
 }
