@@ -73,3 +73,68 @@ hurt. The first four give exit code 0 and no warning.
 6. **One slip in a large tied family is slow to report.** With 800 products equal to `p0` on
    `0.01 to 9999.99 by 0.01`, adding `p1 > p2` takes 28 s under `--all-conflicts`, even with
    `p0 <= 19.99`.
+
+## 2027-01-09, second review, of ffb2686
+I found no wrong price. I found two more bugs: output that's lost without warning, and a file that
+takes far too much memory. The code hasn't changed since the review above, so its bugs are still open.
+
+**What I tried**
+- 1,000 random stores of 10 to 70 products, each for four weeks, with new costs by `--set` and the
+  last week's prices as `--today`. They had nested `let`s, strict rules, averages and overlapping
+  ladders. Prices, held families and the rules' rows in the chains agreed with an exact model of my
+  own, and shuffling the rules and `let`s changed only line numbers.
+- 40,000 damaged copies of examples/beans.prices. None crashed or hung.
+- Some 4,000 small stores that settle, for a skip that hides the margin behind a loop. None did.
+- Odd options and `--set`s, closed streams, and a full disk with each exit code.
+- Large files of other shapes: running totals, 25,000 `--set`s, 50,000 `--why`s, 200,000 mistakes, a
+  circle of 200,000 `let`s, and loops that much of the store reads.
+
+### Bugs
+**1. If there's a conflict, output that couldn't be written is lost without warning.**
+- Input: `prices examples/beans.prices --set beans=0.75 > /dev/full`. It hurts most with
+  `--all-conflicts`, where exit code 1 is usual and the output has prices for the shelf:
+
+      awk 'BEGIN {
+        print "ladder shelf = 0.09 to 9.99 ending 9\nproduct can on shelf\ncan >= 2.00\ncan <= 1.49"
+        for (i = 0; i < 800; i++) print "product p" i " on shelf\nmargin p" i " >= 30% over 1.40"
+      }' > store.prices
+      bash -c "trap '' XFSZ; ulimit -f 4; prices store.prices --all-conflicts --list > out"
+
+- Right answer: exit code 101, since README.md says "It's 101 if the output couldn't be written".
+  With no conflict that's what happens, and standard error says why.
+- What it did: both exit with 1 and print nothing on standard error, just as when all was written.
+  `out` has 372 of the 800 cleared prices, and neither the held product nor the broken ceiling.
+
+**2. A total that's built up a line at a time takes 10 GB for 10,000 products.**
+- Input: `prices total.prices --list`, on this file. A statement can't run over several lines, so
+  this is a natural way to write a long total.
+
+      awk -v n=10000 'BEGIN {
+        print "ladder shelf = 0.09 to 99.99 ending 9\nlet t0 = 0"
+        for (i = 0; i < n; i++) {
+          print "product p" i " on shelf\nmargin p" i " >= 30% over 1.40"
+          print "let t" (i + 1) " = t" i " + p" i
+        }
+        print "t" n " <= 999999"
+      }' > total.prices
+
+- Right answer: the list, about as cheaply as with the total on one line, which takes 20 MB and
+  under 0.1 s. README.md gives "a second or two" for 100,000 products in small families, and here
+  each family is one product.
+- What it did: the file is under 1 MB, but it took 10 GB and 9 s. With 3,000 products it took 0.9 GB,
+  and with 6,000, 3.7 GB. I ran nothing larger, since at that rate 20,000 would need 40 GB.
+
+### For the owner to decide
+README.md or NOTES.md names each of these, so I don't count them as bugs. None gives a wrong price.
+1. **A tie makes `--all-conflicts` understate what a product needs.** With `a` on
+   `0.09 to 4.99 ending 9`, and margins of both 30% and 50% over 4.00, it says that `a` needs 8.00.
+   Add `a = b`, and it says 5.72, so a ladder that's raised to fit breaks again. Should a loop cite
+   the margin that asks most, too?
+2. **Ordinary rules can be refused for "too many digits".** One is
+   `a >= b * 1.0833333333333333 + 10.00`, with a ratio pasted from a spreadsheet. Another is
+   `a / 500 >= (b / 454 + c / 397 + ...) / 11 * 90%`, an average price per gram, with sizes of 454,
+   397, 425, 411, 439, 227, 283, 794, 822, 311 and 538. Is the limit of 64 bits enough?
+3. **A loop that runs away is slow if much of the store reads it.** With `a > b` and `b > a` on
+   `0.01 to 9999.99 by 0.01`, and 100,000 products that are each at least `a`, the million pushes
+   take 24 s. With `a` in a ceiling on the total of those products instead, they take 32 s. README.md
+   warns of tall ladders, but gives 10 to 25 million pushes a second.
