@@ -131,8 +131,50 @@ run 1 both --all-conflicts --why own
 sed -n '/^Why/,$ s/line [0-9]*:/line:/p' out | cmp - alone
 expect_line 'margin own'
 
-# Output that's lost doesn't pass for a settled list.
-if [ -w /dev/full ] && "$PROGRAM" store --list > /dev/full 2> err; then
-  echo "a full disk went unreported"
-  exit 1
+# Output that's lost doesn't pass for a settled list, or for a conflict.
+expect_lost() {
+  code=0
+  "$PROGRAM" "$@" 2> err || code=$?
+  if [ "$code" != 101 ] || [ "$(cat err)" != "The program couldn't write its standard output." ]; then
+    echo "$*: lost output gave exit code $code, and: $(head -c 500 err)" >&2
+    exit 1
+  fi
+}
+
+cat > boxed <<END
+ladder shelf = 0.09 to 9.99 ending 9
+product a, b, c, box on shelf
+let t3 = c + t2 - a
+let t2 = t1 + b
+let t1 = a
+a >= 1.00
+b >= 2.00
+c >= 3.00
+box >= t2 * 90%
+t3 <= 5.00
+END
+if [ -w /dev/full ]; then
+  expect_lost store --list > /dev/full
+  expect_lost boxed --list > /dev/full
+  expect_lost boxed --all-conflicts --list > /dev/full
 fi
+
+# Nor does output that stops after a few KB.
+awk 'BEGIN {
+  print "ladder shelf = 0.09 to 9.99 ending 9\nproduct can on shelf\ncan >= 2.00\ncan <= 1.49"
+  for (i = 0; i < 800; i++) print "product p" i " on shelf\nmargin p" i " >= 30% over 1.40"
+}' > held
+(trap '' XFSZ; ulimit -f 4; expect_lost held --all-conflicts --list > out)
+expect_line '^p0 +2\.09$'
+
+# A reader that stops early has lost nothing, so that ends the program quietly. One that's slow
+# gets it all.
+for file in store troubled; do
+  { "$PROGRAM" "$file" --all-conflicts 2> err || echo $? > code; } | head -n 1 > out
+  [ "$(cat code err)" = 141 ]
+  rm code
+done
+{ "$PROGRAM" held --all-conflicts 2> err || echo $? > code; } | { sleep 3; cat; } > slow
+[ "$(cat code err)" = 1 ]
+run 1 held --all-conflicts
+cmp out slow
