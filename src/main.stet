@@ -1,5 +1,6 @@
 import cli
 import io
+import system { Stdout }
 import ./history { Detail }
 import ./loader { Refusal }
 import ./report
@@ -30,6 +31,11 @@ Options is cli.Cli {
 }
 
 fn main() -> u8 {
+  // Exit code 0 or 1 means that all of the output was written.
+  claim if result <= 1 { last Stdout.flush returned :done }
+  claim before Console.print(_) { Stdout.flush never called }
+  claim never uses Stdout except [Console.print, Stdout.flush, cli.read, cli.report]
+
   options = cli.read<Options>("prices") catch e { return cli.report(e) }
   run(options).code
 }
