@@ -9,10 +9,11 @@ import ./solver
 import ./survey
 import ./today
 
-table Exit | code: u8 {
-  settled  | 0
-  conflict | 1
-  refused  | 2
+table Exit    | code: u8 {
+  settled     | 0
+  conflict    | 1
+  refused     | 2
+  lost_output | 101
 }
 
 // Finds the lowest permitted prices that meet every rule in a pricing file.
@@ -36,8 +37,11 @@ fn main() -> u8 {
   claim before Console.print(_) { Stdout.flush never called }
   claim never uses Stdout except [Console.print, Stdout.flush, cli.read, cli.report]
 
-  options = cli.read<Options>("prices") catch e { return cli.report(e) }
-  run(options).code
+  code = run(cli.read<Options>("prices")).code catch e { cli.report(e) }
+
+  // The runtime only looks for lost output if main returns 0.
+  if Stdout.flush() is :done { return code }
+  io.report(Exit.lost_output.code, "The program couldn't write its standard output.")
 }
 
 fn run(options: Options) -> Exit {
