@@ -1166,3 +1166,29 @@ test "random lists start on, between and above the rungs, each often enough" wit
     }
   })
 }
+
+const cans_and_packs = """
+  ladder shelf = 0.49 to 4.99 ending 9
+  let beans = 0.60
+  product can, pack on shelf
+  margin can >= 30% over beans
+  margin pack >= 20% over 4 * beans
+  """
+
+fn run_with_lists(options: Str) -> CommandResult {
+  write_file("store.prices", cans_and_packs)
+  write_file("packs.txt", "pack 3.09\n")
+  write_file("cans.txt", "can 0.89\n")
+  write_file("all.txt", "pack 3.09\ncan 0.89\n")
+  run_command("store.prices {options}")
+}
+
+test "a second --today is refused, even for the same list" with scenarios {
+  with_tool(() => {
+    refusal = refused("prices: --today takes one list, so join the lists into one (see --help)\n")
+    expect run_with_lists("--set beans=0.40 --today packs.txt --today cans.txt --list") == refusal
+    expect run_with_lists("--today=all.txt --all-conflicts --today all.txt") == refusal
+    expect run_with_lists("--set beans=0.90 --today all.txt --set beans=0.40 --list")
+      == CommandResult { stdout: "can   0.89\npack  3.09\n" }
+  })
+}
