@@ -1192,3 +1192,31 @@ test "a second --today is refused, even for the same list" with scenarios {
       == CommandResult { stdout: "can   0.89\npack  3.09\n" }
   })
 }
+
+// An option, and the lowest prices for can and pack that whoever gives it would accept.
+table Choice | written: Str        | can: Str = "0.00" | pack: Str = "0.00" | is_list: Bool = false {
+  cans       | "--today cans.txt"  | "0.89"            | _                  | true
+  packs      | "--today=packs.txt" | _                 | "3.09"             | true
+  both       | "--today all.txt"   | "0.89"            | "3.09"             | true
+  dip        | "--set beans=0.40"
+  why        | "--why can"
+  survey     | "--all-conflicts"
+}
+
+test "whatever the options, no price in a list that's given is cut" (choices: List<Choice>)
+    with scenarios {
+  with_tool(() => {
+    for count in 0..=min(choices.size, 6) {
+      given = choices[..count]
+      result = run_with_lists(given.map(choice => choice.written).join(" "))
+      if result.exit_code == 0 {
+        [_, can, _, pack, ..] = result.stdout.words().list() else panic("both have prices")
+        expect given.all(choice => can >= choice.can and pack >= choice.pack)
+      } else {
+        expect_refusal(result, "--today")
+      }
+
+      expect (result.exit_code == 0) == (given.count(choice => choice.is_list) <= 1)
+    }
+  })
+}
