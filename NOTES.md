@@ -1,10 +1,7 @@
 # Notes
 
 ## Open questions
-1. What if today's price isn't on its product's ladder, say 1.00 where prices end in 9? The ticket
-   starts the product there, but rule 1 forbids that price and rule 10 forbids a cut. So I raise it
-   to the ladder's next price, even if no rule pushes it. If it's above the ladder's top, that's a
-   broken ladder, with exit code 1. Would you rather have such a list refused?
+None.
 
 ## Rules that must always hold
 1. Every price that I'm given is a whole number of cents, and is on its product's ladder.
@@ -23,6 +20,7 @@
    ceilings that it names lets the file settle at the prices shown, and lifting fewer doesn't.
 10. With `--today`, no price comes out below today's, whether it's settled, cleared or needed.
 11. The order of the lines in today's list never changes the prices or their chains.
+12. Exit code 0 or 1 means that all of the output was written.
 
 ## Other rules
 - A cap on a total is a ceiling however it's written, since it moves no price. So `a <= 5.00 - b` is
@@ -52,8 +50,7 @@
 - Mistakes go to standard error with their line numbers. Those in syntax are reported first, then
   those in names, and then those in arithmetic and rules.
 - Today's list is only read once the pricing file and `--set` are accepted. All of its bad lines are
-  then reported together, in order. It has to be UTF-8, and can't be named `-`. If `--today` is
-  given twice, the last one wins.
+  then reported together, in order. It has to be UTF-8, and can't be named `-`.
 - A line, and any comment on it, ends at LF, CR LF, CR or any other of Unicode's line breaks.
 - A name is letters, digits and underscores, doesn't start with a digit, and is case sensitive.
   It takes no combining marks. `ladder`, `let`, `product` and `margin` can't be names. Nothing may

@@ -37,11 +37,18 @@ fn main() -> u8 {
   claim before Console.print(_) { Stdout.flush never called }
   claim never uses Stdout except [Console.print, Stdout.flush, cli.read, cli.report]
 
-  code = run(cli.read<Options>("prices")).code catch e { cli.report(e) }
+  code = run(read_options()).code catch e { cli.report(e) }
 
   // The runtime only looks for lost output if main returns 0.
   if Stdout.flush() is :done { return code }
   io.report(Exit.lost_output.code, "The program couldn't write its standard output.")
+}
+
+// Flags and lists can still be repeated, which leaves only --today to be given twice.
+fn read_options() -> Options {
+  cli.read<Options>("prices", reject_repeats: true) catch cli.Error { reason: :repeated, .. } {
+    fail cli.invalid("prices", "--today takes one list, so join the lists into one")
+  }
 }
 
 fn run(options: Options) -> Exit {
