@@ -131,6 +131,47 @@ run 1 both --all-conflicts --why own
 sed -n '/^Why/,$ s/line [0-9]*:/line:/p' out | cmp - alone
 expect_line 'margin own'
 
+# Nor do rules that read many products. None of a category may be below 90% of its average.
+category() {
+  awk -v n="$1" 'BEGIN {
+    print "ladder shelf = 0.09 to 99.99 ending 9"
+    for (i = 0; i < n; i++) {
+      print "product p" i " on shelf\nmargin p" i " >= 30% over " (i * 37 % 870 + 30) " / 100"
+      print "p" i " >= avg * 90%"
+      sum = sum (i ? " + p" : "p") i
+    }
+    print "let avg = (" sum ") / " n
+  }'
+  sed 1d settling
+}
+category 1000 > averaged
+run 0 averaged --why own
+expect_line '^p0 +8\.19$'
+sed -n '/^Why/,$ s/line [0-9]*:/line:/p' out | cmp - alone
+
+# A hamper of 50 products climbs by two pushes for each cent of its price.
+hamper() {
+  awk -v share="$1" 'BEGIN {
+    for (i = 0; i < 50; i++) { names = names (i ? ", p" : "p") i; sum = sum (i ? " + p" : "p") i }
+    print "ladder shelf = 0.09 to 99.99 ending 9\nladder cents = 0.01 to 9999.99 by 0.01"
+    print "product " names " on shelf\nproduct hamper, voucher on cents"
+    print "hamper >= voucher + (" sum ") / 450\nvoucher >= hamper * " share
+  }'
+  sed 1d settling
+}
+{ hamper 99.999%; echo 'own <= 4.99'; } > capped
+run 1 capped --all-conflicts --why p0
+expect_line '^hamper +1000\.00$'
+sed -n '/^The chain that broke/,$ s/line [0-9]*:/line:/p' out | cmp - alone
+run 1 capped
+expect_line '^  own    rises to   2\.09  line 8: margin own'
+
+# That holds up to a million pushes, and this is some 999,960.
+hamper '499950 / 499951' > tall
+run 0 tall --why own
+expect_line '^hamper +4999\.51$'
+sed -n '/^Why/,$ s/line [0-9]*:/line:/p' out | cmp - alone
+
 # Output that's lost doesn't pass for a settled list, or for a conflict.
 expect_lost() {
   code=0
