@@ -1,5 +1,6 @@
 import random
 import ./constraint { Constraint, Term }
+import ./history { Reading }
 import ./ladder { Ladder, Run }
 import ./samples { Part, Sample, Today }
 
@@ -220,5 +221,113 @@ test "a history that runs out of room still blames only true causes" (seed: u64,
     pushes = pushes_in(whole_chains[at])
     expect pushes_in(short).all(push => pushes.has(push))
     expect pushes_in(short).last() == pushes.last()
+  }
+}
+
+// A few products that push each other by averages of many, most of which only have a floor or
+// nothing at all. They're scattered through the sheet, and some rules read much the same ones.
+fn wide_tangle(seed: u64) -> Sheet {
+  var rng = random.new(seed)
+  ladder = Frozen.of(Ladder { name: "tall", runs: [Run { first: 0, step: 1, limit: 60 }] })
+  products = List.filled_by(20 + rng.below(150), at => Product { name: "product{at}", ladder })
+  climbers = List.filled_by(2 + rng.below(10), _ => Size(rng.below(products.size)))
+  others = List.filled_by(rng.below(40), _ => Size(rng.below(products.size)))
+
+  var constraints = others.first_items(others.size / 2).map(product => Constraint {
+    target: Term { product, weight: 1 },
+    base: rng.below(20),
+    inputs: [],
+  })
+
+  for target in climbers + climbers {
+    share = [1, 5, 10][rng.below(3)]
+    products_read = Set.of(climbers + others)
+      .keys()
+      .sorted()
+      .filter(it => { it != target and rng.below(10) < share })
+
+    inputs = products_read.map(product => Term {
+      product,
+      weight: if climbers.has(product) { 100 } else { 1 },
+    })
+
+    weight = 1 + inputs.sum(input => input.weight) * (100 + rng.below(5)) / 100
+    constraints.push(Constraint {
+      target: Term { product: target, weight },
+      base: weight * rng.below(3),
+      inputs,
+    })
+  }
+
+  rules = List.filled_by(constraints.size, line => {
+    Rule { line, text: "rule {rng.below(100)}", constraint: constraints[line] }
+  })
+
+  Sheet { products, rules }
+}
+
+// What README.md says a chain shows, given all of it: each product's first four pushes and last
+// four, and whatever else it takes to show the prices that those read.
+fn shortened(sheet: Sheet, whole: [Link], ends: [Size]) -> List<Link> {
+  var totals = Map<Size, Int>(), seen = Map<Size, Int>(), summary = Summary {}
+  for push in pushes_in(whole) { totals.increment(push.raised.product) }
+  for link in whole {
+    match link {
+      :start(reading) => summary.actual[reading.product] = reading
+      :skip(..) => panic("--every-push skips nothing")
+      :push(push) => {
+        product = push.raised.product
+        seen.increment(product)
+        if seen[product] <= 4 or totals[product] - seen[product] < 4 {
+          summary.show(sheet, sheet.rules[push.rule].constraint.inputs.map(input => input.product))
+          summary.links.push(link)
+          summary.shown[product] = push.raised.pushes
+        }
+
+        summary.actual[product] = push.raised
+      }
+    }
+  }
+
+  summary.show(sheet, ends)
+  summary.links
+}
+
+type Summary {
+  links: List<Link> = [],
+  actual: Map<Size, Reading> = Map(),
+  shown: Map<Size, Int> = Map(),
+}
+
+fn Summary.show(edit self, sheet: Sheet, products: [Size]) {
+  for product in products {
+    foot = Reading { product, price: sheet.products[product].ladder.lowest(), pushes: 0 }
+    if not @shown.has(product) { @links.push(:start(foot)) }
+    actual = @actual[product]
+    skipped = actual.pushes - (@shown.get(product) else 0)
+    if skipped > 0 { @links.push(:skip(actual, skipped)) }
+    @shown[product] = actual.pushes
+  }
+}
+
+fn push_count(climb: Climb) -> Int {
+  List.filled_by(climb.prices.size, at => climb.history.reading(at, climb.prices).pushes).sum()
+}
+
+// The room is as much for this run's pushes as the usual room is for a million.
+test "however many products the rules read, a chain only skips its middle" (seed: u64) {
+  for sheet in [tangle(seed), wide_tangle(seed)] {
+    whole = settle(sheet, :every_push)
+    short = settle(sheet, :ends_of_loops, usual_room * push_count(whole.climb) / 1_000_000)
+    whole_chains = chains_of(sheet, whole)
+    for at, chain in chains_of(sheet, short) {
+      ends: List<Size> = if at == sheet.products.size and whole.conflict?.rule() is some(rule) {
+        sheet.rules[rule].constraint.inputs.map(input => input.product)
+      } else {
+        [at]
+      }
+
+      expect chain == shortened(sheet, whole_chains[at], ends)
+    }
   }
 }
