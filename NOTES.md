@@ -21,6 +21,8 @@ None.
 10. With `--today`, no price comes out below today's, whether it's settled, cleared or needed.
 11. The order of the lines in today's list never changes the prices or their chains.
 12. Exit code 0 or 1 means that all of the output was written.
+13. In a run of under a million pushes, a chain never loses its beginning. It skips only what lies
+    between each product's first four pushes in it and its last four.
 
 ## Other rules
 - A cap on a total is a ceiling however it's written, since it moves no price. So `a <= 5.00 - b` is

@@ -1,5 +1,5 @@
 // The pushes that were made, and the chain of them that's behind a price.
-part proofs/history, proofs/chain
+part log, proofs/history, proofs/chain
 
 import ./constraint { Constraint }
 import ./money { Cents }
@@ -9,8 +9,9 @@ import ./sheet { Sheet }
 // with the ladder, it shows only this many of each product's first and last pushes in it.
 const kept_at_each_end = 4
 
-// Nor should memory. Any push may turn out to be a cause, so all are kept until they hold this many
-// readings, which is about 100 MB. After that only the ends of each product's trail are.
+// Nor should memory. Any push may turn out to be a cause, so all are logged until they've used this
+// much room. One that reads no price uses 1 and any other 2, so it lasts for a million at least.
+// After that only the ends of each product's trail are kept.
 pub const usual_room = 2_000_000
 
 pub type Detail = ends_of_loops | every_push
@@ -19,21 +20,30 @@ pub type Detail = ends_of_loops | every_push
 pub data Reading { product: Size, price: Cents, pushes: Int }
 
 // A rule needed a price of at least `need` for these inputs, and the ladder's next was `raised`.
-pub data Push { rule: Size, inputs: List<Reading>, need: i128, raised: Reading }
+pub data Push { rule: Size, inputs: ProofOnly<List<Reading>>, need: i128, raised: Reading }
 
 pub type Link =
   | start(Reading)  // An input that hadn't been pushed yet.
   | push(Push)
   | skip(Reading, count: Int)  // An input that got here by pushes that aren't shown.
 
-data Event { time: Int, push: Push }
+// A push that's in the log needs no copy of its inputs, since the log says where each one stood.
+data Event { time: Int, push: Push, inputs: List<Reading> = [] }
 
-type Trail { count: Int = 0, early: List<Event> = [], late: Deque<Event> = Deque() }
+// One product's pushes. `early` and `late` have those of its first and last few that aren't logged.
+type Trail {
+  count: Int = 0,
+  logged: List<Int> = [],  // Their times.
+  early: List<Event> = [],
+  late: Deque<Event> = Deque(),
+}
 
 // `past` has every push, including those that aren't kept. It's only there for the proofs.
 pub type History {
   pub readonly detail: Detail,
   feet: List<Cents>,
+  reads: List<List<Size>>,  // The products that each rule reads.
+  log: List<Push> = [],
   trails: List<Trail>,
   room: Int,
   time: Int = 0,
@@ -47,12 +57,13 @@ pub type History {
       and (@detail is :ends_of_loops or trail.is_whole())
   }
 
-pub fn History.new(feet: [Cents], detail: Detail, room: Int) -> History {
+pub fn History.new(sheet: Sheet, feet: [Cents], detail: Detail, room: Int) -> History {
   claim result.past == Past { feet, pushes: [] } and result.detail == detail
 
   History {
     detail,
     feet,
+    reads: sheet.rules.map(rule => rule.constraint.inputs.map(input => input.product)),
     trails: List.filled(feet.size, Trail {}),
     room,
     past: proof_only(Past { feet, pushes: [] }),
@@ -80,45 +91,44 @@ pub fn History.inputs(self, constraint: Constraint, prices: [Cents]) -> List<Rea
 pub fn History.record(
   edit self,
   rule: Size,
-  take inputs: List<Reading>,
+  constraint: Constraint,
+  prices: [Cents],
   need: i128,
   product: Size,
   price: Cents,
 ) {
+  spec inputs = (old self).inputs(constraint, prices)
   proved require every input in inputs { @past.has_now(input) }
   proved require @past.now(product).price < price
 
   claim @detail == old @detail
   claim @past.pushes.last() is some(push)
     and @past == (old @past).then(push)
-    and (push.rule, push.inputs, push.need) == (rule, old inputs, need)
+    and (push.rule, push.inputs, push.need) == (rule, inputs, need)
     and (push.raised.product, push.raised.price) == (product, price)
   claim every other: Size {
     @past.now(other).price == if other == product { price } else { (old @past).now(other).price }
   }
 
-  has_room = @detail is :every_push or @room > 0
-  if @room > 0 { @room -= inputs.size + 1 }
-
   raised = Reading { product, price, pushes: @trails[product].count + 1 }
-  push = Push { rule, inputs, need, raised }
+  push = Push { rule, inputs: proof_only(inputs), need, raised }
+  if @detail is :every_push or @room > 0 {
+    @room -= if constraint.inputs.is_empty() { 1 } else { 2 }
+    @log.push(push)
+    @trails[product].logged.push(@time + 1)
+  } else {
+    @trails[product].keep(Event { time: @time + 1, push, inputs: @inputs(constraint, prices) })
+  }
+
+  @trails[product].count += 1
   @past = proof_only(@past.then(push))
   @time += 1
-  @trails[product].keep(Event { time: @time, push }, has_room, @past)
 }
 
-fn Trail.is_whole(self) -> Bool { @early.size == @count }
+fn Trail.is_whole(self) -> Bool { @logged.size == @count }
 
-fn Trail.keep(edit self, take event: Event, has_room: Bool, past: ProofOnly<Past>) {
-  spec product = (old event).push.raised.product
-  proved require @is_kept_from(past, product), past.numbers(event, product, @count + 1)
-
-  claim @is_kept_from(past, product) and @count == old @count + 1
-  claim if has_room and (old self).is_whole() { @is_whole() }
-
-  is_early = @is_whole() and (has_room or @count < kept_at_each_end)
-  @count += 1
-  if is_early {
+fn Trail.keep(edit self, take event: Event) {
+  if @count < kept_at_each_end {
     @early.push(event)
     return
   }
@@ -160,7 +170,8 @@ pub fn History.chain(self, ends: [Reading]) -> List<Link> {
       @past.rests_on_input(ends, event.push, input)
     }
 
-    chain.catch_up(event.push.inputs, @feet, proof_only(time))
+    inputs = if event.time <= @log.size { @logged_inputs(event.time) } else { event.inputs }
+    chain.catch_up(inputs, @feet, proof_only(time))
     chain.add_push(event)
   }
 
@@ -180,7 +191,7 @@ fn History.causes(self, ends: [Reading]) -> List<Event> {
   }
 
   prove every end in ends { @past.rests_on(ends, end) } by { @past.rests_on_end(ends, end) }
-  var found = Map<Int, Event>(), unexplained = copy ends
+  var found = Map<Int, Event>(), logged = List<Int>(), unexplained = copy ends
   while unexplained.pop() is some(reading) {
     invariant every time, event in found { event.time == time and @past.has_event(event) }
     invariant every _, event in found { @past.rests_on(ends, event.push.raised) }
@@ -194,7 +205,13 @@ fn History.causes(self, ends: [Reading]) -> List<Event> {
 
     if reading.pushes == 0 { continue }
     proof @past.is_not_ahead(reading)
-    event = @trails[reading.product].get(reading.pushes) else continue
+    trail = @trails[reading.product]
+    if trail.logged.get(reading.pushes - 1) is some(time) {
+      logged.push(time)
+      continue
+    }
+
+    event = trail.get(reading.pushes) else continue
     prove @past.has_event(event)
     proof @past.made_by(reading, event)
     if found.has(event.time) { continue }
@@ -206,16 +223,16 @@ fn History.causes(self, ends: [Reading]) -> List<Event> {
     }
 
     found[event.time] = event
-    unexplained.extend(event.push.inputs)
+    unexplained.extend(event.inputs)
   }
 
-  found.values().sorted_by(event => event.time)
+  @logged_causes(logged).map(time => Event { time, push: @log[time - 1] })
+    + found.values().sorted_by(event => event.time)
 }
 
-// The push with this number, counting from 1, if it was kept.
+// The push with this number, counting from 1, if it was kept without being logged.
 fn Trail.get(self, number: Int) -> read Event? {
-  if number <= @early.size { return @early[number - 1] }
-  @late.get(number - (@count - @late.size) - 1)
+  @early.get(number - @logged.size - 1) else @late.get(number - (@count - @late.size) - 1)
 }
 
 // Leaves out what lies between each product's first few of these pushes and its last few.

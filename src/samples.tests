@@ -1,5 +1,6 @@
 // Small generated sheets, which are few enough in their prices to be searched exhaustively.
 import ./constraint { Constraint, Term }
+import ./history { Link, Reading }
 import ./ladder { Ladder, Run }
 import ./sheet { Product, Rule, Sheet }
 
@@ -58,4 +59,16 @@ pub fn Sample.sheet(self, today: [Today?; 3] = [none; 3]) -> Sheet {
   }
 
   sheet
+}
+
+// A link in a form that can be compared, since a push's inputs only exist in proofs.
+pub type Row = start(Reading) | push(Rise) | skip(Reading, count: Int)
+pub data Rise { rule: Size, need: i128, raised: Reading }
+
+pub fn rows(chain: [Link]) -> List<Row> {
+  chain.map(link => match link {
+    :start(reading) => Row.start(reading)
+    :push(push) => :push(Rise { rule: push.rule, need: push.need, raised: push.raised })
+    :skip(reading, count) => :skip(reading, count)
+  })
 }

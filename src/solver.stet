@@ -135,7 +135,7 @@ pub fn settle(sheet: Sheet, detail: Detail, room: Int = usual_room) -> Outcome {
 // A product whose price today is above its ladder is left at the top, and is a conflict.
 pub fn Climb.new(sheet: Sheet, detail: Detail, room: Int) -> Climb {
   prices = sheet.products.map(product => product.start() else product.ladder.highest())
-  Climb { history: History.new(prices, detail, room), prices }
+  Climb { history: History.new(sheet, prices, detail, room), prices }
 }
 
 // Pushes the rule's product as far as the rule needs, and makes the rules that read it due. If the
@@ -148,7 +148,7 @@ pub inline fn Climb.enforce(edit self, sheet: Sheet, rule: Size, edit agenda: Ag
     :needs(product, need) => {
       price =
         lowest_from(sheet.products[product], need) else return :off_ladder(rule, product, need)
-      @history.record(rule, @history.inputs(constraint, @prices), need, product, price)
+      @history.record(rule, constraint, @prices, need, product, price)
 
       // The push meets its own rule, and only breaks those that it's about to make due.
       spec raised = @prices.with_item_at(product, price)

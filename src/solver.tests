@@ -2,7 +2,7 @@ import random
 import ./constraint { Constraint, Term }
 import ./history { Reading }
 import ./ladder { Ladder, Run }
-import ./samples { Part, Sample, Today }
+import ./samples { Part, Rise, Row, Sample, Today, rows }
 
 fn is_met(constraint: Constraint, prices: [Int]) -> Bool {
   left = if constraint.target is some(term) { term.weight * prices[term.product] } else { 0 }
@@ -184,16 +184,16 @@ fn tangle(seed: u64) -> Sheet {
 }
 
 // Each product's chain, and then the chain into the rule that couldn't be met.
-fn chains_of(sheet: Sheet, outcome: Outcome) -> List<List<Link>> {
+fn chains_of(sheet: Sheet, outcome: Outcome) -> List<List<Row>> {
   var chains = List.filled_by(sheet.products.size, product => outcome.climb.chain_behind(product))
   if outcome.conflict is some(conflict) {
     chains.push(outcome.climb.chain_into(sheet.rules[conflict.rule() else panic("a rule broke")]))
   }
 
-  chains
+  chains.map(chain => rows(chain))
 }
 
-fn pushes_in(chain: [Link]) -> List<history.Push> {
+fn pushes_in(chain: [Row]) -> List<Rise> {
   chain.filter_map(link => if link is :push(push) { push } else { none })
 }
 
@@ -268,7 +268,7 @@ fn wide_tangle(seed: u64) -> Sheet {
 
 // What README.md says a chain shows, given all of it: each product's first four pushes and last
 // four, and whatever else it takes to show the prices that those read.
-fn shortened(sheet: Sheet, whole: [Link], ends: [Size]) -> List<Link> {
+fn shortened(sheet: Sheet, whole: [Row], ends: [Size]) -> List<Row> {
   var totals = Map<Size, Int>(), seen = Map<Size, Int>(), summary = Summary {}
   for push in pushes_in(whole) { totals.increment(push.raised.product) }
   for link in whole {
@@ -294,7 +294,7 @@ fn shortened(sheet: Sheet, whole: [Link], ends: [Size]) -> List<Link> {
 }
 
 type Summary {
-  links: List<Link> = [],
+  links: List<Row> = [],
   actual: Map<Size, Reading> = Map(),
   shown: Map<Size, Int> = Map(),
 }

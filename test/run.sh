@@ -162,7 +162,7 @@ hamper() {
 { hamper 99.999%; echo 'own <= 4.99'; } > capped
 run 1 capped --all-conflicts --why p0
 expect_line '^hamper +1000\.00$'
-sed -n '/^The chain that broke/,$ s/line [0-9]*:/line:/p' out | cmp - alone
+sed -n '/^The chain that broke/,$ s/line [0-9]*: /line: /p' out | cmp - alone
 run 1 capped
 expect_line '^  own    rises to   2\.09  line 8: margin own'
 
