@@ -1,3 +1,4 @@
+import tasks
 import ./constraint { Term }
 
 const start = "ladder shelf = 0.99, 1.99\nproduct a, b on shelf\n"
@@ -93,4 +94,19 @@ test "a change may replace a value that can't be worked out" {
   shares = "{start}let share = 100% / count\nlet count = 0"
   expect mistakes_in(shares, [each("count=4", "share=25%")]) == []
   expect mistakes_in(shares, ["share=0.25"])[0].starts_with("3: share is a percentage")
+}
+
+// The file is accepted in this much memory for each of its lines, and gives these rules.
+fn rules_within_memory(lines: [Text]) -> List<Constraint> {
+  limits = tasks.Limits { memory: (1 << 20) + lines.size * 4000 }
+  tasks.isolated(limits: limits, () => load(lines.join("\n")).rules.map(rule => rule.constraint))
+}
+
+test "a running total takes no more memory for each product as it grows" {
+  var lines: List<Text> = ["ladder shelf = 0.99", "let t0 = 0", "t1000 <= 999999"]
+  for at in 0..1000 {
+    lines.append(["product p{at} on shelf", "let t{at + 1} = t{at} + p{at}"])
+  }
+
+  expect rules_within_memory(lines)[0].inputs.size == 1000
 }
