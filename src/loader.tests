@@ -1,3 +1,4 @@
+import random
 import tasks
 import ./constraint { Term }
 
@@ -109,4 +110,32 @@ test "a running total takes no more memory for each product as it grows" {
   }
 
   expect rules_within_memory(lines)[0].inputs.size == 1000
+}
+
+// Each way to add a product to a total, and how much of the product that adds.
+table Step | written: Str      | weight: Int {
+  after    | "T + P"           | 1
+  before   | "P + T"           | 1
+  between  | "P + (T + P) + 0" | 2
+  scaled   | "3 * P + T - P"   | 2
+  named    | "T + line_P"      | 4
+}
+
+test "nor does any other, and it comes to what it would on one line" (seed: u64) {
+  var rng = random.new(seed), lines: List<Text> = ["ladder shelf = 0.99"]
+  var totals = List<Text>.filled(1 + rng.below(2), "0"), terms = List<Text>()
+  steps = List.filled_by(1 + rng.below(3), _ => Step.all[rng.below(Step.all.size)])
+  for at in 0..600 {
+    step = steps[rng.below(steps.size)]
+    which = rng.below(totals.size)
+    sum = step.written.replace("T", totals[which]).replace("P", "p{at}")
+    lines.append(["product p{at} on shelf", "let line_p{at} = 4 * p{at}", "let t{at} = {sum}"])
+    totals[which] = "t{at}"
+    terms.push("{step.weight} * p{at}")
+  }
+
+  rng.shuffle(edit lines)
+  caps = ["{totals.join(" + ")} <= 999999", "{terms.join(" + ")} <= 999999"]
+  [built_up, on_one_line] = rules_within_memory(lines + caps) else panic("there are two rules")
+  expect built_up == on_one_line
 }
