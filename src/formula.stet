@@ -83,14 +83,35 @@ pub fn evaluate(expression: Expression, known: Map<Text, Formula>) -> Formula {
     }
   }
 
+  var spare = Map<Text, Formula>()
+  evaluate_taking(expression, known, edit spare)
+}
+
+// A name may be in `spare` instead, if this is its only use. Its formula is then taken from there
+// and not copied, so adding a price to a long total costs no more than adding it to a short one.
+pub fn evaluate_taking(
+  expression: Expression,
+  known: Map<Text, Formula>,
+  edit spare: Map<Text, Formula>,
+) -> Formula {
+  claim every prices: List<Cents> {
+    every values: Values {
+      if succeeds and agree(known, prices, values) and agree(old spare, prices, values) {
+        agree(spare, prices, values) and result.value(prices) == expression.value(values)
+      }
+    }
+  }
+
   match expression {
     :number(number, _) => Formula.number(number)
     :percentage(percent) => Formula.percentage(percent)
-    :name(name) => known.get(name) else panic("names are checked before they're evaluated")
-    :negated(inner) => evaluate(inner, known).negated()
-    :reciprocal(inner) => evaluate(inner, known).reciprocal()
+    :name(name) => spare.swap_remove(name)
+      else known.get(name)
+      else panic("names are checked before they're evaluated")
+    :negated(inner) => evaluate_taking(inner, known, edit spare).negated()
+    :reciprocal(inner) => evaluate_taking(inner, known, edit spare).reciprocal()
     :sum(parts) => {
-      var total = evaluate(parts[0], known)
+      var total = evaluate_taking(parts[0], known, edit spare)
       prove every values: Values { sum_of_first(1, parts, values) == parts[0].value(values) } by {
         ratio.zero_and_one(parts[0].value(values))
       }
@@ -98,19 +119,20 @@ pub fn evaluate(expression: Expression, known: Map<Text, Formula>) -> Formula {
       for at in 1..parts.size {
         invariant every prices: List<Cents> {
           every values: Values {
-            if agree(known, prices, values) {
-              total.value(prices) == sum_of_first(at, parts, values)
+            if agree(known, prices, values) and agree(old spare, prices, values) {
+              agree(spare, prices, values)
+                and total.value(prices) == sum_of_first(at, parts, values)
             }
           }
         }
 
-        total = total.plus(evaluate(parts[at], known))
+        total = total.plus(evaluate_taking(parts[at], known, edit spare))
       }
 
       total
     }
     :multiple(factors) => {
-      var total = evaluate(factors[0], known)
+      var total = evaluate_taking(factors[0], known, edit spare)
       prove every values: Values {
         product_of_first(1, factors, values) == factors[0].value(values)
       } by {
@@ -120,13 +142,14 @@ pub fn evaluate(expression: Expression, known: Map<Text, Formula>) -> Formula {
       for at in 1..factors.size {
         invariant every prices: List<Cents> {
           every values: Values {
-            if agree(known, prices, values) {
-              total.value(prices) == product_of_first(at, factors, values)
+            if agree(known, prices, values) and agree(old spare, prices, values) {
+              agree(spare, prices, values)
+                and total.value(prices) == product_of_first(at, factors, values)
             }
           }
         }
 
-        total = total.times(evaluate(factors[at], known))
+        total = total.times(evaluate_taking(factors[at], known, edit spare))
       }
 
       total
@@ -134,17 +157,21 @@ pub fn evaluate(expression: Expression, known: Map<Text, Formula>) -> Formula {
   }
 }
 
-pub fn Formula.plus(take self, other: Formula) -> Formula {
+pub fn Formula.plus(take self, take other: Formula) -> Formula {
   claim every prices: List<Cents> {
     if succeeds {
-      result.value(prices) == (old self).value(prices).plus(other.value(prices))
+      result.value(prices) == (old self).value(prices).plus((old other).value(prices))
     }
   } by {
-    is_sum(result, old self, other, prices)
+    is_sum(result, old self, old other, prices)
   }
 
   @constant = bounded(@constant.plus(other.constant))
-  add_multiples(edit @multiples, other.multiples)
+
+  // The shorter is added to the longer, so a running total is as quick on either side of the `+`.
+  var more = take other.multiples
+  if more.size > @multiples.size { swap(edit more, edit @multiples) }
+  add_multiples(edit @multiples, more)
   self
 }
 

@@ -77,7 +77,7 @@ fn sheet_of(file: [Parsed], percentages: Set<Text>) -> Sheet {
   var scope = declare(file)
   if scope.products.is_empty() { fail Refusal.no_products }
   pass(file, (_, statement) => scope.check_names(statement))
-  scope.evaluate_definitions(percentages)
+  scope.evaluate_definitions(scope.definition_order(), scope.subtotals(file), percentages)
   rules = scope.rules(file, percentages)
   Sheet { products: scope.products, rules }
 }
@@ -250,19 +250,45 @@ fn Scope.add_product(edit self, take product: Product) {
 }
 
 fn Scope.check_names(self, statement: Statement) {
-  names = match statement {
-    :value(_, expression) => expression.names()
-    :rule(left, _, right) => left.names() + right.names()
-    :margin(price, _, rate, cost) => price.names() + rate.names() + cost.names()
-    :ladder(_) | :products(..) => return
-  }
-
+  names = names_in(statement)
   unknown = names.first_where(name => not @has(name)) else return
   fail Mistake { message: "there's no product or value named {unknown}" }
 }
 
-// This stops at the first mistake, since later values may depend on that one.
-fn Scope.evaluate_definitions(edit self, percentages: Set<Text>) {
+fn names_in(statement: Statement) -> List<Text> {
+  match statement {
+    :value(_, expression) => expression.names()
+    :rule(left, _, right) => left.names() + right.names()
+    :margin(price, _, rate, cost) => price.names() + rate.names() + cost.names()
+    :ladder(_) | :products(..) => []
+  }
+}
+
+// The `let`s that are used just once, and by another `let`, as the steps of a running total are.
+fn Scope.subtotals(self, file: [Parsed]) -> Set<Text> {
+  var used = Set<Text>(), subtotals = Set<Text>()
+  for Parsed { statement, .. } in file {
+    for name in names_in(statement) {
+      if not @definitions.has(name) { continue }
+      if used.add(name) and statement is :value(..) {
+        subtotals.add(name)
+      } else {
+        _ = subtotals.swap_remove(name)
+      }
+    }
+  }
+
+  subtotals
+}
+
+// This stops at the first mistake, since later values may depend on that one. A subtotal's formula
+// is only kept until the `let` that uses it takes it over.
+fn Scope.evaluate_definitions(
+  edit self,
+  order: [Text],
+  subtotals: Set<Text>,
+  percentages: Set<Text>,
+) {
   claim identical(@products, old @products)
   claim every prices: List<Cents> {
     every values: Values {
@@ -275,16 +301,18 @@ fn Scope.evaluate_definitions(edit self, percentages: Set<Text>) {
   // Each value that's worked out mixes nothing, and has the kind that the file gave it.
   claim if succeeds {
     every name, definition in @definitions {
-      if @formulas.has(name) and not (old @formulas).has(name) {
+      if order.has(name) or (@formulas.has(name) and not (old @formulas).has(name)) {
         kind.is_pure(definition.expression, percentages.has(name), percentages)
       }
     }
   }
 
-  for name in @definition_order() {
+  var spare = Map<Text, Formula>()
+  for name in order {
     definition = @definitions[name]
     {
-      @formulas[name] = formula.evaluate(definition.expression, @formulas)
+      value = formula.evaluate_taking(definition.expression, @formulas, edit spare)
+      if subtotals.has(name) { spare[name] = value } else { @formulas[name] = value }
       kind.check_value(name, definition.expression, percentages)
     } catch mistake {
       fail refusal(definition.line, mistake.message)

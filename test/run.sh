@@ -106,6 +106,24 @@ expect_line '^a +2\.00$'
 run 2 lets --set v0=0.50
 grep -q 'v0 is a percentage' err
 
+# A total of 100,000 products that's built up a line at a time, on either side of the `+` and in any
+# order, takes about a second. Each comes to 209,000.00.
+awk 'BEGIN {
+  print "ladder shelf = 0.09 to 99.99 ending 9\nlet t0 = 0\nlet cap = 209000\nt100000 <= cap"
+  for (i = 0; i < 100000; i++) {
+    print "product p" i " on shelf\nmargin p" i " >= 30% over 1.40"
+    print "let t" (i + 1) " = " (i % 2 ? "t" i " + p" i : "p" i " + t" i)
+  }
+}' > total
+sort -r total > sorted
+(
+  ulimit -t 30
+  run 0 total --list
+  [ "$(grep -c ' 2\.09$' out)" = 100000 ]
+  run 0 sorted --list
+  run 1 sorted --list --set cap=208999.99
+)
+
 # A loop that takes ten million pushes to run off its ladder still has a short explanation.
 printf 'ladder cents = 0.00 to 100000.00 by 0.01\nproduct a, b on cents\na > b\nb > a\n' > loop
 run 1 - < loop
