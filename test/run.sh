@@ -167,6 +167,11 @@ run 0 averaged --why own
 expect_line '^p0 +8\.19$'
 sed -n '/^Why/,$ s/line [0-9]*:/line:/p' out | cmp - alone
 
+# All the chains of 2,000 such products take seconds, and no row is left out.
+category 2000 > averaged
+(ulimit -t 40; "$PROGRAM" averaged) | cksum > out
+expect_line '^3105731949 514552987$'
+
 # A hamper of 50 products climbs by two pushes for each cent of its price.
 hamper() {
   awk -v share="$1" 'BEGIN {
