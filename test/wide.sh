@@ -1,0 +1,36 @@
+#!/bin/sh
+# Printing every chain should take time in step with the rows, however many products the rules read.
+# Each of these stores takes two seconds or so, and has ten times that.
+set -eu
+
+expect_quick() {
+  code=0
+  (ulimit -t 20; "$PROGRAM" store "$@" > out) || code=$?
+  rows=$(wc -l < out)
+  if [ "$code" != 0 ] || [ "$rows" -lt 500000 ]; then
+    echo "$shape $*: got exit code $code after $rows rows"
+    exit 1
+  fi
+}
+
+# Each product is held above the average of its category, and above that of them all. A rule may
+# also read a product of its own, and other products may be declared in between.
+for shape in '1 0 0 90' '2 0 0 90' '1 1 0 90' '1 0 30 90' '3 1 5 98'; do
+  echo "$shape" | awk '{
+    n = 1000; categories = $1; has_own = $2; between = $3; share = $4 "%"
+    print "ladder shelf = 0.09 to 99.99 ending 9"
+    for (i = 0; i < n; i++) {
+      c = i % categories
+      print "product p" i " on shelf\nmargin p" i " >= 30% over " (i * 37 % 870 + 30) " / 100"
+      print "p" i " >= (total" c " / " (int(n / categories) + 1) (has_own ? " + tag" i " / 100" : "") ") * " share
+      if (categories > 1) print "p" i " >= total / " n " * " share
+      if (has_own) print "product tag" i " on shelf\ntag" i " >= p" i " / 4"
+      for (j = 0; j < between; j++) print "product other" i "_" j " on shelf"
+      sums[c] = sums[c] " + p" i
+    }
+    for (c = 0; c < categories; c++) { print "let total" c " = 0" sums[c]; all = all " + total" c }
+    print "let total = 0" all
+  }' | awk 'BEGIN { srand(1) } { print rand(), $0 }' | sort -n | cut -d ' ' -f 2- > store
+  expect_quick
+done
+expect_quick --all-conflicts
