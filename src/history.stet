@@ -2,6 +2,7 @@
 part log, proofs/history, proofs/chain
 
 import ./constraint { Constraint }
+import ./marks { Group, Marks }
 import ./money { Cents }
 import ./sheet { Sheet }
 
@@ -42,7 +43,7 @@ type Trail {
 pub type History {
   pub readonly detail: Detail,
   feet: List<Cents>,
-  reads: List<List<Size>>,  // The products that each rule reads.
+  reads: List<Group>,  // The products that each rule reads.
   log: List<Push> = [],
   trails: List<Trail>,
   room: Int,
@@ -63,7 +64,7 @@ pub fn History.new(sheet: Sheet, feet: [Cents], detail: Detail, room: Int) -> Hi
   History {
     detail,
     feet,
-    reads: sheet.rules.map(rule => rule.constraint.inputs.map(input => input.product)),
+    reads: sheet.rules.map(rule => Group.of(rule.constraint.inputs.map(input => input.product))),
     trails: List.filled(feet.size, Trail {}),
     room,
     past: proof_only(Past { feet, pushes: [] }),
@@ -145,7 +146,7 @@ pub fn History.chain(self, ends: [Reading]) -> List<Link> {
   claim @past.is_chain(result, @detail) and every end in ends { shows(result, end) }
   claim @past.blames_fairly(result, ends)
 
-  var chain = Chain { past: @past, detail: proof_only(@detail) }
+  var chain = Chain { past: @past, detail: proof_only(@detail) }, reader = Reader {}
   events = match @detail {
     :every_push => @causes(ends)
     :ends_of_loops => ends_of_loops(@causes(ends))
@@ -170,7 +171,12 @@ pub fn History.chain(self, ends: [Reading]) -> List<Link> {
       @past.rests_on_input(ends, event.push, input)
     }
 
-    inputs = if event.time <= @log.size { @logged_inputs(event.time) } else { event.inputs }
+    inputs = if event.time <= @log.size {
+      @new_inputs(event.time, edit reader)
+    } else {
+      event.inputs
+    }
+
     chain.catch_up(inputs, @feet, proof_only(time))
     chain.add_push(event)
   }

@@ -4,11 +4,11 @@ part of history
 
 // The logged pushes that these rest on, themselves included, in order.
 fn History.logged_causes(self, ends: [Int]) -> List<Int> {
-  var pending = Heap.of(copy ends, is_later), found = List<Int>()
+  var pending = Heap.of(copy ends, is_later), found = List<Int>(), reader = Reader {}
   while pending.pop(is_later) is some(time) {
     if found.last() == time { continue }
     found.push(time)
-    for input in @logged_inputs(time) {
+    for input in @new_inputs(time, edit reader) {
       if input.pushes == 0 { continue }
       pending.push(@trails[input.product].logged[input.pushes - 1], is_later)
     }
@@ -19,8 +19,36 @@ fn History.logged_causes(self, ends: [Int]) -> List<Int> {
 
 fn is_later(a: Int, b: Int) -> Bool { a > b }
 
-fn History.logged_inputs(self, time: Int) -> List<Reading> {
-  @reads[@log[time - 1].rule].map(product => @reading_at(time - 1, product))
+// Where many rules read much the same products, one push's inputs are nearly all the last one's. So
+// this remembers which products' readings at `time` have been given out.
+type Reader { time: Int = 0, given: Marks = Marks.new(), widest_rule: Size = 0 }
+
+// Marks can take a bit for each product in the store, which doesn't pay for fewer inputs than this.
+const many_inputs = 8
+
+// A logged push's inputs, but for any that the reader knows it has been given. It's quickest if the
+// pushes are taken in order, either forward or backward.
+fn History.new_inputs(self, time: Int, edit reader: Reader) -> List<Reading> {
+  reads = @reads[@log[time - 1].rule]
+  if reads.products.size < many_inputs {
+    return reads.products.map(product => @reading_at(time - 1, product))
+  }
+
+  @move(edit reader, time - 1)
+  reader.widest_rule = max(reader.widest_rule, reads.products.size)
+  reader.given.add(reads).map(product => @reading_at(time - 1, product))
+}
+
+// Forgets the products that were pushed in between, or all of them if that's less work.
+fn History.move(self, edit reader: Reader, time: Int) {
+  between = @log[min(reader.time, time)..max(reader.time, time)]
+  if between.size > reader.widest_rule {
+    reader = Reader { time }
+    return
+  }
+
+  for push in between { reader.given.remove(push.raised.product) }
+  reader.time = time
 }
 
 // Where a product stood after this many pushes, all of which have to be in the log.
