@@ -2,8 +2,9 @@
 part log, proofs/history, proofs/chain
 
 import ./constraint { Constraint }
-import ./marks { Group, Marks }
+import ./marks { Marks }
 import ./money { Cents }
+import ./reads { Reads }
 import ./sheet { Sheet }
 
 // Rules in a loop can push each other up every rung of a tall ladder. So that a chain doesn't grow
@@ -43,7 +44,7 @@ type Trail {
 pub type History {
   pub readonly detail: Detail,
   feet: List<Cents>,
-  reads: List<Group>,  // The products that each rule reads.
+  reads: Reads,
   log: List<Push> = [],
   trails: List<Trail>,
   room: Int,
@@ -64,7 +65,7 @@ pub fn History.new(sheet: Sheet, feet: [Cents], detail: Detail, room: Int) -> Hi
   History {
     detail,
     feet,
-    reads: sheet.rules.map(rule => Group.of(rule.constraint.inputs.map(input => input.product))),
+    reads: Reads.of(sheet),
     trails: List.filled(feet.size, Trail {}),
     room,
     past: proof_only(Past { feet, pushes: [] }),

@@ -23,20 +23,13 @@ fn is_later(a: Int, b: Int) -> Bool { a > b }
 // this remembers which products' readings at `time` have been given out.
 type Reader { time: Int = 0, given: Marks = Marks.new(), widest_rule: Size = 0 }
 
-// Marks can take a bit for each product in the store, which doesn't pay for fewer inputs than this.
-const many_inputs = 8
-
 // A logged push's inputs, but for any that the reader knows it has been given. It's quickest if the
 // pushes are taken in order, either forward or backward.
 fn History.new_inputs(self, time: Int, edit reader: Reader) -> List<Reading> {
-  reads = @reads[@log[time - 1].rule]
-  if reads.products.size < many_inputs {
-    return reads.products.map(product => @reading_at(time - 1, product))
-  }
-
+  rule = @log[time - 1].rule
   @move(edit reader, time - 1)
-  reader.widest_rule = max(reader.widest_rule, reads.products.size)
-  reader.given.add(reads).map(product => @reading_at(time - 1, product))
+  reader.widest_rule = max(reader.widest_rule, @reads.products[rule].size)
+  @reads.unmarked(rule, edit reader.given).map(product => @reading_at(time - 1, product))
 }
 
 // Forgets the products that were pushed in between, or all of them if that's less work.
@@ -47,7 +40,7 @@ fn History.move(self, edit reader: Reader, time: Int) {
     return
   }
 
-  for push in between { reader.given.remove(push.raised.product) }
+  for push in between { @reads.unmark(push.raised.product, edit reader.given) }
   reader.time = time
 }
 

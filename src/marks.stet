@@ -1,29 +1,29 @@
-// Finds which of a rule's many products aren't marked yet, by looking at 64 of them at a time.
+// Finds which of many numbers aren't marked yet, by looking at 64 of them at a time.
 import masks
 
-// Bit k stands for product 64 * at + k.
+// Bit k stands for the number 64 * at + k.
 data Word { at: Size, bits: u64 }
 
-pub type Group { pub readonly products: List<Size>, words: List<Word> }
+pub type Group { words: List<Word> }
 
-// It's smallest and quickest if the products are in order.
-pub fn Group.of(take products: List<Size>) -> Group {
+// It's smallest and quickest if the numbers are in order.
+pub fn Group.of(numbers: [Size]) -> Group {
   var words = List<Word>()
-  for product in products {
-    if words.last()?.at != product / 64 { words.push(Word { at: product / 64, bits: 0 }) }
-    words[words.size - 1].bits |= bit_of(product)
+  for number in numbers {
+    if words.last()?.at != number / 64 { words.push(Word { at: number / 64, bits: 0 }) }
+    words[words.size - 1].bits |= bit_of(number)
   }
 
-  Group { products, words }
+  Group { words }
 }
 
-fn bit_of(product: Size) -> u64 { u64(1) <<% (product % 64) }
+fn bit_of(number: Size) -> u64 { u64(1) <<% (number % 64) }
 
 pub type Marks { words: List<u64> = [] }
 
 pub fn Marks.new() -> Marks { Marks {} }
 
-// Marks the group's products, and returns those that weren't marked.
+// Marks the group's numbers, and returns those that weren't marked.
 pub fn Marks.add(edit self, group: Group) -> List<Size> {
   var added = List<Size>()
   for Word { at, bits } in group.words {
@@ -39,6 +39,6 @@ pub fn Marks.add(edit self, group: Group) -> List<Size> {
   added
 }
 
-pub fn Marks.remove(edit self, product: Size) {
-  if product / 64 < @words.size { @words[product / 64] &= ~bit_of(product) }
+pub fn Marks.remove(edit self, number: Size) {
+  if number / 64 < @words.size { @words[number / 64] &= ~bit_of(number) }
 }

@@ -5,14 +5,14 @@ test "marks agree with a plain set" (steps: List<Step>) {
   for step in steps {
     match step {
       :add(drawn) => {
-        products = Set.of(drawn.map(product => Size(product))).keys()
-        added = marks.add(Group.of(products))
-        expect added.sorted() == products.filter(product => not model.has(product)).sorted()
-        model.extend(products)
+        numbers = Set.of(drawn.map(number => Size(number))).keys()
+        added = marks.add(Group.of(numbers))
+        expect added.sorted() == numbers.filter(number => not model.has(number)).sorted()
+        model.extend(numbers)
       }
-      :remove(product) => {
-        marks.remove(product)
-        _ = model.swap_remove(product)
+      :remove(number) => {
+        marks.remove(number)
+        _ = model.swap_remove(number)
       }
     }
   }

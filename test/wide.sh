@@ -15,9 +15,9 @@ expect_quick() {
 
 # Each product is held above the average of its category, and above that of them all. A rule may
 # also read a product of its own, and other products may be declared in between.
-for shape in '1 0 0 90' '2 0 0 90' '1 1 0 90' '1 0 30 90' '3 1 5 98'; do
+for shape in '1000 1 0 0 90' '1000 2 0 0 90' '700 1 1 0 90' '1000 1 0 100 90' '500 3 1 5 98'; do
   echo "$shape" | awk '{
-    n = 1000; categories = $1; has_own = $2; between = $3; share = $4 "%"
+    n = $1; categories = $2; has_own = $3; between = $4; share = $5 "%"
     print "ladder shelf = 0.09 to 99.99 ending 9"
     for (i = 0; i < n; i++) {
       c = i % categories
