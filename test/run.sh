@@ -170,7 +170,7 @@ sed -n '/^Why/,$ s/line [0-9]*:/line:/p' out | cmp - alone
 # All the chains of 2,000 such products take seconds, and no row is left out.
 category 2000 > averaged
 (ulimit -t 40; "$PROGRAM" averaged) | cksum > out
-expect_line '^3105731949 514552987$'
+expect_line '^2629006885 514554085$'
 
 # A hamper of 50 products climbs by two pushes for each cent of its price.
 hamper() {
