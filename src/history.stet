@@ -47,6 +47,8 @@ pub type History {
   reads: Reads,
   log: List<Push> = [],
   trails: List<Trail>,
+  shortcuts: Map<List<Int>, List<Int>> = Map(),  // What earlier chains found in long loops.
+  shortcuts_size: Int = 0,
   room: Int,
   time: Int = 0,
   pub readonly past: ProofOnly<Past>,
@@ -141,16 +143,18 @@ fn Trail.keep(edit self, take event: Event) {
 
 // The pushes that led to these readings, in the order that they were made. Each input of a push is
 // at the price that the chain last gave it.
-pub fn History.chain(self, ends: [Reading]) -> List<Link> {
+pub fn History.chain(edit self, ends: [Reading]) -> List<Link> {
   proved require every end in ends { @past.has_now(end) }
 
   claim @past.is_chain(result, @detail) and every end in ends { shows(result, end) }
   claim @past.blames_fairly(result, ends)
 
   var chain = Chain { past: @past, detail: proof_only(@detail) }, reader = Reader {}
+  causes = @causes(ends)
   events = match @detail {
-    :every_push => @causes(ends)
-    :ends_of_loops => ends_of_loops(@causes(ends))
+    :every_push => causes
+    :ends_of_loops =>
+      ends_of_loops(causes.map(event => event.push.raised.product)).map(at => causes[at])
   }
 
   for at, event in events {
@@ -187,7 +191,7 @@ pub fn History.chain(self, ends: [Reading]) -> List<Link> {
 }
 
 // The pushes that these readings rest on, as far back as they were kept.
-fn History.causes(self, ends: [Reading]) -> List<Event> {
+fn History.causes(edit self, ends: [Reading]) -> List<Event> {
   proved require every end in ends { @past.has_now(end) }
 
   claim are_in_order(result) and every event in result { @past.has_event(event) }
@@ -242,19 +246,18 @@ fn Trail.get(self, number: Int) -> read Event? {
   @early.get(number - @logged.size - 1) else @late.get(number - (@count - @late.size) - 1)
 }
 
-// Leaves out what lies between each product's first few of these pushes and its last few.
-fn ends_of_loops(events: [Event]) -> List<Event> {
-  proved require are_in_order(events)
+// The positions of each product's first few pushes and its last few, given the product of each.
+fn ends_of_loops(products: [Size]) -> List<Size> {
+  claim every later in 0..result.size {
+    result[later] < products.size and every earlier in 0..later { result[earlier] < result[later] }
+  }
 
-  claim are_in_order(result) and every event in result { events.has(event) }
-
-  var totals = Map<Size, Int>(), seen = Map<Size, Int>(), kept = List<Event>()
-  for event in events { totals.increment(event.push.raised.product) }
-  for event in events {
-    product = event.push.raised.product
+  var totals = Map<Size, Int>(), seen = Map<Size, Int>(), kept = List<Size>()
+  for product in products { totals.increment(product) }
+  for at, product in products {
     seen.increment(product)
     if seen[product] <= kept_at_each_end or seen[product] > totals[product] - kept_at_each_end {
-      kept.push(event)
+      kept.push(at)
     }
   }
 

@@ -102,9 +102,9 @@ fn products_named(sheet: Sheet, names: [Text]) -> List<Size> {
 }
 
 fn print_outcome(sheet: Sheet, named: [Size], options: Options) -> Exit {
-  outcome = solver.settle(sheet, options.detail())
+  var outcome = solver.settle(sheet, options.detail())
   if outcome.conflict is some(conflict) {
-    print(report.conflict(sheet, outcome.climb, conflict))
+    print(report.conflict(sheet, edit outcome.climb, conflict))
     return :conflict
   }
 
@@ -112,7 +112,7 @@ fn print_outcome(sheet: Sheet, named: [Size], options: Options) -> Exit {
   print(report.price_list(sheet, outcome.climb.prices, products))
   if not options.list {
     for product in if named.is_empty() { products } else { named } {
-      print("\n" + report.reasons(sheet, outcome.climb, product))
+      print("\n" + report.reasons(sheet, edit outcome.climb, product))
     }
   }
 
@@ -120,15 +120,15 @@ fn print_outcome(sheet: Sheet, named: [Size], options: Options) -> Exit {
 }
 
 fn print_survey(sheet: Sheet, named: [Size], options: Options) -> Exit {
-  found = survey.of(sheet, options.detail())
+  var found = survey.of(sheet, options.detail())
   print(report.summary(sheet, found))
   if not options.list {
-    for conflict in found.broken {
-      print("\n" + report.surveyed_conflict(sheet, found, conflict))
+    for conflict in copy found.broken {
+      print("\n" + report.surveyed_conflict(sheet, edit found, conflict))
     }
 
     for product in if named.is_empty() { found.cleared() } else { named } {
-      print("\n" + report.surveyed_reasons(sheet, found, product))
+      print("\n" + report.surveyed_reasons(sheet, edit found, product))
     }
   }
 

@@ -122,10 +122,10 @@ pub fn Needs.can_check(self, rule: Rule) -> Bool {
 }
 
 // The climb that has the fullest chains for the products that have a price.
-pub fn Needs.priced_climb(self) -> read Climb { @retraced else @climb }
+pub fn Needs.priced_climb(self) -> edit Climb { @retraced else @climb }
 
 // The one that has the fullest chain behind this rule's inputs.
-pub fn Needs.climb_into(self, rule: Rule) -> read Climb {
+pub fn Needs.climb_into(self, rule: Rule) -> edit Climb {
   if @can_check(rule) { @priced_climb() } else { @climb }
 }
 

@@ -123,8 +123,9 @@ test "outside a loop, today's price is cited unless a rule asks more" {
 test "a loop that runs away takes no room from the chains of other products" {
   settling: List<Text> = ["c >= 1.00", "d >= c + 0.20", "c >= d * 95%"]
   sheet = sheet_of(settling + ["d <= 1.00", "a > b", "b > a"])
-  alone = rows(solver.settle(sheet_of(settling), :ends_of_loops).climb.chain_behind(3))
-  needs = find(sheet, :ends_of_loops, room: 100)
+  var settled = solver.settle(sheet_of(settling), :ends_of_loops)
+  alone = rows(settled.climb.chain_behind(3))
+  var needs = find(sheet, :ends_of_loops, room: 100)
   expect rows(needs.climb.chain_behind(3)) != alone  // The room did run out.
   expect rows(needs.priced_climb().chain_behind(3)) == alone
   expect rows(needs.climb_into(sheet.rules[3]).chain_into(sheet.rules[3])) == alone

@@ -15,14 +15,14 @@ pub fn price_list(sheet: Sheet, prices: [Cents], products: [Size]) -> Text {
   unicode.format_table(rows, [:left, :right])
 }
 
-pub fn reasons(sheet: Sheet, climb: Climb, product: Size, verb: Str = "is") -> Text {
+pub fn reasons(sheet: Sheet, edit climb: Climb, product: Size, verb: Str = "is") -> Text {
   "Why {sheet.products[product].name} {verb} {money.format(climb.prices[product])}:\n"
     + chain_table(climb.chain_behind(product).flat_map(link => link_rows(sheet, link)))
 }
 
-pub fn conflict(sheet: Sheet, climb: Climb, conflict: Conflict) -> Text {
+pub fn conflict(sheet: Sheet, edit climb: Climb, conflict: Conflict) -> Text {
   "No prices meet every rule. This ceiling breaks:\n  {ceiling(sheet, conflict)}\n\n"
-    + "The chain that broke it:\n{chain_to(sheet, climb, conflict)}"
+    + "The chain that broke it:\n{chain_to(sheet, edit climb, conflict)}"
 }
 
 // All that --all-conflicts prints above its chains. With no conflict, that's just the list.
@@ -58,25 +58,25 @@ fn held_list(sheet: Sheet, survey: Survey) -> Text {
   unicode.format_table(rows, [:left, :left, :right])
 }
 
-pub fn surveyed_conflict(sheet: Sheet, survey: Survey, conflict: Conflict) -> Text {
+pub fn surveyed_conflict(sheet: Sheet, edit survey: Survey, conflict: Conflict) -> Text {
   harm = match conflict {
     :over_ceiling(rule) => "broke line {sheet.rules[rule].line}"
     :off_ladder(_, product, _) => "took {sheet.products[product].name} off its ladder"
   }
 
-  climb = if conflict.rule() is some(rule) {
+  edit climb = if conflict.rule() is some(rule) {
     survey.needs.climb_into(sheet.rules[rule])
   } else {
     survey.needs.climb
   }
 
-  "The chain that {harm}:\n{chain_to(sheet, climb, conflict)}"
+  "The chain that {harm}:\n{chain_to(sheet, edit climb, conflict)}"
 }
 
-pub fn surveyed_reasons(sheet: Sheet, survey: Survey, product: Size) -> Text {
+pub fn surveyed_reasons(sheet: Sheet, edit survey: Survey, product: Size) -> Text {
   if survey.needs.has_no_price[product] { return "{sheet.products[product].name} has no price.\n" }
   verb = if survey.is_held[product] { "needs" } else { "is" }
-  reasons(sheet, survey.needs.priced_climb(), product, verb)
+  reasons(sheet, edit survey.needs.priced_climb(), product, verb)
 }
 
 fn ceiling(sheet: Sheet, conflict: Conflict) -> Text {
@@ -89,7 +89,7 @@ fn ceiling(sheet: Sheet, conflict: Conflict) -> Text {
   }
 }
 
-fn chain_to(sheet: Sheet, climb: Climb, conflict: Conflict) -> Text {
+fn chain_to(sheet: Sheet, edit climb: Climb, conflict: Conflict) -> Text {
   var rows = List<Row>(), reason = copy todays_price
   if conflict.rule() is some(at) {
     rows = climb.chain_into(sheet.rules[at]).flat_map(link => link_rows(sheet, link))

@@ -209,7 +209,7 @@ fn lowest_from(product: Product, need: i128) -> Cents? {
   product.ladder.lowest_from(try Cents.of(need))
 }
 
-pub fn Climb.chain_behind(self, product: Size) -> List<Link> {
+pub fn Climb.chain_behind(edit self, product: Size) -> List<Link> {
   claim @is_explained_by(result) and @is_shown_by(result, product)
   claim @history.past.blames_fairly(result, [@history.past.now(product)])
 
@@ -217,7 +217,7 @@ pub fn Climb.chain_behind(self, product: Size) -> List<Link> {
 }
 
 // The chain behind the inputs of a rule, such as the one that couldn't be met.
-pub fn Climb.chain_into(self, rule: Rule) -> List<Link> {
+pub fn Climb.chain_into(edit self, rule: Rule) -> List<Link> {
   claim @is_explained_by(result)
   claim every input in rule.constraint.inputs { @is_shown_by(result, input.product) }
   claim @history.past.blames_fairly(

@@ -116,8 +116,8 @@ fn demand_of(constraint: Constraint, shown: [Int?]) -> Int {
 }
 
 fn check_chains(sheet: Sheet, detail: Detail, room: Int = usual_room) {
-  outcome = settle(sheet, detail, room)
-  for product, price in outcome.climb.prices {
+  var outcome = settle(sheet, detail, room)
+  for product, price in copy outcome.climb.prices {
     expect replay(sheet, outcome.climb.chain_behind(product), detail)[product] == price
   }
 
@@ -151,17 +151,18 @@ test "so does each link of a loop that runs away" (sample: Sample, count: sample
 
 test "the middle of a long loop is skipped" {
   sheet = with_loop(Sample { rungs: [samples.Rungs { foot: 0, step: 1 }; 3], shapes: [] })
-  expect settle(sheet, :every_push).climb.chain_behind(1).size == 21
-  expect settle(sheet, :ends_of_loops).climb.chain_behind(1).count(link => link is :skip(..)) == 1
+  var whole = settle(sheet, :every_push), short = settle(sheet, :ends_of_loops)
+  expect whole.climb.chain_behind(1).size == 21
+  expect short.climb.chain_behind(1).count(link => link is :skip(..)) == 1
   check_chains(sheet, :ends_of_loops)
 }
 
 // Products that all push each other up a tall ladder, by gaps and by averages, from several floors.
-fn tangle(seed: u64) -> Sheet {
+fn tangle(seed: u64, top: Cents = 120) -> Sheet {
   var rng = random.new(seed)
   count = 2 + rng.below(4)
   products = List.filled_by(count, at => {
-    run = Run { first: 0, step: 1 + rng.below(4), limit: 120 }
+    run = Run { first: 0, step: 1 + rng.below(4), limit: top }
     Product { name: "product{at}", ladder: Frozen.of(Ladder { name: "tall", runs: [run] }) }
   })
 
@@ -184,7 +185,7 @@ fn tangle(seed: u64) -> Sheet {
 }
 
 // Each product's chain, and then the chain into the rule that couldn't be met.
-fn chains_of(sheet: Sheet, outcome: Outcome) -> List<List<Row>> {
+fn chains_of(sheet: Sheet, take outcome: Outcome) -> List<List<Row>> {
   var chains = List.filled_by(sheet.products.size, product => outcome.climb.chain_behind(product))
   if outcome.conflict is some(conflict) {
     chains.push(outcome.climb.chain_into(sheet.rules[conflict.rule() else panic("a rule broke")]))
@@ -316,7 +317,7 @@ fn push_count(climb: Climb) -> Int {
 
 // The room is as much for this run's pushes as the usual room is for a million.
 test "however many products the rules read, a chain only skips its middle" (seed: u64) {
-  for sheet in [tangle(seed), wide_tangle(seed)] {
+  for sheet in [tangle(seed), tangle(seed, top: 2000), wide_tangle(seed)] {
     whole = settle(sheet, :every_push)
     short = settle(sheet, :ends_of_loops, usual_room * push_count(whole.climb) / 1_000_000)
     whole_chains = chains_of(sheet, whole)

@@ -34,3 +34,28 @@ for shape in '1000 1 0 0 90' '1000 2 0 0 90' '700 1 1 0 90' '1000 1 0 100 90' '5
   expect_quick
 done
 expect_quick --all-conflicts
+
+# Chains that run through the same long loop don't each go all the way round it. In one store,
+# 20,000 products rest on a loop of 200,000 pushes. In the other, 300 are in one of 900,000.
+shape=readers
+awk 'BEGIN {
+  print "ladder cents = 0.01 to 1999.99 by 0.01\nproduct hamper, voucher on cents"
+  for (i = 0; i < 10; i++) { print "product p" i " on cents"; sum = sum " + p" i }
+  print "hamper >= voucher + (0" sum ") / 10\nvoucher >= hamper * 99.999%"
+  for (i = 0; i < 20000; i++) {
+    print "product tag" i ", gift" i " on cents\ntag" i " >= 1.00\ngift" i " >= hamper + tag" i
+  }
+}' > store
+expect_quick
+grep -qE '^gift19999 +1001\.00$' out
+
+shape=members
+awk 'BEGIN {
+  print "ladder cents = 0.01 to 99.99 by 0.01"
+  for (i = 0; i < 300; i++) {
+    print "product p" i " on cents\np" i " >= (total - p" i ") / 299 * 99.97%"
+    sum = sum " + p" i
+  }
+  print "let total = 0" sum " + 299 * 0.01"
+}' > store
+expect_quick
