@@ -1,5 +1,5 @@
 // The pushes that were made, and the chain of them that's behind a price.
-part log, proofs/history, proofs/chain
+part log, proofs/history, proofs/log, proofs/chain
 
 import ./constraint { Constraint }
 import ./marks { Marks }
@@ -32,42 +32,33 @@ pub type Link =
 // A push that's in the log needs no copy of its inputs, since the log says where each one stood.
 data Event { time: Int, push: Push, inputs: List<Reading> = [] }
 
-// One product's pushes. `early` and `late` have those of its first and last few that aren't logged.
-type Trail {
-  count: Int = 0,
-  logged: List<Int> = [],  // Their times.
-  early: List<Event> = [],
-  late: Deque<Event> = Deque(),
-}
+// How often a product was pushed, and those of its first and last few pushes that aren't logged.
+type Trail { count: Int = 0, early: List<Event> = [], late: Deque<Event> = Deque() }
 
 // `past` has every push, including those that aren't kept. It's only there for the proofs.
 pub type History {
   pub readonly detail: Detail,
-  feet: List<Cents>,
-  reads: Reads,
-  log: List<Push> = [],
+  log: Log,
   trails: List<Trail>,
-  shortcuts: Map<List<Int>, List<Int>> = Map(),  // What earlier chains found in long loops.
-  shortcuts_size: Int = 0,
   room: Int,
   time: Int = 0,
   pub readonly past: ProofOnly<Past>,
 }
   claim @time == @past.pushes.size and @past.is_in_order()
-  claim @feet == @past.feet and @trails.size == @feet.size
+  claim @past.starts_with(@log.past) and @trails.size == @past.feet.size
+  claim if @detail is :every_push or @room > 0 { @log.past == @past }
   claim every product, trail in @trails {
     trail.count == @past.now(product).pushes
-      and trail.is_kept_from(@past, product)
-      and (@detail is :ends_of_loops or trail.is_whole())
+      and trail.is_kept_from(@past, product, @log.pushes.size)
   }
 
 pub fn History.new(sheet: Sheet, feet: [Cents], detail: Detail, room: Int) -> History {
   claim result.past == Past { feet, pushes: [] } and result.detail == detail
+  claim result.reads() == reads.products_in(sheet)
 
   History {
     detail,
-    feet,
-    reads: Reads.of(sheet),
+    log: Log.new(sheet, feet),
     trails: List.filled(feet.size, Trail {}),
     room,
     past: proof_only(Past { feet, pushes: [] }),
@@ -101,27 +92,31 @@ pub fn History.record(
   product: Size,
   price: Cents,
 ) {
-  spec inputs = (old self).inputs(constraint, prices)
-  proved require every input in inputs { @past.has_now(input) }
+  proved require @past.ends_at(prices), constraint.is_within(prices.size)
   proved require @past.now(product).price < price
+  proved require @reads().get(rule) == constraint.inputs.map(input => input.product)
 
-  claim @detail == old @detail
+  claim @detail == old @detail and @reads() == old @reads()
   claim @past.pushes.last() is some(push)
     and @past == (old @past).then(push)
-    and (push.rule, push.inputs, push.need) == (rule, inputs, need)
+    and (push.rule, push.need) == (rule, need)
+    and are_inputs_of(push.inputs, constraint)
+    and demand_at(push.inputs, constraint) == constraint.exact_demand(prices)
     and (push.raised.product, push.raised.price) == (product, price)
   claim every other: Size {
     @past.now(other).price == if other == product { price } else { (old @past).now(other).price }
   }
 
   raised = Reading { product, price, pushes: @trails[product].count + 1 }
+  spec inputs = constraint.inputs.map(input => @past.now(input.product))
   push = Push { rule, inputs: proof_only(inputs), need, raised }
   if @detail is :every_push or @room > 0 {
     @room -= if constraint.inputs.is_empty() { 1 } else { 2 }
-    @log.push(push)
-    @trails[product].logged.push(@time + 1)
+    @log.add(push)
   } else {
-    @trails[product].keep(Event { time: @time + 1, push, inputs: @inputs(constraint, prices) })
+    event = Event { time: @time + 1, push, inputs: @inputs(constraint, prices) }
+    prove @past.then(push).has_kept(event, @log.pushes.size)
+    @trails[product].keep(event)
   }
 
   @trails[product].count += 1
@@ -129,9 +124,10 @@ pub fn History.record(
   @time += 1
 }
 
-fn Trail.is_whole(self) -> Bool { @logged.size == @count }
-
 fn Trail.keep(edit self, take event: Event) {
+  claim @count == old @count
+  claim every kept in @events() { kept == old event or (old self).events().has(kept) }
+
   if @count < kept_at_each_end {
     @early.push(event)
     return
@@ -148,6 +144,7 @@ pub fn History.chain(edit self, ends: [Reading]) -> List<Link> {
 
   claim @past.is_chain(result, @detail) and every end in ends { shows(result, end) }
   claim @past.blames_fairly(result, ends)
+  claim @past == old @past and @detail == old @detail
 
   var chain = Chain { past: @past, detail: proof_only(@detail) }, reader = Reader {}
   causes = @causes(ends)
@@ -166,6 +163,10 @@ pub fn History.chain(edit self, ends: [Reading]) -> List<Link> {
     // Nor does it lag them, so an input that was pushed is never said to be at its start.
     invariant every done in events[..at] { chain.has_reached(done.push.raised) }
 
+    invariant every reading: Reading {
+      if @log.has_given(reader, reading) { chain.has_reached(reading) }
+    }
+
     spec time = event.time - 1
     proof chain.stays_behind(if at == 0 { 0 } else { events[at - 1].time }, time)
     prove every input in event.push.inputs { chain.is_ready_for(input) } by {
@@ -176,17 +177,18 @@ pub fn History.chain(edit self, ends: [Reading]) -> List<Link> {
       @past.rests_on_input(ends, event.push, input)
     }
 
-    inputs = if event.time <= @log.size {
-      @new_inputs(event.time, edit reader)
+    inputs = if event.time <= @log.pushes.size {
+      @log.new_inputs(event.time, edit reader)
     } else {
       event.inputs
     }
 
-    chain.catch_up(inputs, @feet, proof_only(time))
+    chain.catch_up(inputs, @log.feet, proof_only(time))
+    prove every input in event.push.inputs { shows(chain.links, input) }
     chain.add_push(event)
   }
 
-  chain.catch_up(ends, @feet, proof_only(@time))
+  chain.catch_up(ends, @log.feet, proof_only(@time))
   chain.links
 }
 
@@ -194,37 +196,72 @@ pub fn History.chain(edit self, ends: [Reading]) -> List<Link> {
 fn History.causes(edit self, ends: [Reading]) -> List<Event> {
   proved require every end in ends { @past.has_now(end) }
 
+  claim @past == old @past and @detail == old @detail and @log.past == old @log.past
   claim are_in_order(result) and every event in result { @past.has_event(event) }
+  claim every event in result {
+    event.time <= @log.pushes.size or event.inputs == event.push.inputs
+  }
+
   claim every event in result { @past.rests_on(ends, event.push.raised) }
   claim every end in ends { has_cause(result, end, @detail) }
   claim every event in result {
     every input in event.push.inputs { has_cause(result, input, @detail) }
   }
 
+  (times, later) = @back_to_log(ends)
+  logged = @log.causes(times, @detail)
+  prove every time in logged { @past.rests_on(ends, @log.past.push_at(time).raised) } by {
+    @past.rests_through(@log.past, ends, @log.past.raised_at(times), @log.past.push_at(time).raised)
+  }
+
+  logged.map(time => Event { time, push: @log.pushes[time - 1] }) + later
+}
+
+// Follows these readings back through the pushes that came after the log was full. It returns the
+// times at which that leads into the log, and those pushes.
+fn History.back_to_log(self, ends: [Reading]) -> (List<Int>, List<Event>) {
+  proved require every end in ends { @past.has_now(end) }
+
+  claim every time in result.0 {
+    @log.past.is_time(time) and @past.rests_on(ends, @log.past.push_at(time).raised)
+  }
+
+  claim are_in_order(result.1) and every event in result.1 {
+    @past.has_kept(event, @log.pushes.size) and @past.rests_on(ends, event.push.raised)
+  }
+
+  claim if @detail is :every_push {
+    every end in ends { @log.past.is_made_by(end, result.0) }
+  }
+
   prove every end in ends { @past.rests_on(ends, end) } by { @past.rests_on_end(ends, end) }
-  var found = Map<Int, Event>(), logged = List<Int>(), unexplained = copy ends
+  var found = Map<Int, Event>(), times = List<Int>(), unexplained = copy ends
   while unexplained.pop() is some(reading) {
-    invariant every time, event in found { event.time == time and @past.has_event(event) }
+    invariant every time, event in found {
+      event.time == time and @past.has_kept(event, @log.pushes.size)
+    }
+
     invariant every _, event in found { @past.rests_on(ends, event.push.raised) }
     invariant every each in unexplained { @past.ever_had(each) and @past.rests_on(ends, each) }
-    invariant every end in ends { unexplained.has(end) or has_found(found, end, @detail) }
-    invariant every _, event in found {
-      every input in event.push.inputs {
-        unexplained.has(input) or has_found(found, input, @detail)
-      }
+    invariant every time in times {
+      @log.past.is_time(time) and @past.rests_on(ends, @log.past.push_at(time).raised)
+    }
+
+    invariant if @detail is :every_push {
+      every end in ends { unexplained.has(end) or @log.past.is_made_by(end, times) }
     }
 
     if reading.pushes == 0 { continue }
     proof @past.is_not_ahead(reading)
-    trail = @trails[reading.product]
-    if trail.logged.get(reading.pushes - 1) is some(time) {
-      logged.push(time)
+    if @log.time_of(reading) is some(time) {
+      proof @past.made_by(reading, time)
+      times.push(time)
       continue
     }
 
-    event = trail.get(reading.pushes) else continue
-    prove @past.has_event(event)
-    proof @past.made_by(reading, event)
+    event = @trails[reading.product].get(reading.pushes) else continue
+    prove @past.has_kept(event, @log.pushes.size)
+    proof @past.made_by(reading, event.time)
     if found.has(event.time) { continue }
     prove every input in event.push.inputs {
       @past.ever_had(input) and @past.rests_on(ends, input)
@@ -237,13 +274,20 @@ fn History.causes(edit self, ends: [Reading]) -> List<Event> {
     unexplained.extend(event.inputs)
   }
 
-  @logged_causes(logged).map(time => Event { time, push: @log[time - 1] })
-    + found.values().sorted_by(event => event.time)
+  (times, found.values().sorted_by(event => event.time))
 }
 
 // The push with this number, counting from 1, if it was kept without being logged.
 fn Trail.get(self, number: Int) -> read Event? {
-  @early.get(number - @logged.size - 1) else @late.get(number - (@count - @late.size) - 1)
+  for event in @early {
+    if event.push.raised.pushes == number { return event }
+  }
+
+  for event in @late {
+    if event.push.raised.pushes == number { return event }
+  }
+
+  none
 }
 
 // The positions of each product's first few pushes and its last few, given the product of each.

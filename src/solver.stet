@@ -4,6 +4,7 @@ import ./agenda { Agenda }
 import ./constraint { is_at_most, never_pushes_down, only_inputs_count }
 import ./history { Detail, History, Link, last_shown, usual_room }
 import ./money { Cents }
+import ./reads
 import ./sheet { Product, Rule, Sheet }
 
 // The rule that couldn't be met. With no rule, it's today's price that the ladder is too short for.
@@ -141,6 +142,8 @@ pub fn Climb.new(sheet: Sheet, detail: Detail, room: Int) -> Climb {
 // Pushes the rule's product as far as the rule needs, and makes the rules that read it due. If the
 // rule can't be met, nothing changes.
 pub inline fn Climb.enforce(edit self, sheet: Sheet, rule: Size, edit agenda: Agenda) -> Conflict? {
+  proved require @prices.size == sheet.products.size, @history.reads() == reads.products_in(sheet)
+
   constraint = sheet.rules[rule].constraint
   match constraint.check(@prices) {
     :met => {}
@@ -172,7 +175,10 @@ pub inline fn Climb.enforce(edit self, sheet: Sheet, rule: Size, edit agenda: Ag
 
 // The prices are on their ladders, and got there from the start by pushes that the rules made.
 pub spec fn Climb.follows(self, sheet: Sheet, detail: Detail) -> Bool {
-  sheet.permits(@prices) and @history.past.obeys(sheet) and @history.detail == detail
+  sheet.permits(@prices)
+    and @history.past.obeys(sheet)
+    and @history.detail == detail
+    and @history.reads() == reads.products_in(sheet)
 }
 
 proof fn no_rise_mends(conflict: Conflict, sheet: Sheet, prices: [Cents], higher: [Cents]) {

@@ -100,24 +100,25 @@ proof fn Past.rests_after(self, ends: [Reading], reading: Reading, steps: Steps)
 
 proof fn Past.is_not_ahead(self, reading: Reading) {
   require @is_in_order(), @ever_had(reading)
-  claim reading.pushes <= @now(reading.product).pushes
+  claim 0 <= reading.pushes <= @now(reading.product).pushes
 
   prove every time in 0..=@pushes.size {
-    if @had(time, reading) { reading.pushes <= @now(reading.product).pushes }
+    if @had(time, reading) { 0 <= reading.pushes <= @now(reading.product).pushes }
   } by {
+    @only_rises(0, time, reading.product)
     @only_rises(time, @pushes.size, reading.product)
   }
 }
 
 // A product's price is fixed by how many times it has been pushed.
-proof fn Past.made_by(self, reading: Reading, event: Event) {
-  require @is_in_order(), @ever_had(reading), @numbers(event, reading.product, reading.pushes)
-  claim event.push.raised == reading
+proof fn Past.made_by(self, reading: Reading, made: Int) {
+  require @is_in_order(), @ever_had(reading), @numbers(made, reading.product, reading.pushes)
+  claim @push_at(made).raised == reading
 
   prove every time in 0..=@pushes.size {
-    if @had(time, reading) { event.push.raised == reading }
+    if @had(time, reading) { @push_at(made).raised == reading }
   } by {
-    @only_rises(min(time, event.time), max(time, event.time), reading.product)
+    @only_rises(min(time, made), max(time, made), reading.product)
   }
 }
 
@@ -126,12 +127,6 @@ spec fn has_cause(events: [Event], reading: Reading, detail: Detail) -> Bool {
   reading.pushes == 0
     or detail is :ends_of_loops
     or any event in events { event.push.raised == reading }
-}
-
-spec fn has_found(found: Map<Int, Event>, reading: Reading, detail: Detail) -> Bool {
-  reading.pushes == 0
-    or detail is :ends_of_loops
-    or any _, event in found { event.push.raised == reading }
 }
 
 // Apart from starts, its new links are all for these readings.

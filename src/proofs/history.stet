@@ -83,18 +83,27 @@ spec fn Past.has_event(self, event: Event) -> Bool {
   0 < event.time <= @pushes.size and @pushes[event.time - 1] == event.push
 }
 
-// The event is this product's push with this number.
-spec fn Past.numbers(self, event: Event, product: Int, number: Int) -> Bool {
-  @has_event(event) and event.push.raised.product == product and event.push.raised.pushes == number
+spec fn Past.starts_with(self, start: Past) -> Bool {
+  @feet == start.feet
+    and start.pushes.size <= @pushes.size
+    and @pushes[..start.pushes.size] == start.pushes
 }
 
-spec fn Trail.is_kept_from(self, past: Past, product: Size) -> Bool {
-  opaque
-  before_late = @count - @late.size
-  @early.size <= before_late
-    and (every at, event in @early { past.numbers(event, product, at + 1) })
-    and every at in 0..@late.size { past.numbers(@late[at], product, before_late + at + 1) }
+// It came after the pushes that were logged, and has its own copy of its inputs.
+spec fn Past.has_kept(self, event: Event, logged: Int) -> Bool {
+  @has_event(event) and event.time > logged and event.inputs == event.push.inputs
 }
+
+spec fn Trail.events(self) -> List<Event> { @early + @late.items() }
+
+spec fn Trail.is_kept_from(self, past: Past, product: Size, logged: Int) -> Bool {
+  every event in @events() {
+    past.has_kept(event, logged) and event.push.raised.product == product
+  }
+}
+
+// The products that the history takes each rule to read.
+pub spec fn History.reads(self) -> List<List<Size>> { @log.reads.products }
 
 proof fn past_is_unchanged(past: Past, push: Push, time: Int, product: Size) {
   require time <= past.pushes.size

@@ -1,0 +1,110 @@
+// The words that the log's claims use, in which a push goes by its time.
+part of history
+
+spec fn Past.is_time(self, time: Int) -> Bool { 0 < time <= @pushes.size }
+
+spec fn Past.are_times(self, times: [Int]) -> Bool {
+  every time in times { @is_time(time) }
+}
+
+spec fn Past.push_at(self, time: Int) -> Push {
+  @pushes.get(time - 1)
+    else Push { rule: 0, inputs: [], need: 0, raised: Reading { product: 0, price: 0, pushes: 0 } }
+}
+
+spec fn Past.raised_at(self, times: [Int]) -> List<Reading> {
+  times.map(time => @push_at(time).raised)
+}
+
+// The push at this time is this product's with this number.
+spec fn Past.numbers(self, time: Int, product: Int, number: Int) -> Bool {
+  @is_time(time)
+    and @push_at(time).raised.product == product
+    and @push_at(time).raised.pushes == number
+}
+
+spec fn Past.has_times(self, product: Size, times: [Int]) -> Bool {
+  opaque
+  times.size == @now(product).pushes and every at, time in times { @numbers(time, product, at + 1) }
+}
+
+spec fn Push.has_inputs_in(self, reads: [List<Size>]) -> Bool {
+  opaque
+  @rule < reads.size and reads[@rule] == @inputs.map(input => input.product)
+}
+
+spec fn Past.is_cause(self, time: Int, ends: [Int]) -> Bool {
+  @is_time(time) and @rests_on(@raised_at(ends), @push_at(time).raised)
+}
+
+spec fn Past.are_causes(self, times: [Int], ends: [Int]) -> Bool {
+  every time in times { @is_cause(time, ends) }
+}
+
+// One of these pushes made the reading, unless it's a start.
+spec fn Past.is_made_by(self, reading: Reading, times: [Int]) -> Bool {
+  reading.pushes == 0 or any time in times { @push_at(time).raised == reading }
+}
+
+spec fn are_rising(numbers: [Int]) -> Bool {
+  every later in 0..numbers.size {
+    every earlier in 0..later { numbers[earlier] < numbers[later] }
+  }
+}
+
+spec fn Log.has_given(self, reader: Reader, reading: Reading) -> Bool {
+  @reads.is_marked(reading.product, reader.given)
+    and reading == @past.at(reader.time, reading.product)
+}
+
+proof fn Past.is_own_cause(self, end: Int, ends: [Int]) {
+  require @is_time(end), ends.has(end)
+  claim @is_cause(end, ends)
+
+  @rests_on_end(@raised_at(ends), @push_at(end).raised)
+}
+
+// If the ends rest on the middle, they rest on all that it does, in any part of the past.
+proof fn Past.rests_through(
+  self,
+  piece: Past,
+  ends: [Reading],
+  middle: [Reading],
+  reading: Reading,
+) {
+  require every push in piece.pushes { @pushes.has(push) }
+  require every each in middle { @rests_on(ends, each) }
+  require piece.rests_on(middle, reading)
+  claim @rests_on(ends, reading)
+
+  prove every steps: Steps {
+    if piece.leads_to(middle, reading, steps.count) { @rests_on(ends, reading) }
+  } by {
+    @leads_through(piece, ends, middle, reading, steps.count)
+  }
+}
+
+proof fn Past.leads_through(
+  self,
+  piece: Past,
+  ends: [Reading],
+  middle: [Reading],
+  reading: Reading,
+  steps: Int,
+) {
+  require every push in piece.pushes { @pushes.has(push) }
+  require every each in middle { @rests_on(ends, each) }
+  require piece.leads_to(middle, reading, steps)
+  decreases steps
+  claim @rests_on(ends, reading)
+
+  if steps <= 0 { return }
+  prove every push in piece.pushes {
+    if push.inputs.has(reading) and piece.leads_to(middle, push.raised, steps - 1) {
+      @rests_on(ends, reading)
+    }
+  } by {
+    @leads_through(piece, ends, middle, push.raised, steps - 1)
+    @rests_on_input(ends, push, reading)
+  }
+}
