@@ -308,18 +308,12 @@ fn Scope.evaluate_definitions(
   }
 
   var spare = Map<Text, Formula>()
-  for at, name in order {
+  for name in order {
     invariant every prices: List<Cents> {
       every values: Values {
         if agree(old @formulas, prices, values) and defines(old @definitions, values) {
           agree(@formulas, prices, values) and agree(spare, prices, values)
         }
-      }
-    }
-
-    invariant every done, definition in @definitions {
-      if order[..at].has(done) or (@formulas.has(done) and not (old @formulas).has(done)) {
-        kind.is_pure(definition.expression, percentages.has(done), percentages)
       }
     }
 

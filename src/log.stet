@@ -140,15 +140,7 @@ fn Pending.add(edit self, times: [Int]) {
     @times.items().has(time) == ((old @times).items().has(time) or times.has(time))
   }
 
-  for at, time in times {
-    invariant every each: Int {
-      @times.items().has(each) == ((old @times).items().has(each) or times[..at].has(each))
-    }
-
-    spec before = @times.items()
-    @times.push(time, is_later)
-    proof permutation_has_same_items(@times.items(), before + [time])
-  }
+  for time in times { @times.push(time, is_later) }
 }
 
 fn Pending.pop(edit self) -> Int? {
@@ -158,10 +150,7 @@ fn Pending.pop(edit self) -> Int? {
 
   claim result is not none or @times.items().size == 0
 
-  spec before = @times.items()
-  time = try @times.pop(is_later)
-  proof permutation_has_same_items(@times.items() + [time], before)
-  time
+  @times.pop(is_later)
 }
 
 fn is_later(a: Int, b: Int) -> Bool { a > b }
@@ -180,12 +169,9 @@ fn Log.new_causes(self, time: Int, edit reader: Reader, ends: ProofOnly<List<Int
   var causes = List<Int>()
   inputs = @new_inputs(time, edit reader)
   for at, input in inputs {
-    invariant @past.are_causes(causes, ends)
     invariant every done in inputs[..at] { @past.is_made_by(done, causes) }
 
-    prove @past.had(time - 1, input)
     proof @past.is_not_ahead(input)
-    proof @past.only_rises(0, time - 1, input.product)
     cause = @time_of(input) else continue
     proof @past.made_by(input, cause)
     proof @past.rests_on_input(@past.raised_at(ends), @past.push_at(time), input)

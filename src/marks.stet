@@ -17,11 +17,7 @@ pub fn Group.of(numbers: [Size]) -> Group {
   claim every number: Size { result.has(number) == numbers.has(number) }
 
   var words = List<Word>()
-  for done, number in numbers {
-    invariant every each: Size {
-      words.any(word => word.has(each)) == numbers[..done].has(each)
-    }
-
+  for number in numbers {
     if words.last()?.at != number / 64 { words.push(Word { at: number / 64, bits: 0 }) }
     words[words.size - 1].bits |= bit_of(number)
   }
@@ -55,14 +51,7 @@ pub fn Marks.add(edit self, group: Group) -> List<Size> {
   }
 
   var added = List<Size>()
-  for done, word in group.words {
-    invariant every number: Size {
-      @has(number) == ((old self).has(number) or group.words[..done].any(it => it.has(number)))
-        and added.has(number) == (@has(number) and not (old self).has(number))
-    }
-
-    @add_word(word).list_in(edit added)
-  }
+  for word in group.words { @add_word(word).list_in(edit added) }
 
   added
 }

@@ -68,8 +68,7 @@ fn Numbering.group(edit self, products: [Size]) -> Group {
   claim @extends(old self) and @has_group(result, products)
 
   var numbers = List<Size>()
-  for at, product in products {
-    invariant @extends(old self) and numbers.size == at
+  for product in products {
     invariant every done, number in numbers {
       number < @products.size and @products[number] == products[done]
     }

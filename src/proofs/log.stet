@@ -60,8 +60,6 @@ spec fn Log.has_given(self, reader: Reader, reading: Reading) -> Bool {
 proof fn Past.is_own_cause(self, end: Int, ends: [Int]) {
   require @is_time(end), ends.has(end)
   claim @is_cause(end, ends)
-
-  @rests_on_end(@raised_at(ends), @push_at(end).raised)
 }
 
 // If the ends rest on the middle, they rest on all that it does, in any part of the past.
