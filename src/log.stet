@@ -107,18 +107,12 @@ fn Log.causes(edit self, ends: [Int], detail: Detail, stride: Int = 1) -> List<I
     pending.add(causes)
   }
 
-  if not stopped.is_empty() {
-    beyond = @shortcut(stopped, stride * 16)
-    prove every time in beyond { @past.is_cause(time, ends) } by {
-      @past.rests_through(
-        @past,
-        @past.raised_at(ends),
-        @past.raised_at(stopped),
-        @past.push_at(time).raised,
-      )
-    }
-
-    found.append(beyond)
+  if stopped.first() is some(latest) {
+    // The latest loop gets its own shortcut, since chains that share it may not share the others.
+    start = @times[@pushes[latest - 1].raised.product][0]
+    count = stopped.count(time => time >= start)
+    found.append(@shortcut(stopped[..count], stride * 16, proof_only(copy ends)))
+    found.append(@shortcut(stopped[count..], stride * 16, proof_only(copy ends)))
   }
 
   spec unsorted = found
@@ -183,21 +177,29 @@ fn Log.new_causes(self, time: Int, edit reader: Reader, ends: ProofOnly<List<Int
 
 // Each product's first and last few of the pushes that these rest on. The first few of a larger
 // chain are among the first few of its parts, and so are the last.
-fn Log.shortcut(edit self, ends: [Int], stride: Int) -> List<Int> {
-  proved require @past.are_times(ends)
+fn Log.shortcut(edit self, stopped: [Int], stride: Int, ends: ProofOnly<List<Int>>) -> List<Int> {
+  proved require @past.are_causes(stopped, ends)
 
-  claim @past == old @past and identical(@reads, old @reads) and @past.are_causes(result, ends)
+  claim @past == old @past and identical(@reads, old @reads)
+  claim every time in result { @past.is_cause(time, ends) } by {
+    @past.rests_through(
+      @past,
+      @past.raised_at(ends),
+      @past.raised_at(stopped),
+      @past.push_at(time).raised,
+    )
+  }
 
-  if @shortcuts.get(ends) is some(times) { return times }
-  causes = @causes(ends, :ends_of_loops, stride)
+  if @shortcuts.get(stopped) is some(times) { return times }
+  causes = @causes(stopped, :ends_of_loops, stride)
   times = ends_of_loops(causes.map(time => @pushes[time - 1].raised.product)).map(at => causes[at])
   if @shortcuts_size > shortcut_room {
     @shortcuts.clear()
     @shortcuts_size = 0
   }
 
-  @shortcuts[ends] = times
-  @shortcuts_size += ends.size + times.size
+  @shortcuts[stopped] = times
+  @shortcuts_size += stopped.size + times.size
   times
 }
 

@@ -36,10 +36,16 @@ done
 expect_quick --all-conflicts
 
 # Chains that run through the same long loop don't each go all the way round it. In one store,
-# 20,000 products rest on a loop of 200,000 pushes. In the other, 300 are in one of 900,000.
+# 20,000 products rest on a loop of 200,000 pushes, and some on a loop of their own too. In the
+# other, 300 are in one of 600,000.
 shape=readers
 awk 'BEGIN {
-  print "ladder cents = 0.01 to 1999.99 by 0.01\nproduct hamper, voucher on cents"
+  print "ladder cents = 0.01 to 1999.99 by 0.01"
+  for (i = 0; i < 20000; i += 8) {
+    print "product bow" i ", box" i " on cents\nbow" i " > box" i "\nbox" i " >= bow" i " * 99%"
+    print "tag" i " >= box" i " + 0.10"
+  }
+  print "product hamper, voucher on cents"
   for (i = 0; i < 10; i++) { print "product p" i " on cents"; sum = sum " + p" i }
   print "hamper >= voucher + (0" sum ") / 10\nvoucher >= hamper * 99.999%"
   for (i = 0; i < 20000; i++) {
