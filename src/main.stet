@@ -14,6 +14,7 @@ table Exit    | code: u8 {
   conflict    | 1
   refused     | 2
   lost_output | 101
+  closed_pipe | 141
 }
 
 // Finds the lowest permitted prices that meet every rule in a pricing file.
@@ -40,8 +41,12 @@ fn main() -> u8 {
   code = run(read_options()).code catch e { cli.report(e) }
 
   // The runtime only looks for lost output if main returns 0.
-  if Stdout.flush() is :done { return code }
-  io.report(Exit.lost_output.code, "The program couldn't write its standard output.")
+  match Stdout.flush() {
+    :done => code
+    :failed(:closed) => Exit.closed_pipe.code
+    :failed(_) =>
+      io.report(Exit.lost_output.code, "The program couldn't write its standard output.")
+  }
 }
 
 // Flags and lists can still be repeated, which leaves only --today to be given twice.

@@ -222,6 +222,7 @@ if [ -w /dev/full ]; then
   expect_lost boxed --list > /dev/full
   expect_lost boxed --all-conflicts --list > /dev/full
 fi
+expect_lost boxed >&-
 
 # Nor does output that stops after a few KB.
 awk 'BEGIN {
@@ -238,6 +239,12 @@ for file in store troubled; do
   [ "$(cat code err)" = 141 ]
   rm code
 done
+(
+  trap '' PIPE
+  { sleep 1; "$PROGRAM" boxed 2> err || echo $? > code; } | true
+  [ "$(cat code err)" = 141 ]
+  rm code
+)
 { "$PROGRAM" held --all-conflicts 2> err || echo $? > code; } | { sleep 3; cat; } > slow
 [ "$(cat code err)" = 1 ]
 run 1 held --all-conflicts
