@@ -2,26 +2,19 @@
 import random
 import server/scenarios { CommandResult, run_command, write_file }
 import ./auditor
+import ./command/policies { Count, Policy, check_against_search, run_policies }
+import ./command/runs {
+  expect_refusal, list_in_cents, refused, run_file, run_today, run_with, survey_file,
+}
+import ./command/stores { cans, family, groceries, runaway }
 import ./model
 import ./quantities
 import ./reader
 
-const family = """
-  ladder shelf = 0.49 to 4.99 ending .49 or .99
-  let beans = 0.62
-  product store, premium, mini on shelf
-  margin store >= 30% over beans
-  premium >= store + 0.30
-
-  """
-
-fn with_tool(scene: fn()) {
+// The machine starts with one file, `in`, which holds `family`.
+pub fn with_tool(scene: fn()) {
   scenarios.run(main, autostart: false, files: [("in", family)], scene)
 }
-
-fn run_with(more_lines: Str) -> CommandResult { run_command("-", input: family + more_lines) }
-
-fn refused(message: Str) -> CommandResult { CommandResult { exit_code: 2, stderr: message } }
 
 test "the settled list, and the chain behind each price" with scenarios {
   with_tool(() => {
@@ -77,14 +70,6 @@ test "the top of a ladder is a ceiling" with scenarios {
     expect run_with("mini >= premium * 4") == CommandResult { exit_code: 1, stdout }
   })
 }
-
-const runaway = """
-  ladder cents = 0.00 to 100.00 by 0.01
-  product a, b on cents
-  a > b
-  b > a
-  a <= 10.00
-  """
 
 test "a loop that runs away stops at the first ceiling, and its middle is skipped" with scenarios {
   with_tool(() => {
@@ -198,91 +183,6 @@ test "input that's refused prints no prices" with scenarios {
   })
 }
 
-// Generated files, in a grocer's terms. The model below is written from README.md's words.
-table Item | prices: [Int; 6] {
-  own      | [49, 99, 149, 199, 249, 299]
-  brand    | [79, 89, 99, 109, 199, 299]
-  pack     | [100, 175, 250, 325, 400, 475]
-}
-
-const declarations = """
-  ladder halves = 0.00 to 3.00 ending .49 or .99
-  ladder nines = 0.79 to 1.09 ending 9, 2.99, 1.99
-  ladder steps = 1.00 to 5.00 by 0.75
-  product own on halves
-  product brand on nines
-  product pack on steps
-
-  """
-
-type Amount = Int where 0 <= it <= 99
-type Percent = Int where 1 <= it <= 60
-type Count = Int where 0 <= it <= 5
-data Pair { first: Item, second: Item } where first != second
-
-type Policy =
-  | margin(Item, Percent, cost: Amount)
-  | gap(Pair, Amount)
-  | within(Pair, Percent)
-  | cheaper_by_the_unit(Pair, Percent)
-  | same(Pair)
-  | bundle(Amount)
-  | cap(Item, Amount)
-
-fn Policy.line(self) -> Text {
-  match self {
-    :margin(item, percent, cost) => "margin {item.name} >= {percent}% over 0.{cost.zero_pad(2)}"
-    :gap(pair, cents) => "{pair.first.name} - {pair.second.name} > 0.{cents.zero_pad(2)}"
-    :within(pair, percent) => "{pair.first.name} <= {pair.second.name} * (100% + {percent}%)"
-    :cheaper_by_the_unit(pair, percent) =>
-      "{pair.first.name} / 3 <= {pair.second.name} * {100 - percent}%"
-    :same(pair) => "{pair.first.name} = {pair.second.name}"
-    :bundle(cents) => "pack >= own + brand - 0.{cents.zero_pad(2)}"
-    :cap(item, cents) => "{item.name} < 1.{cents.zero_pad(2)}"
-  }
-}
-
-fn Item.among(self, prices: [Int]) -> Int { prices[Int(self)] }
-
-fn Policy.is_met(self, at: [Int]) -> Bool {
-  match self {
-    :margin(item, percent, cost) => (item.among(at) - cost) * 100 >= item.among(at) * percent
-    :gap(pair, cents) => pair.first.among(at) - pair.second.among(at) > cents
-    :within(pair, percent) => pair.first.among(at) * 100 <= pair.second.among(at) * (100 + percent)
-    :cheaper_by_the_unit(pair, percent) =>
-      pair.first.among(at) * 100 <= 3 * pair.second.among(at) * (100 - percent)
-    :same(pair) => pair.first.among(at) == pair.second.among(at)
-    :bundle(cents) => at[2] >= at[0] + at[1] - cents
-    :cap(item, cents) => item.among(at) < 100 + cents
-  }
-}
-
-fn lists_that_meet(policies: [Policy]) -> List<[Int; 3]> {
-  var lists = List<[Int; 3]>()
-  for own in Item.own.prices {
-    for brand in Item.brand.prices {
-      for pack in Item.pack.prices { lists.push([own, brand, pack]) }
-    }
-  }
-
-  lists.filter(prices => policies.all(policy => policy.is_met(prices)))
-}
-
-fn run_policies(policies: [Policy]) -> CommandResult {
-  run_command("-", input: declarations + policies.map(policy => policy.line()).join("\n"))
-}
-
-fn check_against_search(policies: [Policy]) {
-  result = run_policies(policies)
-  lists = lists_that_meet(policies)
-  expect result.exit_code == if lists.is_empty() { 1 } else { 0 }
-  for item in Item.all {
-    lowest = lists.map(prices => item.among(prices)).min() else continue
-    expect result.stdout.lines()[Int(item)]
-      == "{item.name.pad_end(5)}  {lowest / 100}.{(lowest % 100).zero_pad(2)}"
-  }
-}
-
 test "the list is the lowest that a search finds" (all: List<Policy>, count: Count) with scenarios {
   with_tool(() => {
     check_against_search(all)
@@ -323,13 +223,6 @@ test "damaged input is priced or refused" (position: u16, new_byte: u8?) with sc
     expect (result.exit_code == 2) == result.stdout.is_empty()
     expect (result.exit_code == 2) != result.stderr.is_empty()
   })
-}
-
-fn run_file(file: model.File, options: Str = "") -> CommandResult {
-  changes = file.changes.map(change => " --set {change}").join("")
-  write_file("today.txt", file.list().join("\n"))
-  list = if file.today.is_empty() { "" } else { " --today today.txt" }
-  run_command("-{changes}{list} {options}", input: file.lines().join("\n"))
 }
 
 // The file is one of the values that are compared, so that a failure shows it.
@@ -456,17 +349,6 @@ test "every input of a rule counts" with scenarios {
       """
     expect run_command("- --list", input: input).stdout == "a  1.09\nb  1.09\nc  1.09\nd  3.29\n"
   })
-}
-
-const in_cents = "ladder cents = 0.01 to 99.99 by 0.01\n"
-
-fn list_in_cents(lines: [Text], options: Str = "") -> CommandResult {
-  run_command("- --list {options}", input: in_cents + lines.join("\n"))
-}
-
-fn expect_refusal(result: CommandResult, words: Str) {
-  expect (result.exit_code, result.stdout) == (2, "")
-  expect result.stderr.contains(words)
 }
 
 test "a scaled percentage isn't added as cents" with scenarios {
@@ -614,19 +496,6 @@ test "an ending of 0.99 doesn't skip nine dollars in ten" with scenarios {
   })
 }
 
-const store = """
-  ladder shelf = 0.49 to 4.99 ending 9
-  let beans = 0.52
-  product milk, can, premium, rice on shelf
-  margin milk >= 20% over 0.90
-  margin can >= 30% over beans
-  premium >= can + 0.40
-  margin rice >= 25% over 1.50
-  rice <= 1.99
-  premium <= 1.29
-
-  """
-
 test "--all-conflicts shows each conflict, and prices the rest" with scenarios {
   with_tool(() => {
     stdout = """
@@ -652,7 +521,7 @@ test "--all-conflicts shows each conflict, and prices the rest" with scenarios {
         milk  rises to  1.19  line 4: margin milk >= 20% over 0.90 (needs 1.13)
 
       """
-    expect run_command("- --all-conflicts --set beans=0.70", input: store)
+    expect run_command("- --all-conflicts --set beans=0.70", input: groceries)
       == CommandResult { exit_code: 1, stdout }
   })
 }
@@ -799,7 +668,7 @@ test "a loop that runs off its ladder is reported once" with scenarios {
 
 test "--all-conflicts changes nothing if there's no conflict" with scenarios {
   with_tool(() => {
-    input = store.replace("rice <= 1.99", "rice <= 2.09")
+    input = groceries.replace("rice <= 1.99", "rice <= 2.09")
     stdout = """
       milk     1.19
       can      0.79
@@ -825,15 +694,18 @@ test "without --all-conflicts, the first conflict is all that's shown" with scen
         rice  rises to  2.09  line 7: margin rice >= 25% over 1.50 (needs 2.00)
 
       """
-    expect run_command("-", input: store) == CommandResult { exit_code: 1, stdout }
+    expect run_command("-", input: groceries) == CommandResult { exit_code: 1, stdout }
   })
 }
 
 test "--all-conflicts refuses what's refused without it" with scenarios {
   with_tool(() => {
-    write_file("store.prices", store + "milk + rice >= 5.00\n")
+    write_file("store.prices", groceries + "milk + rice >= 5.00\n")
     expect_refusal(run_command("store.prices --all-conflicts"), "store.prices:10")
-    expect_refusal(run_command("- --all-conflicts --why beans", input: store), "no product named")
+    expect_refusal(
+      run_command("- --all-conflicts --why beans", input: groceries),
+      "no product named",
+    )
     expect_refusal(run_command("in --all-conflicts --list --why mini"), "--list leaves out")
   })
 }
@@ -846,11 +718,6 @@ test "--all-conflicts skips the middle of a loop, but not with --every-push" wit
     whole = run_command("- --all-conflicts --every-push", input: runaway).stdout
     expect whole.count("rises to") == 10_000 and not whole.contains("climbs")
   })
-}
-
-fn survey_file(file: model.File) -> CommandResult {
-  whys = List.filled_by(file.ladders.size, product => " --why {model.name_of(product)}")
-  run_file(file, "--all-conflicts{whys.join("")}")
 }
 
 test "--all-conflicts prints just what the model says" (seed: u64) with scenarios {
@@ -891,7 +758,7 @@ test "troubled files have each kind of trouble often enough" with scenarios {
   })
 }
 
-test "nor does order decide which product of a loop runs out" (
+test "order doesn't decide which product of a loop runs out" (
   rankings: List<Ranking>,
   too_dear: Set<Letter>,
   seed: u64,
@@ -901,22 +768,6 @@ test "nor does order decide which product of a loop runs out" (
     check_orders(gaps, seed, "--all-conflicts")
     check_orders(gaps + too_dear.map(letter => "{letter.name} >= 20"), seed, "--all-conflicts")
   })
-}
-
-const cans = """
-  ladder shelf = 0.49 to 4.99 ending 9
-  let beans = 0.60
-  product can, premium, tea on shelf
-  margin can >= 30% over beans
-  premium >= can + 0.40
-  premium <= 1.69
-
-  """
-
-fn run_today(list: Str, options: Str = "", file: Str = cans) -> CommandResult {
-  write_file("store.prices", file)
-  write_file("today.txt", list)
-  run_command("store.prices --today today.txt {options}")
 }
 
 test "--today starts the products that it lists at today's prices" with scenarios {
@@ -991,7 +842,7 @@ test "a ceiling that can't be met without a cut is a conflict" with scenarios {
   })
 }
 
-test "with --all-conflicts, a product needs at least today's price" with scenarios {
+test "a product needs at least today's price" with scenarios {
   with_tool(() => {
     stdout = """
       tea  0.49
@@ -1050,7 +901,7 @@ test "a price that's above its ladder isn't cut to fit" with scenarios {
   })
 }
 
-test "with --all-conflicts, it has no price, and nor has what it pushes" with scenarios {
+test "a product above its ladder today has no price, and nor has what it pushes" with scenarios {
   with_tool(() => {
     stdout = """
       tea  4.99
@@ -1175,20 +1026,21 @@ const cans_and_packs = """
   margin pack >= 20% over 4 * beans
   """
 
-fn run_with_lists(options: Str) -> CommandResult {
+fn write_store_and_lists() {
   write_file("store.prices", cans_and_packs)
   write_file("packs.txt", "pack 3.09\n")
   write_file("cans.txt", "can 0.89\n")
   write_file("all.txt", "pack 3.09\ncan 0.89\n")
-  run_command("store.prices {options}")
 }
 
 test "a second --today is refused, even for the same list" with scenarios {
   with_tool(() => {
+    write_store_and_lists()
     refusal = refused("prices: --today takes one list, so join the lists into one (see --help)\n")
-    expect run_with_lists("--set beans=0.40 --today packs.txt --today cans.txt --list") == refusal
-    expect run_with_lists("--today=all.txt --all-conflicts --today all.txt") == refusal
-    expect run_with_lists("--set beans=0.90 --today all.txt --set beans=0.40 --list")
+    expect run_command("store.prices --set beans=0.40 --today packs.txt --today cans.txt --list")
+      == refusal
+    expect run_command("store.prices --today=all.txt --all-conflicts --today all.txt") == refusal
+    expect run_command("store.prices --set beans=0.90 --today all.txt --set beans=0.40 --list")
       == CommandResult { stdout: "can   0.89\npack  3.09\n" }
   })
 }
@@ -1206,9 +1058,10 @@ table Choice | written: Str        | can: Str = "0.00" | pack: Str = "0.00" | is
 test "whatever the options, no price in a list that's given is cut" (choices: List<Choice>)
     with scenarios {
   with_tool(() => {
+    write_store_and_lists()
     for count in 0..=min(choices.size, 6) {
       given = choices[..count]
-      result = run_with_lists(given.map(choice => choice.written).join(" "))
+      result = run_command("store.prices " + given.map(choice => choice.written).join(" "))
       if result.exit_code == 0 {
         [_, can, _, pack, ..] = result.stdout.words().list() else panic("both have prices")
         expect given.all(choice => can >= choice.can and pack >= choice.pack)
