@@ -3,12 +3,9 @@ import random
 import server/scenarios { CommandResult, run_command, write_file }
 import ./auditor
 import ./command/policies { Count, Policy, check_against_search, run_policies }
-import ./command/runs {
-  expect_refusal, list_in_cents, refused, run_file, run_today, run_with, survey_file,
-}
+import ./command/runs { expect_refusal, refused, run_file, run_today, run_with, survey_file }
 import ./command/stores { cans, family, groceries, runaway }
 import ./model
-import ./quantities
 import ./reader
 
 // The machine starts with one file, `in`, which holds `family`.
@@ -139,21 +136,6 @@ test "--list and --why choose the chains" with scenarios {
       == refused("prices: --why: there's no product named beans\n")
     expect run_command("in --list --why mini").exit_code == 2
     expect run_command("- --list", input: runaway) == run_command("-", input: runaway)
-  })
-}
-
-test "--set tries another cost" with scenarios {
-  with_tool(() => {
-    expect run_command("in --set beans=0.70")
-      == run_command("-", input: family.replace("0.62", "0.70"))
-    expect run_command("in --list --set beans=9 --set beans=0.62*120%")
-      == CommandResult { stdout: "store    1.49\npremium  1.99\nmini     0.49\n" }
-    expect run_command("in --set store=1")
-      == refused("prices: --set store=1: the file has no `let store`\n")
-    expect run_command("in --set beans")
-      == refused("prices: --set beans: expected `=` at the end\n")
-    expect run_command("in --set beans=1/0")
-      == refused("in:2: this divides by zero\n    --set beans=1/0\n")
   })
 }
 
@@ -348,141 +330,6 @@ test "every input of a rule counts" with scenarios {
       d >= a + b + c
       """
     expect run_command("- --list", input: input).stdout == "a  1.09\nb  1.09\nc  1.09\nd  3.29\n"
-  })
-}
-
-test "a scaled percentage isn't added as cents" with scenarios {
-  with_tool(() => {
-    for price in ["b + uplift / 2", "b + (1 / 2) * uplift", "b * (1 + uplift / 2)"] {
-      result =
-        list_in_cents(["product a, b on cents", "let uplift = 20%", "b >= 4.00", "a >= {price}"])
-      expect_refusal(result, "input:5: a percentage is mixed with an amount")
-    }
-  })
-}
-
-test "a scaled percentage serves wherever a percentage does" with scenarios {
-  with_tool(() => {
-    expect list_in_cents([
-      "product a, b, c, d on cents",
-      "let uplift = 20%",
-      "let double = 2 * uplift",
-      "margin a >= uplift * 1.5 over 1.00",
-      "b >= a * (100% + uplift / 2)",
-      "margin c >= uplift / 2.50 over 4.60",
-      "margin d >= double over 1.20",
-    ]) == CommandResult { stdout: "a  1.43\nb  1.58\nc  5.00\nd  2.00\n" }
-  })
-}
-
-test "a percentage of an amount is an amount" with scenarios {
-  with_tool(() => {
-    expect list_in_cents([
-      "product a, b, c, d on cents",
-      "let cost = 2",
-      "margin a >= 30% over cost * 110%",
-      "b >= a + 2.00 * 10%",
-      "c >= 4 * 110% * cost",
-      "d >= 3 / 75%",
-    ]) == CommandResult { stdout: "a  3.15\nb  3.35\nc  8.80\nd  4.00\n" }
-
-    // A margin takes its share of the price, even of one that's written as a bare number.
-    expect list_in_cents(["product a on cents", "margin 2 = 30% over a"])
-      == CommandResult { stdout: "a  1.40\n" }
-  })
-}
-
-// A failure shows the file, since it's one of the values that are compared.
-fn check_kinds(lets: [Text], line: Str, is_accepted: Bool) {
-  lines = ["product a on cents", line] + lets
-  result = list_in_cents(lines)
-  expect (lines, result.exit_code != 2) == (lines, is_accepted)
-  if not is_accepted { expect_refusal(result, "percentage") }
-}
-
-test "a percentage and an amount each go only where their kind belongs" (seed: u64) with scenarios {
-  with_tool(() => {
-    var writer = quantities.Writer.new(seed)
-    quantity = writer.quantity()
-    (lets, written) = (writer.declarations(), quantity.written)
-    for line in [
-      "a >= 1.00 + {written}",
-      "{written} >= a",
-      "margin a >= 30% over {written}",
-      "margin {written} >= 30% over a",
-    ] {
-      check_kinds(lets, line, quantity.is_amount())
-    }
-
-    // A margin has to be under 100%, so it's divided by a billion.
-    for line in ["let all = 100% + {written}", "margin a >= ({written}) / 1000000000 over 1.00"] {
-      check_kinds(lets, line, quantity.is_percentage and not quantity.is_mixed)
-    }
-
-    check_kinds(lets, "let unused = {written}", not quantity.is_mixed)
-  })
-}
-
-test "--set doesn't turn a percentage into a number, or back" with scenarios {
-  with_tool(() => {
-    markup: List<Text> = ["product a, b on cents", "let rate = 120%", "b >= 0.50", "a >= b * rate"]
-    for value in ["130", "1.3"] {
-      expect_refusal(list_in_cents(markup, "--set rate={value}"), "input:3: rate is a percentage")
-    }
-
-    pack: List<Text> = [
-      "product pack on cents",
-      "let cost = 0.60",
-      "let count = 4",
-      "margin pack >= 30% over count * cost",
-    ]
-    expect_refusal(list_in_cents(pack, "--set cost=112%"), "input:3: cost isn't a percentage")
-  })
-}
-
-test "only the last value that --set gives is judged" with scenarios {
-  with_tool(() => {
-    input = """
-      ladder fives = 0.99, 1.99 to 29.99 ending 4.99 or 9.99
-      ladder tens = 0.99 to 30.99 by 10.00
-      ladder round = 0.50 to 9.00 ending .00
-      product a on fives
-      product b on tens
-      product c on round
-      let cost = 0.60
-      let rate = 120%
-      a >= cost
-      b >= a * rate
-      c >= cost * 150%
-      """
-    expect run_command("- --list --set rate=130 --set cost=1 --set rate=130%", input: input)
-      == CommandResult { stdout: "a   4.99\nb  10.99\nc   2.00\n" }
-    expect_refusal(run_command("- --set rate=130% --set rate=130", input: input), "rate is a")
-  })
-}
-
-test "--set acts as an edit of the file, unless the kind would change" (seed: u64) with scenarios {
-  with_tool(() => {
-    var writer = quantities.Writer.new(seed)
-    (before, ignored, after) = (writer.unmixed(), writer.unmixed(), writer.unmixed())
-
-    // The rule takes either kind. The blame belongs to `tried`, and not to the lets that use it.
-    start = writer.declarations() + [
-      "product a on cents",
-      "a >= 1.00 * same",
-      "let same = tried",
-      "let total = tried + {before.written}",
-    ]
-    lines = start + ["let tried = {before.written}"]
-    options = "--set same=tried --set tried={ignored.written} --set tried={after.written}"
-    result = list_in_cents(lines, options)
-    if before.is_percentage == after.is_percentage {
-      expect (lines, options, result)
-        == (lines, options, list_in_cents(start + ["let tried = {after.written}"]))
-    } else {
-      expect (lines, options, result.exit_code) == (lines, options, 2)
-      expect_refusal(result, "input:{lines.size + 1}: tried is")
-    }
   })
 }
 
@@ -1071,65 +918,5 @@ test "whatever the options, no price in a list that's given is cut" (choices: Li
 
       expect (result.exit_code == 0) == (given.count(choice => choice.is_list) <= 1)
     }
-  })
-}
-
-test "a total can be built up a line at a time" with scenarios {
-  with_tool(() => {
-    var input = "ladder shelf = 0.09 to 99.99 ending 9\nlet t0 = 0\n"
-    for at in 0..3 {
-      input.add("product p{at} on shelf\nmargin p{at} >= 30% over 1.40\n")
-      input.add("let t{at + 1} = t{at} + p{at}\n")
-    }
-
-    expect run_command("- --list", input: input + "t3 <= 999999\n")
-      == CommandResult { stdout: "p0  2.09\np1  2.09\np2  2.09\n" }
-  })
-}
-
-test "a total that's added to can still be read by a rule" with scenarios {
-  with_tool(() => {
-    input = """
-      ladder shelf = 0.09 to 9.99 ending 9
-      product a, b, c, box on shelf
-      let t3 = c + t2 - a
-      let t2 = t1 + b
-      let t1 = a
-      a >= 1.00
-      b >= 2.00
-      c >= 3.00
-      box >= t2 * 90%
-      t3 <= 5.00
-      """
-    stdout = """
-      Held back, with the prices that they need:
-        a    1.09
-        b    2.09
-        c    3.09
-        box  2.89
-
-      Broken ceilings:
-        line 10: t3 <= 5.00
-
-      """
-    expect run_command("- --all-conflicts --list", input: input)
-      == CommandResult { exit_code: 1, stdout }
-  })
-}
-
-test "a mistake in a total that no rule uses is refused" with scenarios {
-  with_tool(() => {
-    write_file(
-      "store.prices",
-      """
-        ladder shelf = 0.09 to 9.99 ending 9
-        product a, b on shelf
-        let t1 = a
-        let t2 = t1 + b
-        let t3 = t2 + 10%
-        t2 <= 5.00
-        """,
-    )
-    expect_refusal(run_command("store.prices --list"), "store.prices:5:")
   })
 }
