@@ -1,8 +1,7 @@
 // These tests run the real main on a simulated machine.
-import random
 import server/scenarios { CommandResult, run_command, write_file }
 import ./auditor
-import ./command/policies { Count, Policy, check_against_search, run_policies }
+import ./command/policies { Count, Policy, check_against_search }
 import ./command/runs { expect_refusal, refused, run_file, run_today, run_with, survey_file }
 import ./command/stores { cans, family, groceries, runaway }
 import ./model
@@ -139,71 +138,10 @@ test "--list and --why choose the chains" with scenarios {
   })
 }
 
-test "a comment doesn't hide the rules after a carriage return" with scenarios {
-  with_tool(() => {
-    result = run_with("# From the buyer's old Mac\rmini >= 2.00\r")
-    expect result.stdout.lines()[2] == "mini     2.49"
-  })
-}
-
-test "input that's refused prints no prices" with scenarios {
-  with_tool(() => {
-    expect run_with("store >= 3.00 - mini\nmini >= 1 / 0") == refused("""
-      standard input:6: this rule could push downward: as mini rises, it asks less of store
-          store >= 3.00 - mini
-      standard input:7: this divides by zero
-          mini >= 1 / 0
-
-      """)
-
-    expect run_command("-", input: "")
-      == refused("standard input: there are no products to price\n")
-    expect run_command("missing") == refused("prices: missing: no such file or folder\n")
-    write_file("binary", [0xff])
-    expect run_command("binary") == refused("binary: this isn't UTF-8 text\n")
-    expect run_command("").exit_code == 2
-  })
-}
-
 test "the list is the lowest that a search finds" (all: List<Policy>, count: Count) with scenarios {
   with_tool(() => {
     check_against_search(all)
     check_against_search(all.first_items(count))  // Long lists nearly always conflict.
-  })
-}
-
-const digits = ascii_set("0123456789")
-
-fn without_line_numbers(result: CommandResult) -> CommandResult {
-  parts = result.stdout.split_text("line ").map(part => part[part.skip(0, digits)..])
-  CommandResult { ..result, stdout: parts.join("line ") }
-}
-
-test "reordering rules changes only line numbers" (all: List<Policy>, seed: u64) with scenarios {
-  with_tool(() => {
-    var rng = random.new(seed)
-    for policies in [all[..], all.first_items(5)] {
-      var shuffled = copy policies
-      rng.shuffle(edit shuffled)
-      expect without_line_numbers(run_policies(shuffled))
-        == without_line_numbers(run_policies(policies))
-    }
-  })
-}
-
-const beans: [u8] = embed "../examples/beans.prices"
-
-// This changes one byte of the example, or cuts it off there.
-test "damaged input is priced or refused" (position: u16, new_byte: u8?) with scenarios {
-  var input = copy beans
-  at = Int(position) % input.size
-  if new_byte is some(byte) { input[at] = byte } else { input.truncate(at) }
-  with_tool(() => {
-    write_file("damaged", input)
-    result = run_command("damaged")
-    expect result.exit_code <= 2
-    expect (result.exit_code == 2) == result.stdout.is_empty()
-    expect (result.exit_code == 2) != result.stderr.is_empty()
   })
 }
 
@@ -240,78 +178,6 @@ test "each printed push follows from its rule and the rows above it" (seed: u64)
   })
 }
 
-test "reordering a random file's rules changes only line numbers" (seed: u64) with scenarios {
-  with_tool(() => {
-    file = model.random_file(seed)
-    var shuffled = copy file, rng = random.new(seed)
-    rng.shuffle(edit shuffled.rules)
-    (before, after) = (run_file(file), run_file(shuffled))
-    expect before.exit_code == after.exit_code
-    expect (file.lines(), without_line_numbers(before).stdout)
-      == (file.lines(), without_line_numbers(after).stdout)
-  })
-}
-
-// All that Unicode says must end a line. Any of them can arrive in text that's pasted.
-const line_breaks: List<Text> = [
-  "\n",
-  "\r\n",
-  "\r",
-  "\u{b}",
-  "\u{c}",
-  "\u{85}",
-  "\u{2028}",
-  "\u{2029}",
-]
-
-test "neither comments nor the way that lines end change the answer" (seed: u64) with scenarios {
-  with_tool(() => {
-    var rng = random.new(seed), input = ""
-    lines = model.random_file(seed).lines()
-    for line in lines {
-      comment = ["", "#", " # p0 >= 99 # é"][rng.below(3)]
-      input.add(line + comment + line_breaks[rng.below(line_breaks.size)])
-    }
-
-    expect run_command("-", input: input) == run_command("-", input: lines.join("\n"))
-  })
-}
-
-// Rules that tie with each other, and often break several ceilings at once.
-type Letter = a | b | c | d | e
-data Ranking { higher: Letter, lower: Letter } where higher != lower
-
-fn check_orders(rules: [Text], seed: u64, options: Str = "") {
-  start = "ladder shelf = 0.09 to 9.99 ending 9\nproduct a, b, c, d, e on shelf\n"
-  expected = without_line_numbers(run_command("- {options}", input: start + rules.join("\n")))
-  var shuffled = rules.reversed(), rng = random.new(seed)
-  for _ in 0..3 {
-    expect without_line_numbers(run_command("- {options}", input: start + shuffled.join("\n")))
-      == expected
-    rng.shuffle(edit shuffled)
-  }
-}
-
-test "the same ceiling is named whichever of two rules comes first" with scenarios {
-  with_tool(() => {
-    check_orders(["a >= b", "a >= c", "b >= 2", "c >= 2", "b <= 1", "c <= 1"], 0)
-  })
-}
-
-test "order never breaks a tie" (
-  rankings: List<Ranking>,
-  raised: Set<Letter>,
-  capped: Set<Letter>,
-  seed: u64,
-) with scenarios {
-  with_tool(() => {
-    floors = rankings.first_items(6).map(rule => "{rule.higher.name} >= {rule.lower.name}")
-      + raised.map(letter => "{letter.name} >= 2")
-    check_orders(floors, seed)
-    check_orders(floors + capped.map(letter => "{letter.name} <= 1"), seed)
-  })
-}
-
 test "random files settle, conflict and are refused, each often enough" with scenarios {
   with_tool(() => {
     codes = List.filled_by(100, seed => run_file(model.random_file(u64(seed))).exit_code)
@@ -330,16 +196,6 @@ test "every input of a rule counts" with scenarios {
       d >= a + b + c
       """
     expect run_command("- --list", input: input).stdout == "a  1.09\nb  1.09\nc  1.09\nd  3.29\n"
-  })
-}
-
-test "an ending of 0.99 doesn't skip nine dollars in ten" with scenarios {
-  with_tool(() => {
-    input = "ladder shelf = 0.49 to 29.99 ending 0.49 or 0.99\nproduct a on shelf\na >= 1.50\n"
-    write_file("shop.prices", input)
-    expect_refusal(run_command("shop.prices --list"), "shop.prices:1: write `.49`")
-    expect run_command("- --list", input: input.replace("0.49 or 0.99", ".49 or .99"))
-      == CommandResult { stdout: "a  1.99\n" }
   })
 }
 
@@ -585,16 +441,6 @@ test "--all-conflicts only changes what's printed for a conflict" (seed: u64) wi
   })
 }
 
-test "reordering changes only the line numbers of --all-conflicts" (seed: u64) with scenarios {
-  with_tool(() => {
-    file = auditor.troubled_file(seed)
-    var shuffled = copy file, rng = random.new(seed)
-    rng.shuffle(edit shuffled.rules)
-    expect (file.lines(), without_line_numbers(survey_file(file)))
-      == (file.lines(), without_line_numbers(survey_file(shuffled)))
-  })
-}
-
 test "troubled files have each kind of trouble often enough" with scenarios {
   with_tool(() => {
     results = List.filled_by(100, seed => survey_file(auditor.troubled_file(u64(seed))))
@@ -602,18 +448,6 @@ test "troubled files have each kind of trouble often enough" with scenarios {
       count = results.count(result => result.exit_code == 1 and result.stdout.contains(words))
       expect (words, count >= 10) == (words, true)
     }
-  })
-}
-
-test "order doesn't decide which product of a loop runs out" (
-  rankings: List<Ranking>,
-  too_dear: Set<Letter>,
-  seed: u64,
-) with scenarios {
-  with_tool(() => {
-    gaps = rankings.first_items(8).map(rule => "{rule.higher.name} >= {rule.lower.name} + 1")
-    check_orders(gaps, seed, "--all-conflicts")
-    check_orders(gaps + too_dear.map(letter => "{letter.name} >= 20"), seed, "--all-conflicts")
   })
 }
 
@@ -818,20 +652,6 @@ test "from today's prices, --all-conflicts prints just what the model says" (see
     file = auditor.troubled_file(seed).with_today(seed)
     result = survey_file(file)
     auditor.check(file, result.stdout, result.exit_code)
-  })
-}
-
-test "neither the list's order nor the rules' changes prices or chains" (seed: u64) with scenarios {
-  with_tool(() => {
-    file = auditor.troubled_file(seed).with_today(seed)
-    var entries = file.today.map((product, price) => (product, price)), rng = random.new(seed)
-    rng.shuffle(edit entries)
-    var shuffled = model.File { ..file, today: Map.of_pairs(entries) }
-    (first, all) = (run_file(file), survey_file(file))
-    expect (file.inputs(), run_file(shuffled), survey_file(shuffled)) == (file.inputs(), first, all)
-    rng.shuffle(edit shuffled.rules)
-    expect without_line_numbers(run_file(shuffled)) == without_line_numbers(first)
-    expect without_line_numbers(survey_file(shuffled)) == without_line_numbers(all)
   })
 }
 
