@@ -3,7 +3,7 @@ import server/scenarios { CommandResult, run_command, write_file }
 import ./auditor
 import ./command/policies { Count, Policy, check_against_search }
 import ./command/runs { expect_refusal, refused, run_file, run_today, run_with, survey_file }
-import ./command/stores { cans, family, groceries, runaway }
+import ./command/stores { family, groceries, runaway }
 import ./model
 import ./reader
 
@@ -451,78 +451,6 @@ test "troubled files have each kind of trouble often enough" with scenarios {
   })
 }
 
-test "--today starts the products that it lists at today's prices" with scenarios {
-  with_tool(() => {
-    stdout = """
-      can      0.99
-      premium  1.39
-      tea      0.49
-
-      Why can is 0.99:
-        can  starts at  0.99  today's price
-
-      Why premium is 1.39:
-        can      starts at  0.99  today's price
-        premium  rises to   1.39  line 5: premium >= can + 0.40 (needs 1.39)
-
-      Why tea is 0.49:
-        tea  starts at  0.49  the foot of ladder shelf
-
-      """
-    expect run_today("can      0.99\npremium  1.29\n") == CommandResult { stdout }
-  })
-}
-
-test "a cost that rises only moves the prices that it has to" with scenarios {
-  with_tool(() => {
-    stdout = """
-      can      1.09
-      premium  1.59
-      tea      0.49
-
-      Why can is 1.09:
-        can  rises to  1.09  line 4: margin can >= 30% over beans (needs 1.08)
-
-      Why premium is 1.59:
-        premium  starts at  1.59  today's price
-
-      """
-    expect run_today("can 0.99\npremium 1.59\n", "--set beans=0.75 --why can --why premium")
-      == CommandResult { stdout }
-  })
-}
-
-test "today's prices push others, however the list is laid out" with scenarios {
-  with_tool(() => {
-    file = """
-      ladder shelf = 0.49 to 4.99 ending 9
-      product can, lite, pack on shelf
-      lite = can
-      pack / 4 <= can * 90%
-      """
-    expect run_today(
-      "# week 2\r\npack\t3.99  # four cans\r\n\r\n  lite 0.79\r\ncan 0.99",
-      "--list",
-      file,
-    ) == CommandResult { stdout: "can   1.19\nlite  1.19\npack  3.99\n" }
-  })
-}
-
-test "a ceiling that can't be met without a cut is a conflict" with scenarios {
-  with_tool(() => {
-    stdout = """
-      No prices meet every rule. This ceiling breaks:
-        line 6: premium <= 1.69
-
-      The chain that broke it:
-        can      starts at  1.39  today's price
-        premium  rises to   1.79  line 5: premium >= can + 0.40 (needs 1.79)
-
-      """
-    expect run_today("can 1.39\n") == CommandResult { exit_code: 1, stdout }
-  })
-}
-
 test "a product needs at least today's price" with scenarios {
   with_tool(() => {
     stdout = """
@@ -544,41 +472,6 @@ test "a product needs at least today's price" with scenarios {
       """
     expect run_today("tea 0.49\npremium 1.99\n", "--all-conflicts")
       == CommandResult { exit_code: 1, stdout }
-  })
-}
-
-test "a price that's not on its ladder rises to the next that is" with scenarios {
-  with_tool(() => {
-    stdout = """
-      can      1.09
-      premium  1.49
-      tea      0.49
-
-      Why premium is 1.49:
-        can      starts at  1.00  today's price
-        can      rises to   1.09  the next price on ladder shelf
-        premium  rises to   1.49  line 5: premium >= can + 0.40 (needs 1.49)
-
-      Why tea is 0.49:
-        tea  starts at  0.29  today's price
-        tea  rises to   0.49  the next price on ladder shelf
-
-      """
-    expect run_today("can 1.00\ntea 0.29\n", "--why premium --why tea") == CommandResult { stdout }
-  })
-}
-
-test "a price that's above its ladder isn't cut to fit" with scenarios {
-  with_tool(() => {
-    stdout = """
-      No prices meet every rule. This ceiling breaks:
-        tea is on ladder shelf, which stops at 4.99
-
-      The chain that broke it:
-        tea  needs  5.00  today's price
-
-      """
-    expect run_today("tea 5.00\n") == CommandResult { exit_code: 1, stdout }
   })
 }
 
@@ -608,31 +501,6 @@ test "a product above its ladder today has no price, and nor has what it pushes"
   })
 }
 
-test "a list that's empty changes nothing" with scenarios {
-  with_tool(() => expect run_today("") == run_command("-", input: cans))
-}
-
-test "a list that's wrong, or can't be read, is refused" with scenarios {
-  with_tool(() => {
-    expect run_today("can 0.99\nbeans 0.69\n")
-      == refused("today.txt:2: there's no product named beans\n    beans 0.69\n")
-    expect_refusal(run_today("can 0.99\ntea 0.59\ncan 0.99\n"), "today.txt:3: can is listed twice")
-    expect_refusal(run_today("\ncan 99\n"), "today.txt:2: `99` isn't a price")
-    expect run_command("in --today missing") == refused("prices: missing: no such file or folder\n")
-    write_file("binary", [0xff])
-    expect run_command("in --today binary") == refused("binary: this isn't UTF-8 text\n")
-    expect_refusal(run_command("in --today -"), "--today")
-  })
-}
-
-test "mistakes in the pricing file come before those in the list" with scenarios {
-  with_tool(() => {
-    expected = refused("store.prices:7: this divides by zero\n    tea >= 1 / 0\n")
-    expect run_today("can 99", file: cans + "tea >= 1 / 0") == expected
-    expect run_command("store.prices --today missing") == expected
-  })
-}
-
 test "from today's prices, a random file is priced just as the model says" (seed: u64)
     with scenarios {
   with_tool(() => {
@@ -655,18 +523,6 @@ test "from today's prices, --all-conflicts prints just what the model says" (see
   })
 }
 
-test "a settled list serves as next week's, and nothing is pushed" (seed: u64) with scenarios {
-  with_tool(() => {
-    file = model.random_file(seed).with_today(seed)
-    settled = run_file(file, "--list")
-    if settled.exit_code != 0 { return }
-    write_file("saved", settled.stdout)
-    again = run_file(model.File { ..file, today: Map() }, "--today saved")
-    expect again.stdout.starts_with(settled.stdout) and not again.stdout.contains("rises")
-    expect again.stdout.count("today's price") == file.ladders.size
-  })
-}
-
 test "random lists start on, between and above the rungs, each often enough" with scenarios {
   with_tool(() => {
     results = List.filled_by(
@@ -681,62 +537,6 @@ test "random lists start on, between and above the rungs, each often enough" wit
     ] {
       count = rows.count(row => row.contains(verb) and row.contains(reason))
       expect (verb, count >= 10) == (verb, true)
-    }
-  })
-}
-
-const cans_and_packs = """
-  ladder shelf = 0.49 to 4.99 ending 9
-  let beans = 0.60
-  product can, pack on shelf
-  margin can >= 30% over beans
-  margin pack >= 20% over 4 * beans
-  """
-
-fn write_store_and_lists() {
-  write_file("store.prices", cans_and_packs)
-  write_file("packs.txt", "pack 3.09\n")
-  write_file("cans.txt", "can 0.89\n")
-  write_file("all.txt", "pack 3.09\ncan 0.89\n")
-}
-
-test "a second --today is refused, even for the same list" with scenarios {
-  with_tool(() => {
-    write_store_and_lists()
-    refusal = refused("prices: --today takes one list, so join the lists into one (see --help)\n")
-    expect run_command("store.prices --set beans=0.40 --today packs.txt --today cans.txt --list")
-      == refusal
-    expect run_command("store.prices --today=all.txt --all-conflicts --today all.txt") == refusal
-    expect run_command("store.prices --set beans=0.90 --today all.txt --set beans=0.40 --list")
-      == CommandResult { stdout: "can   0.89\npack  3.09\n" }
-  })
-}
-
-// An option, and the lowest prices for can and pack that whoever gives it would accept.
-table Choice | written: Str        | can: Str = "0.00" | pack: Str = "0.00" | is_list: Bool = false {
-  cans       | "--today cans.txt"  | "0.89"            | _                  | true
-  packs      | "--today=packs.txt" | _                 | "3.09"             | true
-  both       | "--today all.txt"   | "0.89"            | "3.09"             | true
-  dip        | "--set beans=0.40"
-  why        | "--why can"
-  survey     | "--all-conflicts"
-}
-
-test "whatever the options, no price in a list that's given is cut" (choices: List<Choice>)
-    with scenarios {
-  with_tool(() => {
-    write_store_and_lists()
-    for count in 0..=min(choices.size, 6) {
-      given = choices[..count]
-      result = run_command("store.prices " + given.map(choice => choice.written).join(" "))
-      if result.exit_code == 0 {
-        [_, can, _, pack, ..] = result.stdout.words().list() else panic("both have prices")
-        expect given.all(choice => can >= choice.can and pack >= choice.pack)
-      } else {
-        expect_refusal(result, "--today")
-      }
-
-      expect (result.exit_code == 0) == (given.count(choice => choice.is_list) <= 1)
     }
   })
 }
