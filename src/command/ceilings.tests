@@ -50,3 +50,27 @@ test "without --all-conflicts, the first conflict is all that's shown" with scen
     expect run_command("-", input: groceries) == CommandResult { exit_code: 1, stdout }
   })
 }
+
+test "what pushes the earliest declared product is checked first, ceilings and all" with scenarios {
+  with_tool(() => {
+    input = """
+      ladder shelf = 0.49 to 4.99 ending 9
+      product a, b, c, d on shelf
+      b >= 2.00
+      b <= 1.00
+      c >= b
+      a >= d
+      d >= 3.00
+      d <= 1.00
+      """
+    stdout = """
+      No prices meet every rule. This ceiling breaks:
+        line 8: d <= 1.00
+
+      The chain that broke it:
+        d  rises to  3.09  line 7: d >= 3.00 (needs 3.00)
+
+      """
+    expect run_command("-", input: input) == CommandResult { exit_code: 1, stdout }
+  })
+}

@@ -46,6 +46,72 @@ test "a loop that runs away stops at the first ceiling, and its middle is skippe
   })
 }
 
+test "of a product's nine pushes, only the fifth is skipped, and none with --every-push"
+    with scenarios {
+  with_tool(() => {
+    input = """
+      ladder cents = 0.00 to 1.00 by 0.01
+      product a, b on cents
+      a > b
+      b > a
+      a <= 0.16
+      """
+    short = """
+      No prices meet every rule. This ceiling breaks:
+        line 5: a <= 0.16
+
+      The chain that broke it:
+        b  starts at  0.00  the foot of ladder cents
+        a  rises to   0.01  line 3: a > b (needs 0.01)
+        b  rises to   0.02  line 4: b > a (needs 0.02)
+        a  rises to   0.03  line 3: a > b (needs 0.03)
+        b  rises to   0.04  line 4: b > a (needs 0.04)
+        a  rises to   0.05  line 3: a > b (needs 0.05)
+        b  rises to   0.06  line 4: b > a (needs 0.06)
+        a  rises to   0.07  line 3: a > b (needs 0.07)
+        b  rises to   0.08  line 4: b > a (needs 0.08)
+        a  climbs to  0.09  ... by 1 more push round a loop
+        b  rises to   0.10  line 4: b > a (needs 0.10)
+        a  rises to   0.11  line 3: a > b (needs 0.11)
+        b  rises to   0.12  line 4: b > a (needs 0.12)
+        a  rises to   0.13  line 3: a > b (needs 0.13)
+        b  rises to   0.14  line 4: b > a (needs 0.14)
+        a  rises to   0.15  line 3: a > b (needs 0.15)
+        b  rises to   0.16  line 4: b > a (needs 0.16)
+        a  rises to   0.17  line 3: a > b (needs 0.17)
+
+      """
+    whole = """
+      No prices meet every rule. This ceiling breaks:
+        line 5: a <= 0.16
+
+      The chain that broke it:
+        b  starts at  0.00  the foot of ladder cents
+        a  rises to   0.01  line 3: a > b (needs 0.01)
+        b  rises to   0.02  line 4: b > a (needs 0.02)
+        a  rises to   0.03  line 3: a > b (needs 0.03)
+        b  rises to   0.04  line 4: b > a (needs 0.04)
+        a  rises to   0.05  line 3: a > b (needs 0.05)
+        b  rises to   0.06  line 4: b > a (needs 0.06)
+        a  rises to   0.07  line 3: a > b (needs 0.07)
+        b  rises to   0.08  line 4: b > a (needs 0.08)
+        a  rises to   0.09  line 3: a > b (needs 0.09)
+        b  rises to   0.10  line 4: b > a (needs 0.10)
+        a  rises to   0.11  line 3: a > b (needs 0.11)
+        b  rises to   0.12  line 4: b > a (needs 0.12)
+        a  rises to   0.13  line 3: a > b (needs 0.13)
+        b  rises to   0.14  line 4: b > a (needs 0.14)
+        a  rises to   0.15  line 3: a > b (needs 0.15)
+        b  rises to   0.16  line 4: b > a (needs 0.16)
+        a  rises to   0.17  line 3: a > b (needs 0.17)
+
+      """
+    expect run_command("-", input: input) == CommandResult { exit_code: 1, stdout: short }
+    expect run_command("- --every-push", input: input)
+      == CommandResult { exit_code: 1, stdout: whole }
+  })
+}
+
 test "--every-push shows the whole of a loop" with scenarios {
   with_tool(() => {
     chain = run_command("- --every-push", input: runaway).stdout

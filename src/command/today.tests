@@ -112,6 +112,27 @@ test "a price that's above its ladder isn't cut to fit" with scenarios {
   })
 }
 
+test "of the prices above their ladders, the earliest declared is the conflict" with scenarios {
+  with_tool(() => {
+    file = """
+      ladder shelf = 0.49 to 4.99 ending 9
+      product can, premium, tea on shelf
+      premium >= can + 0.40
+      can <= 0.39
+      """
+    stdout = """
+      No prices meet every rule. This ceiling breaks:
+        premium is on ladder shelf, which stops at 4.99
+
+      The chain that broke it:
+        premium  needs  5.49  today's price
+
+      """
+    expect run_today("tea 6.00\npremium 5.49\n", "--list", file)
+      == CommandResult { exit_code: 1, stdout }
+  })
+}
+
 test "a list that's empty changes nothing" with scenarios {
   with_tool(() => expect run_today("") == run_command("-", input: cans))
 }

@@ -46,6 +46,48 @@ test "a total that's added to can still be read by a rule" with scenarios {
   })
 }
 
+test "a chain shows each product of a total once, in the order that they're declared"
+    with scenarios {
+  with_tool(() => {
+    input = """
+      ladder shelf = 0.49 to 4.99 ending 9
+      product p1, p2, p3, p4, p5, p6, p7, p8, p9, box, crate on shelf
+      let all = p9 + p8 + p7 + p6 + p5 + p4 + p3 + p2 + p1
+      p3 >= 1.00
+      box >= all * 50%
+      crate >= box + all / 3
+      """
+    stdout = """
+      p1     0.49
+      p2     0.49
+      p3     1.09
+      p4     0.49
+      p5     0.49
+      p6     0.49
+      p7     0.49
+      p8     0.49
+      p9     0.49
+      box    2.59
+      crate  4.29
+
+      Why crate is 4.29:
+        p3     rises to   1.09  line 4: p3 >= 1.00 (needs 1.00)
+        p1     starts at  0.49  the foot of ladder shelf
+        p2     starts at  0.49  the foot of ladder shelf
+        p4     starts at  0.49  the foot of ladder shelf
+        p5     starts at  0.49  the foot of ladder shelf
+        p6     starts at  0.49  the foot of ladder shelf
+        p7     starts at  0.49  the foot of ladder shelf
+        p8     starts at  0.49  the foot of ladder shelf
+        p9     starts at  0.49  the foot of ladder shelf
+        box    rises to   2.59  line 5: box >= all * 50% (needs 2.51)
+        crate  rises to   4.29  line 6: crate >= box + all / 3 (needs 4.26)
+
+      """
+    expect run_command("- --why crate", input: input) == CommandResult { stdout }
+  })
+}
+
 test "a mistake in a total that no rule uses is refused" with scenarios {
   with_tool(() => {
     write_file(
