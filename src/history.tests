@@ -1,0 +1,103 @@
+// The solver makes the pushes, and these tests check the chains that its history gives.
+import ./chain_model { demand_of, pushes_in, replay, shortened }
+import ./samples { Row, Sample, rows }
+import ./solver { Climb, Outcome, settle }
+import ./tangles { tangle, wide_tangle, with_loop }
+
+fn check_chains(sheet: Sheet, detail: Detail, room: Int = usual_room) {
+  var outcome = settle(sheet, detail, room)
+  for product, price in copy outcome.climb.prices {
+    expect replay(sheet, outcome.climb.chain_behind(product), detail)[product] == price
+  }
+
+  conflict = outcome.conflict else return
+  at = conflict.rule() else panic("these sheets have no prices for today")
+  rule = sheet.rules[at]
+  demand = demand_of(rule.constraint, replay(sheet, outcome.climb.chain_into(rule), detail))
+  match rule.constraint.target {
+    none => expect conflict is :over_ceiling(_) and demand > 0
+    some(target) => {
+      expect conflict == :off_ladder(at, target.product, demand.ceil_div(target.weight))
+      expect demand > target.weight * sheet.products[target.product].ladder.highest()
+    }
+  }
+}
+
+// Each product's chain, and then the chain into the rule that couldn't be met.
+fn chains_of(sheet: Sheet, take outcome: Outcome) -> List<List<Row>> {
+  var chains = List.filled_by(sheet.products.size, product => outcome.climb.chain_behind(product))
+  if outcome.conflict is some(conflict) {
+    chains.push(outcome.climb.chain_into(sheet.rules[conflict.rule() else panic("a rule broke")]))
+  }
+
+  chains.map(chain => rows(chain))
+}
+
+fn push_count(climb: Climb) -> Int {
+  List.filled_by(climb.prices.size, at => climb.history.reading(at, climb.prices).pushes).sum()
+}
+
+test "each link of a chain follows from the ones above it" (sample: Sample) {
+  check_chains(sample.sheet(), each(Detail.all))
+}
+
+test "each link of a loop that runs away follows from the ones above it" (
+  sample: Sample,
+  count: samples.Which,
+) {
+  short = Sample { ..sample, shapes: sample.shapes.first_items(count) }
+  check_chains(with_loop(short), each(Detail.all))
+}
+
+test "the middle of a long loop is skipped" {
+  sheet = with_loop(Sample { rungs: [samples.Rungs { foot: 0, step: 1 }; 3], shapes: [] })
+  var whole = settle(sheet, :every_push), short = settle(sheet, :ends_of_loops)
+  expect whole.climb.chain_behind(1).size == 21
+  expect short.climb.chain_behind(1).count(link => link is :skip(..)) == 1
+  check_chains(sheet, :ends_of_loops)
+}
+
+test "a chain only skips between a product's first four and last four pushes in it" (seed: u64) {
+  sheet = tangle(seed)
+  check_chains(sheet, :ends_of_loops)
+  short_chains = chains_of(sheet, settle(sheet, :ends_of_loops))
+  for at, whole in chains_of(sheet, settle(sheet, :every_push)) {
+    pushes = pushes_in(whole)
+    expect pushes_in(short_chains[at]) == pushes.filter(push => {
+      own = pushes.filter(other => other.raised.product == push.raised.product)
+      own.first_items(4).has(push) or own.last_items(4).has(push)
+    })
+
+    if pushes_in(short_chains[at]) == pushes { expect short_chains[at] == whole }
+  }
+}
+
+// The room is as much for this run's pushes as the usual room is for a million.
+test "however many products the rules read, a chain only skips its middle" (seed: u64) {
+  for sheet in [tangle(seed), tangle(seed, top: 2000), wide_tangle(seed)] {
+    whole = settle(sheet, :every_push)
+    short = settle(sheet, :ends_of_loops, usual_room * push_count(whole.climb) / 1_000_000)
+    whole_chains = chains_of(sheet, whole)
+    for at, chain in chains_of(sheet, short) {
+      ends: List<Size> = if at == sheet.products.size and whole.conflict?.rule() is some(rule) {
+        sheet.rules[rule].constraint.inputs.map(input => input.product)
+      } else {
+        [at]
+      }
+
+      expect chain == shortened(sheet, whole_chains[at], ends)
+    }
+  }
+}
+
+test "a history that runs out of room still blames only true causes" (seed: u64, room: u8) {
+  sheet = tangle(seed)
+  check_chains(sheet, each(Detail.all), room)
+  whole_chains = chains_of(sheet, settle(sheet, :every_push))
+  expect chains_of(sheet, settle(sheet, :every_push, room)) == whole_chains
+  for at, short in chains_of(sheet, settle(sheet, :ends_of_loops, room)) {
+    pushes = pushes_in(whole_chains[at])
+    expect pushes_in(short).all(push => pushes.has(push))
+    expect pushes_in(short).last() == pushes.last()
+  }
+}
