@@ -140,7 +140,8 @@ fn Audit.need_of(self, product: Int) -> Text {
   @needs[product].map(it => dollars(it)) else "no price"
 }
 
-// The options have to ask why for each product, in order. Padding is left to the ticket's cases.
+// The options have to ask why for each product, in order. This ignores the padding of columns,
+// which the written-out cases in command/all_conflicts.tests check.
 pub fn check(file: File, output: Str, exit_code: Int) {
   audit = Audit.new(file)
   breaches = audit.breaches(output)

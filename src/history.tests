@@ -37,6 +37,20 @@ fn push_count(climb: Climb) -> Int {
   List.filled_by(climb.prices.size, at => climb.history.reading(at, climb.prices).pushes).sum()
 }
 
+fn check_skips(sheet: Sheet, whole: Outcome, room: Int) {
+  whole_chains = chains_of(sheet, whole)
+  for at, chain in chains_of(sheet, settle(sheet, :ends_of_loops, room)) {
+    ends: List<Size> = if at == sheet.products.size and whole.conflict?.rule() is some(rule) {
+      sheet.rules[rule].constraint.inputs.map(input => input.product)
+    } else {
+      [at]
+    }
+
+    expect chain == shortened(sheet, whole_chains[at], ends)
+    if pushes_in(chain) == pushes_in(whole_chains[at]) { expect chain == whole_chains[at] }
+  }
+}
+
 test "each link of a chain follows from the ones above it" (sample: Sample) {
   check_chains(sample.sheet(), each(Detail.all))
 }
@@ -57,36 +71,17 @@ test "the middle of a long loop is skipped" {
   check_chains(sheet, :ends_of_loops)
 }
 
-test "a chain only skips between a product's first four and last four pushes in it" (seed: u64) {
-  sheet = tangle(seed)
-  check_chains(sheet, :ends_of_loops)
-  short_chains = chains_of(sheet, settle(sheet, :ends_of_loops))
-  for at, whole in chains_of(sheet, settle(sheet, :every_push)) {
-    pushes = pushes_in(whole)
-    expect pushes_in(short_chains[at]) == pushes.filter(push => {
-      own = pushes.filter(other => other.raised.product == push.raised.product)
-      own.first_items(4).has(push) or own.last_items(4).has(push)
-    })
-
-    if pushes_in(short_chains[at]) == pushes { expect short_chains[at] == whole }
-  }
-}
-
-// The room is as much for this run's pushes as the usual room is for a million.
-test "however many products the rules read, a chain only skips its middle" (seed: u64) {
+test "a chain only skips between a product's first four pushes in it and its last four" (
+  seed: u64,
+) {
+  check_chains(tangle(seed), :ends_of_loops)
   for sheet in [tangle(seed), tangle(seed, top: 2000), wide_tangle(seed)] {
     whole = settle(sheet, :every_push)
-    short = settle(sheet, :ends_of_loops, usual_room * push_count(whole.climb) / 1_000_000)
-    whole_chains = chains_of(sheet, whole)
-    for at, chain in chains_of(sheet, short) {
-      ends: List<Size> = if at == sheet.products.size and whole.conflict?.rule() is some(rule) {
-        sheet.rules[rule].constraint.inputs.map(input => input.product)
-      } else {
-        [at]
-      }
+    check_skips(sheet, whole, usual_room)
 
-      expect chain == shortened(sheet, whole_chains[at], ends)
-    }
+    // However many products the rules read, the usual room has to last for a million pushes. So
+    // that share of it has to last for these.
+    check_skips(sheet, whole, usual_room * push_count(whole.climb) / 1_000_000)
   }
 }
 

@@ -121,7 +121,9 @@ table Step | written: Str      | weight: Int {
   named    | "T + line_P"      | 4
 }
 
-test "nor does any other, and it comes to what it would on one line" (seed: u64) {
+test "a running total of any shape takes little memory, and equals one on a single line" (
+  seed: u64,
+) {
   var rng = random.new(seed), lines: List<Text> = ["ladder shelf = 0.99"]
   var totals = List<Text>.filled(1 + rng.below(2), "0"), terms = List<Text>()
   steps = List.filled_by(1 + rng.below(3), _ => Step.all[rng.below(Step.all.size)])

@@ -1,5 +1,4 @@
-import ./loader
-import ./samples { Sample, Today, rows }
+import ./samples { Sample, Today, rows, sheet_of }
 import ./today
 
 // In the search, this stands for no price, and is above every price.
@@ -58,14 +57,12 @@ test "products need what an exhaustive search says" (all: Sample, count: samples
   check_against_search(all, count, [none; 3])
 }
 
-test "so they do from today's prices" (all: Sample, count: samples.Foot, todays: [Today?; 3]) {
+test "from today's prices, products need what a search says" (
+  all: Sample,
+  count: samples.Foot,
+  todays: [Today?; 3],
+) {
   check_against_search(all, count, todays)
-}
-
-// The rules start on line 3.
-fn sheet_of(rules: [Text]) -> Sheet {
-  start = "ladder shelf = 0.49 to 4.99 ending 9\nproduct a, b, c, d on shelf\n"
-  loader.load(start + rules.join("\n")) catch _ { panic("the file is refused") }
 }
 
 fn broken_ladders(rules: [Text], list: Str = "") -> List<Text> {

@@ -1,7 +1,8 @@
-// Small generated sheets, which are few enough in their prices to be searched exhaustively.
+// Small sheets for tests. The generated ones have few enough prices to be searched exhaustively.
 import ./constraint { Constraint, Term }
 import ./history { Link, Reading }
 import ./ladder { Ladder, Run }
+import ./loader
 import ./sheet { Product, Rule, Sheet }
 
 pub type Which = Int where 0 <= it <= 2
@@ -59,6 +60,12 @@ pub fn Sample.sheet(self, today: [Today?; 3] = [none; 3]) -> Sheet {
   }
 
   sheet
+}
+
+// A sheet with the products a to d, on a ladder that stops at 4.99. The rules start on line 3.
+pub fn sheet_of(rules: [Text]) -> Sheet {
+  start = "ladder shelf = 0.49 to 4.99 ending 9\nproduct a, b, c, d on shelf\n"
+  loader.load(start + rules.join("\n")) catch _ { panic("the file is refused") }
 }
 
 // A link in a form that can be compared, since a push's inputs only exist in proofs.

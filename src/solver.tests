@@ -43,7 +43,11 @@ test "the solver finds what an exhaustive search does" (sample: Sample, count: s
   expect settled_prices(short.sheet()) == lowest_by_search(short)
 }
 
-test "so it does from today's prices" (all: Sample, today: [Today?; 3], count: samples.Foot) {
+test "from today's prices, the solver finds what a search does" (
+  all: Sample,
+  today: [Today?; 3],
+  count: samples.Foot,
+) {
   for sample in [all, Sample { ..all, shapes: all.shapes.first_items(count) }] {
     expect settled_prices(sample.sheet(today)) == lowest_by_search(sample, today)
   }

@@ -1,11 +1,4 @@
-import ./loader
-import ./samples { Sample }
-
-// The rules start on line 3.
-fn sheet_of(rules: [Text]) -> Sheet {
-  start = "ladder shelf = 0.49 to 4.99 ending 9\nproduct a, b, c, d on shelf\n"
-  loader.load(start + rules.join("\n")) catch _ { panic("the file is refused") }
-}
+import ./samples { Sample, sheet_of }
 
 fn held(rules: [Text]) -> Text {
   sheet = sheet_of(rules)

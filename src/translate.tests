@@ -88,7 +88,7 @@ test "a minus sign alone is no reason to refuse a rule" {
   expect constraints("a <= 5.00 - b") is [Constraint { target: none, base: -500, .. }]
 }
 
-test "other rules that are refused" {
+test "a rule is refused if no price affects it, its margin is 100% or it's too large" {
   expect mistake_in(each("1 >= 0", "a >= a + 0.01")).contains("no product's price")
   expect mistake_in("margin a >= {each(100, 150)}% over 1.00").contains("under 100%")
   expect mistake_in(
