@@ -1,13 +1,13 @@
 // The rules that are due to be checked, and the order to check them in.
 //
-// The order can't change the settled prices. It's chosen to keep the work and the chains short: a
-// rule waits until its inputs have settled, unless they're in a loop with it, and the rules of a
-// loop take turns.
-import graph
+// The order can't change the settled prices, but it decides which of several ceilings is named.
+// It's chosen to keep the work and the chains short: a rule waits until its inputs have settled,
+// unless they're in a loop with it, and the rules of a loop take turns.
+import ./constraint { Constraint }
 import ./sheet { Sheet }
 
 pub type Agenda {
-  stages: List<Int>,
+  rule_stages: List<Int>,
   pub readonly readers: List<List<Size>>,  // For each product, the rules that have it as an input.
   pub readonly is_due: List<Bool>,
   queue: Deque<Size> = Deque(),  // The rules of the stage that's being settled.
@@ -31,8 +31,8 @@ spec fn lists(readers: [List<Size>], sheet: Sheet, rule: Int) -> Bool {
 
 pub spec fn Agenda.size(self) -> Int { @queue.size + @waiting.size }
 
-// Every rule starts out due.
-pub fn Agenda.new(sheet: Sheet) -> Agenda {
+// Every rule starts out due. `stages` has each product's stage in the graph of pushes.
+pub fn Agenda.new(sheet: Sheet, stages: [Int]) -> Agenda {
   claim result.covers(sheet)
   claim every is_due in result.is_due { is_due }
 
@@ -44,10 +44,10 @@ pub fn Agenda.new(sheet: Sheet) -> Agenda {
     list_reader(edit readers, sheet, rule)
   }
 
-  stages = stages_of(sheet)
+  rule_stages = sheet.rules.map(rule => stage_of(rule.constraint, stages))
   var waiting = order.reversed()
-  waiting.sort_by_int(rule => -stages[rule])
-  Agenda { stages, readers, is_due: List.filled(sheet.rules.size, true), waiting }
+  waiting.sort_by_int(rule => -rule_stages[rule])
+  Agenda { rule_stages, readers, is_due: List.filled(sheet.rules.size, true), waiting }
 }
 
 fn list_reader(edit readers: [List<Size>], sheet: Sheet, rule: Size) {
@@ -92,8 +92,8 @@ pub fn Agenda.next(edit self) -> Size? {
 }
 
 fn Agenda.start_stage(edit self) {
-  stage = @stages[@waiting.last() else return]
-  while @waiting.last() is some(rule) and @stages[rule] == stage {
+  stage = @rule_stages[@waiting.last() else return]
+  while @waiting.last() is some(rule) and @rule_stages[rule] == stage {
     @queue.push_back(rule)
     _ = @waiting.pop()
   }
@@ -110,22 +110,8 @@ fn turn_order(sheet: Sheet) -> List<Size> {
   order
 }
 
-// Products that push each other share a stage, which comes after those of their other inputs. A
-// rule has the latest stage of the products that it names.
-fn stages_of(sheet: Sheet) -> List<Int> {
-  var pushed_by = List.filled(sheet.products.size, List<Int>())
-  for rule in sheet.rules {
-    target = rule.constraint.target else continue
-    for input in rule.constraint.inputs { pushed_by[target.product].push(input.product) }
-  }
-
-  // The components are numbered in the order of a search, which mustn't follow the rules' order.
-  for edit inputs in pushed_by { inputs.sort() }
-  labels = graph.Graph.of_lists(pushed_by).strongly_connected_components().labels
-
-  sheet.rules.map(rule => {
-    var stage = if rule.constraint.target is some(target) { Int(labels[target.product]) } else { 0 }
-    for input in rule.constraint.inputs { stage = max(stage, Int(labels[input.product])) }
-    stage
-  })
+// A rule has the latest stage of the products that it names. If it pushes one, that's the latest.
+fn stage_of(constraint: Constraint, stages: [Int]) -> Int {
+  if constraint.target is some(target) { return stages[target.product] }
+  constraint.inputs.map(input => stages[input.product]).max() else 0
 }

@@ -1,5 +1,6 @@
 // Links from one product to another, along which a mark spreads, such as having no price.
 import graph { Graph }
+import ./sheet { Sheet }
 
 pub type Links { graph: Graph, pub readonly pairs: ProofOnly<List<(Int, Int)>> }
   claim @graph.has_edges_among(@pairs)
@@ -26,6 +27,9 @@ pub fn Links.new(product_count: Size, pairs: [(Int, Int)]) -> Links {
     pairs: proof_only(copy pairs),
   }
 }
+
+// The graph of pushes, with a link from each input of a rule to the product that the rule pushes.
+pub fn of_pushes(sheet: Sheet) -> Links { Links.new(sheet.products.size, sheet.pushes()) }
 
 // Marks this product and all that it leads to. It only takes time for those that weren't marked.
 pub fn Links.spread(self, edit marks: [Bool], start: Size) {
@@ -65,8 +69,12 @@ proof fn Links.stays_within(self, bound: [Bool], reached: [u32], count: Int) {
 }
 
 // A number for each product. Those in a loop share one, and otherwise a link leads to a higher one.
+//
+// The stages decide which of several ceilings is named, so they mustn't follow the order of the
+// links. They're numbered by a search that takes the products in order, and finishes all that leads
+// to one before the product itself. Reversing the graph also sorts each product's links for that.
 pub fn Links.stages(self) -> List<Int> {
-  @graph.strongly_connected_components().labels.map(label => -Int(label))
+  @graph.reversed().strongly_connected_components().labels.map(label => Int(label))
 }
 
 // For each product that leads back to itself, a number for its loop.

@@ -98,11 +98,12 @@ pub fn find(sheet: Sheet, detail: Detail, room: Int = usual_room) -> Needs {
 
   claim terminates
 
-  found = find_without(List.filled(sheet.products.size, false), sheet, detail, room)
+  pushes = links.of_pushes(sheet)
+  found = find_without(List.filled(sheet.products.size, false), sheet, pushes, detail, room)
   if found.broken_ladders.is_empty() { return found }
 
   // Loops that run away can fill the history, which mustn't cost other products their chains.
-  again = find_without(found.has_no_price, sheet, detail, room)
+  again = find_without(found.has_no_price, sheet, pushes, detail, room)
   Needs { ..found, retraced: again.climb }
 }
 
@@ -130,8 +131,17 @@ pub fn Needs.climb_into(self, rule: Rule) -> edit Climb {
 }
 
 // The products that are left out count as having no price from the start.
-fn find_without(is_left_out: [Bool], sheet: Sheet, detail: Detail, room: Int) -> Needs {
+fn find_without(
+  is_left_out: [Bool],
+  sheet: Sheet,
+  pushes: Links,
+  detail: Detail,
+  room: Int,
+) -> Needs {
   proved require is_left_out.size == sheet.products.size, passes_on(is_left_out, sheet)
+  proved require every marks: List<Bool> {
+    is_closed(marks, pushes.pairs) == passes_on(marks, sheet)
+  }
 
   claim result.list().meets_pushes(sheet) and result.climb.follows(sheet, detail)
   claim every other: Partial {
@@ -144,10 +154,9 @@ fn find_without(is_left_out: [Bool], sheet: Sheet, detail: Detail, room: Int) ->
   claim if result.broken_ladders.is_empty() { result.has_no_price == is_left_out }
   claim terminates
 
-  pushes = Links.new(sheet.products.size, sheet.pushes())
-  var climb = Climb.new(sheet, detail, room), agenda = Agenda.new(sheet)
+  stages = pushes.stages()
+  var climb = Climb.new(sheet, detail, room), agenda = Agenda.new(sheet, stages)
   var has_no_price = copy is_left_out, broken_ladders = Map<Size, Conflict>()
-  prove every marks: List<Bool> { is_closed(marks, pushes.pairs) == passes_on(marks, sheet) }
   above_ladders = solver.conflicts_at_start(sheet)
   for product, _ in above_ladders { pushes.spread(edit has_no_price, product) }
 
@@ -211,7 +220,7 @@ fn find_without(is_left_out: [Bool], sheet: Sheet, detail: Detail, room: Int) ->
     pushes.spread(edit has_no_price, target.product)
   }
 
-  name_where_trouble_starts(edit broken_ladders, above_ladders, pushes, sheet.products.size)
+  name_where_trouble_starts(edit broken_ladders, above_ladders, pushes, stages)
   cite_what_asks_most(edit broken_ladders, sheet, climb.prices, pushes.loops())
   Needs { climb, has_no_price, broken_ladders }
 }
@@ -222,7 +231,7 @@ fn name_where_trouble_starts(
   edit broken_ladders: Map<Size, Conflict>,
   above_ladders: Map<Size, Conflict>,
   pushes: Links,
-  product_count: Size,
+  stages: [Int],
 ) {
   claim broken_ladders.is_empty() == ((old broken_ladders).is_empty() and above_ladders.is_empty())
   claim every product, conflict in broken_ladders {
@@ -231,10 +240,9 @@ fn name_where_trouble_starts(
 
   if above_ladders.is_empty() { return }
 
-  var is_explained = List.filled(product_count, false)
+  var is_explained = List.filled(stages.size, false)
   for product, _ in broken_ladders { pushes.spread(edit is_explained, product) }
 
-  stages = pushes.stages()
   for at, product in above_ladders.keys().sorted_by(product => stages[product]) {
     invariant if broken_ladders.is_empty() {
       at == 0 and (old broken_ladders).is_empty() and not is_explained.has(true)

@@ -75,6 +75,7 @@ pub fn Sheet.pushes(self) -> List<(Int, Int)> {
   }
 
   var pushes = List<(Int, Int)>()
+  pushes.reserve(@rules.sum(rule => rule.constraint.inputs.size))
   for rule in @rules {
     target = rule.constraint.target else continue
     for input in rule.constraint.inputs { pushes.push((input.product, target.product)) }

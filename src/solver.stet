@@ -3,6 +3,7 @@
 import ./agenda { Agenda }
 import ./constraint { is_at_most, never_pushes_down, only_inputs_count }
 import ./history { Detail, History, Link, last_shown, usual_room }
+import ./links
 import ./money { Cents }
 import ./reads
 import ./sheet { Product, Rule, Sheet }
@@ -107,7 +108,7 @@ pub fn settle(sheet: Sheet, detail: Detail, room: Int = usual_room) -> Outcome {
     return Outcome { climb, conflict }
   }
 
-  var agenda = Agenda.new(sheet)
+  var agenda = Agenda.new(sheet, links.of_pushes(sheet).stages())
   while agenda.next() is some(rule) {
     invariant climb.follows(sheet, detail) and agenda.covers(sheet)
     invariant sheet.cuts_nothing(climb.prices)
