@@ -82,13 +82,22 @@ pub fn Agenda.next(edit self) -> Size? {
   claim @readers == old @readers
   claim match result {
     some(rule) => @is_due == (old @is_due).with_item_at(rule, false) and @size() < old @size()
-    none => @is_due == old @is_due and not @is_due.has(true)
+    none => @is_due == old @is_due and not @is_due.has(true) and old @size() == 0
   }
 
   if @queue.is_empty() { @start_stage() }
   rule = try @queue.pop_front()
   @is_due[rule] = false
   rule
+}
+
+// Whether all the rules of earlier stages than this have settled, and no other is under way.
+pub fn Agenda.is_ready_for(self, stage: Int) -> Bool {
+  claim result or @size() > 0
+
+  if not @queue.is_empty() { return false }
+  next = @waiting.last() else return true
+  @rule_stages[next] >= stage
 }
 
 fn Agenda.start_stage(edit self) {

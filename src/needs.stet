@@ -62,20 +62,25 @@ pub spec fn Needs.names_ladders(self, sheet: Sheet) -> Bool {
   }
 }
 
-// The rule that's cited, or else today's price, asks at least `need` of this product, and its
-// ladder stops short of that.
+// What's cited asks more of this product than its ladder has. A rule asks at least `need`.
 pub spec fn ran_out(product: Size, conflict: Conflict, sheet: Sheet, prices: [Cents]) -> Bool {
-  :off_ladder(cited, named, need) = conflict else return false
-  if named != product or product >= sheet.products.size { return false }
-  rule = cited else return conflict.is_true_of_today(sheet)
-  if rule >= sheet.rules.size { return false }
-  constraint = sheet.rules[rule].constraint
-  constraint.target is some(target)
-    and target.product == product
-    and (need - 1) * target.weight < constraint.exact_demand(prices)
-    and every price: Int {
-      not sheet.products[product].ladder.permits(price) or price < need
+  match conflict {
+    :over_ceiling(_) => false
+    :off_ladder(rule, named, need) => {
+      if named != product or product >= sheet.products.size or rule >= sheet.rules.size {
+        return false
+      }
+
+      constraint = sheet.rules[rule].constraint
+      constraint.target is some(target)
+        and target.product == product
+        and (need - 1) * target.weight < constraint.exact_demand(prices)
+        and every price: Int {
+          not sheet.products[product].ladder.permits(price) or price < need
+        }
     }
+    :too_dear_today(named, price) => named == product and sheet.is_too_dear_today(product, price)
+  }
 }
 
 pub fn find(sheet: Sheet, detail: Detail, room: Int = usual_room) -> Needs {
@@ -157,21 +162,27 @@ fn find_without(
   stages = pushes.stages()
   var climb = Climb.new(sheet, detail, room), agenda = Agenda.new(sheet, stages)
   var has_no_price = copy is_left_out, broken_ladders = Map<Size, Conflict>()
-  above_ladders = solver.conflicts_at_start(sheet)
-  for product, _ in above_ladders { pushes.spread(edit has_no_price, product) }
+  var too_dear = sheet.too_dear_today().sorted_by(((product, _)) => stages[product])
+  too_dear.reverse()  // The next is last.
 
-  while agenda.next() is some(rule) {
+  // All that pushes a loop is settled before the loop is started on. So the trouble starts wherever
+  // a product runs out, since the rest of its loop and all that it pushes then lose their prices.
+  loop {
     invariant climb.follows(sheet, detail) and agenda.covers(sheet)
     invariant has_no_price.size == sheet.products.size and passes_on(has_no_price, sheet)
     invariant every product, conflict in broken_ladders {
       is_marked(has_no_price, product) and ran_out(product, conflict, sheet, climb.prices)
     }
 
-    invariant if broken_ladders.is_empty() and above_ladders.is_empty() {
-      has_no_price == is_left_out
-    }
+    invariant if broken_ladders.is_empty() { has_no_price == is_left_out }
 
-    invariant Partial { prices: climb.prices, has_no_price }.cuts_nothing(sheet)
+    // No price is below today's, but for those that are still to be found too dear.
+    invariant every entry in too_dear { sheet.is_too_dear_today(entry.0, entry.1) }
+    invariant every at, product in sheet.products {
+      has_no_price[at]
+        or not product.is_cut_at(climb.prices[at])
+        or any entry in too_dear { entry.0 == at }
+    }
 
     // A rule that isn't due is met, unless it's set aside.
     invariant every at, each in sheet.rules {
@@ -187,8 +198,18 @@ fn find_without(
       }
     }
 
-    decreases (climb.headroom(), agenda.size())
+    decreases (too_dear.size, climb.headroom(), agenda.size())
 
+    // Today's price takes its turn just ahead of the rules of its product's stage.
+    if too_dear.last() is some((product, price)) and agenda.is_ready_for(stages[product]) {
+      _ = too_dear.pop()
+      if has_no_price[product] { continue }
+      broken_ladders[product] = :too_dear_today(product, price)
+      pushes.spread(edit has_no_price, product)
+      continue
+    }
+
+    rule = agenda.next() else break
     target = sheet.rules[rule].constraint.target else continue
     if has_no_price[target.product] { continue }
     prove every other: Partial {
@@ -212,46 +233,12 @@ fn find_without(
       }
     }
 
-    conflict = failure else continue
-
-    // The agenda settles all that pushes a loop before it starts on the loop, so the trouble starts
-    // here. The rest of the loop and all that it pushes lose their prices before they can run out.
-    broken_ladders[target.product] = conflict
+    broken_ladders[target.product] = failure else continue
     pushes.spread(edit has_no_price, target.product)
   }
 
-  name_where_trouble_starts(edit broken_ladders, above_ladders, pushes, stages)
   cite_what_asks_most(edit broken_ladders, sheet, climb.prices, pushes.loops())
   Needs { climb, has_no_price, broken_ladders }
-}
-
-// Adds the ladders that are too short for today's prices, but not one whose product would have lost
-// its price anyway, to trouble above it or in its loop.
-fn name_where_trouble_starts(
-  edit broken_ladders: Map<Size, Conflict>,
-  above_ladders: Map<Size, Conflict>,
-  pushes: Links,
-  stages: [Int],
-) {
-  claim broken_ladders.is_empty() == ((old broken_ladders).is_empty() and above_ladders.is_empty())
-  claim every product, conflict in broken_ladders {
-    (old broken_ladders).get(product) == conflict or above_ladders.get(product) == conflict
-  }
-
-  if above_ladders.is_empty() { return }
-
-  var is_explained = List.filled(stages.size, false)
-  for product, _ in broken_ladders { pushes.spread(edit is_explained, product) }
-
-  for at, product in above_ladders.keys().sorted_by(product => stages[product]) {
-    invariant if broken_ladders.is_empty() {
-      at == 0 and (old broken_ladders).is_empty() and not is_explained.has(true)
-    }
-
-    if is_explained[product] { continue }
-    broken_ladders[product] = above_ladders[product]
-    pushes.spread(edit is_explained, product)
-  }
 }
 
 // The first rule to run a product off its ladder needn't be the one that asks most. In a loop there
@@ -273,9 +260,14 @@ fn cite_what_asks_most(
 
   for at, rule in sheet.rules {
     :needs(product, need) = rule.constraint.check(prices) else continue
-    some(:off_ladder(cited, _, most)) = broken_ladders.get(product) else continue
-    wins_tie = cited is some(other) and rule.text < sheet.rules[other].text
-    asks_more = need > most or (need == most and wins_tie)
+    conflict = broken_ladders.get(product) else continue
+    asks_more = match conflict {
+      :off_ladder(cited, _, most) =>
+        need > most or (need == most and rule.text < sheet.rules[cited].text)
+      :too_dear_today(_, price) => need > price
+      :over_ceiling(_) => panic("only ladders are listed")
+    }
+
     if asks_more and loops[product] is none {
       broken_ladders[product] = :off_ladder(at, product, need)
     }

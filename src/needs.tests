@@ -68,10 +68,11 @@ test "from today's prices, products need what a search says" (
 fn broken_ladders(rules: [Text], list: Str = "") -> List<Text> {
   sheet = today.load(list, sheet_of(rules)) catch _ { panic("the list is refused") }
   find(sheet, :ends_of_loops).broken_ladders
-    .map((_, conflict) => {
-      :off_ladder(cited, product, need) = conflict else panic("only ladders are listed")
-      reason = cited.map(rule => "by line {sheet.rules[rule].line}") else "today"
-      "{sheet.products[product].name} needs {need} {reason}"
+    .map((_, conflict) => match conflict {
+      :off_ladder(rule, product, need) =>
+        "{sheet.products[product].name} needs {need} by line {sheet.rules[rule].line}"
+      :too_dear_today(product, price) => "{sheet.products[product].name} needs {price} today"
+      :over_ceiling(_) => panic("only ladders are listed")
     })
     .sorted()
 }

@@ -61,7 +61,8 @@ fn held_list(sheet: Sheet, survey: Survey) -> Text {
 pub fn surveyed_conflict(sheet: Sheet, edit survey: Survey, conflict: Conflict) -> Text {
   harm = match conflict {
     :over_ceiling(rule) => "broke line {sheet.rules[rule].line}"
-    :off_ladder(_, product, _) => "took {sheet.products[product].name} off its ladder"
+    :off_ladder(_, product, _) | :too_dear_today(product, _) =>
+      "took {sheet.products[product].name} off its ladder"
   }
 
   edit climb = if conflict.rule() is some(rule) {
@@ -82,7 +83,7 @@ pub fn surveyed_reasons(sheet: Sheet, edit survey: Survey, product: Size) -> Tex
 fn ceiling(sheet: Sheet, conflict: Conflict) -> Text {
   match conflict {
     :over_ceiling(rule) => cite(sheet.rules[rule])
-    :off_ladder(_, product, _) => {
+    :off_ladder(_, product, _) | :too_dear_today(product, _) => {
       (name, ladder) = (sheet.products[product].name, sheet.products[product].ladder)
       "{name} is on ladder {ladder.name}, which stops at {money.format(ladder.highest())}"
     }
@@ -90,14 +91,17 @@ fn ceiling(sheet: Sheet, conflict: Conflict) -> Text {
 }
 
 fn chain_to(sheet: Sheet, edit climb: Climb, conflict: Conflict) -> Text {
-  var rows = List<Row>(), reason = copy todays_price
-  if conflict.rule() is some(at) {
-    rows = climb.chain_into(sheet.rules[at]).flat_map(link => link_rows(sheet, link))
-    reason = cite(sheet.rules[at])
+  var rows = List<Row>()
+  if conflict.rule() is some(rule) {
+    rows = climb.chain_into(sheet.rules[rule]).flat_map(link => link_rows(sheet, link))
   }
 
-  if conflict is :off_ladder(_, product, need) {
-    rows.push(row(sheet.products[product].name, "needs", need, reason))
+  match conflict {
+    :over_ceiling(_) => {}
+    :off_ladder(rule, product, need) =>
+      rows.push(row(sheet.products[product].name, "needs", need, cite(sheet.rules[rule])))
+    :too_dear_today(product, price) =>
+      rows.push(row(sheet.products[product].name, "needs", price, todays_price))
   }
 
   chain_table(rows)

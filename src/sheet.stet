@@ -56,6 +56,38 @@ pub spec fn Sheet.accepts_without_ceilings(self, prices: [Cents]) -> Bool {
   }
 }
 
+pub spec fn Sheet.is_too_dear_today(self, product: Size, price: Cents) -> Bool {
+  product < @products.size
+    and @products[product].today == price
+    and @products[product].is_above_ladder()
+}
+
+// The products whose prices today are above their ladders, with those prices, in the order that
+// they're declared.
+pub fn Sheet.too_dear_today(self) -> List<(Size, Cents)> {
+  claim every entry in result { @is_too_dear_today(entry.0, entry.1) }
+  claim every at, product in @products {
+    if product.is_above_ladder() {
+      any entry in result { entry.0 == at }
+    }
+  }
+
+  var found = List<(Size, Cents)>()
+  for at, product in @products {
+    invariant every done, each in @products[..at] {
+      if each.is_above_ladder() {
+        any entry in found { entry.0 == done }
+      }
+    }
+
+    prove product.ladder.permits(product.ladder.lowest())
+    today = product.today else continue
+    if product.start() is none { found.push((at, today)) }
+  }
+
+  found
+}
+
 pub spec fn Rule.pushes(self, from: Int, to: Int) -> Bool {
   @constraint.target is some(target)
     and target.product == to

@@ -8,59 +8,35 @@ import ./money { Cents }
 import ./reads
 import ./sheet { Product, Rule, Sheet }
 
-// The rule that couldn't be met. With no rule, it's today's price that the ladder is too short for.
-pub type Conflict = over_ceiling(rule: Size) | off_ladder(rule: Size?, product: Size, need: i128)
+pub type Conflict =
+  | over_ceiling(rule: Size)
+  | off_ladder(rule: Size, product: Size, need: i128)  // The rule needs more than the ladder has.
+  | too_dear_today(product: Size, price: Cents)  // Today's price is already above the ladder's top.
 
+// The rule that couldn't be met, if the conflict came from one.
 pub fn Conflict.rule(self) -> Size? {
   match self {
-    :over_ceiling(rule) => rule
-    :off_ladder(rule, _, _) => rule
+    :over_ceiling(rule) | :off_ladder(rule, _, _) => rule
+    :too_dear_today(..) => none
   }
 }
 
-// These prices break the ceiling, or the rule needs more for them than the ladder has.
+// These prices break the ceiling, or the ladder is too short for what the rule needs at these
+// prices, or for today's price.
 pub spec fn Conflict.is_true_of(self, sheet: Sheet, prices: [Cents]) -> Bool {
-  rule = @rule() else return @is_true_of_today(sheet)
-  if rule >= sheet.rules.size { return false }
-  constraint = sheet.rules[rule].constraint
   match self {
-    :over_ceiling(_) => constraint.target is none and not constraint.holds(prices)
-    :off_ladder(_, product, need) => constraint.asks(constraint.exact_demand(prices), product, need)
-      and product < sheet.products.size
-      and every price: Int {
+    :over_ceiling(rule) => rule < sheet.rules.size
+      and sheet.rules[rule].constraint.target is none
+      and not sheet.rules[rule].constraint.holds(prices)
+    :off_ladder(rule, product, need) => {
+      if rule >= sheet.rules.size or product >= sheet.products.size { return false }
+      constraint = sheet.rules[rule].constraint
+      constraint.asks(constraint.exact_demand(prices), product, need) and every price: Int {
         not sheet.products[product].ladder.permits(price) or price < need
       }
-  }
-}
-
-pub spec fn Conflict.is_true_of_today(self, sheet: Sheet) -> Bool {
-  self is :off_ladder(none, product, need)
-    and product < sheet.products.size
-    and sheet.products[product].today is some(today)
-    and need == today
-    and sheet.products[product].is_above_ladder()
-}
-
-// There's one for each product whose price today is above its ladder, in the order that they're
-// declared.
-pub fn conflicts_at_start(sheet: Sheet) -> Map<Size, Conflict> {
-  claim every at, product in sheet.products { result.has(at) == product.is_above_ladder() }
-  claim every at, conflict in result {
-    conflict is :off_ladder(_, product, _) and product == at and conflict.is_true_of_today(sheet)
-  }
-
-  var conflicts = Map<Size, Conflict>()
-  for at, product in sheet.products {
-    invariant every done, each in sheet.products {
-      conflicts.has(done) == (done < at and each.is_above_ladder())
     }
-
-    prove product.ladder.permits(product.ladder.lowest())
-    today = product.today else continue
-    if product.start() is none { conflicts[at] = :off_ladder(none, at, today) }
+    :too_dear_today(product, price) => sheet.is_too_dear_today(product, price)
   }
-
-  conflicts
 }
 
 // Where the prices stand, and the pushes that brought them there.
@@ -104,8 +80,8 @@ pub fn settle(sheet: Sheet, detail: Detail, room: Int = usual_room) -> Outcome {
   claim terminates
 
   var climb = Climb.new(sheet, detail, room)
-  if conflicts_at_start(sheet).values().first() is some(conflict) {
-    return Outcome { climb, conflict }
+  if sheet.too_dear_today().first() is some((product, price)) {
+    return Outcome { climb, conflict: :too_dear_today(product, price) }
   }
 
   var agenda = Agenda.new(sheet, links.of_pushes(sheet).stages())

@@ -56,7 +56,7 @@ test "from today's prices, the solver finds what a search does" (
 test "of the products that are above their ladders today, the first is the conflict" {
   sample = Sample { rungs: [samples.Rungs { foot: 0, step: 3 }; 3], shapes: [] }
   expect settled_prices(sample.sheet([18, 16, none])) == [18, 18, 0]
-  expect settle(sample.sheet([18, 19, 22]), :ends_of_loops).conflict == :off_ladder(none, 1, 19)
+  expect settle(sample.sheet([18, 19, 22]), :ends_of_loops).conflict == :too_dear_today(1, 19)
 }
 
 test "a need that's too large for any price is off the ladder" {

@@ -75,7 +75,7 @@ pub fn of(sheet: Sheet, detail: Detail) -> Survey {
   }
 
   claim every conflict in result.broken {
-    if conflict is :off_ladder(_, product, _) {
+    if conflict is :off_ladder(_, product, _) | :too_dear_today(product, _) {
       not result.needs.list().has_price(product)
         and needs.ran_out(product, conflict, sheet, result.needs.climb.prices)
     }
@@ -119,7 +119,7 @@ pub fn of(sheet: Sheet, detail: Detail) -> Survey {
   }
 
   found = needs.find(sheet, detail)
-  prove found.broken_ladders.is_empty() or found.broken_ladders.values()[0] is :off_ladder(..)
+  prove found.broken_ladders.is_empty() or found.broken_ladders.values()[0] is not :over_ceiling(_)
   var broken = found.broken_ladders.values(), unchecked = List<Size>()
   var is_troubled = copy found.has_no_price
   spec list = found.list()
@@ -127,7 +127,8 @@ pub fn of(sheet: Sheet, detail: Detail) -> Survey {
     invariant every conflict in broken {
       match conflict {
         :over_ceiling(done) => done < at and is_broken(sheet.rules[done], list)
-        :off_ladder(_, product, _) => found.broken_ladders.get(product) == conflict
+        :off_ladder(_, product, _) | :too_dear_today(product, _) =>
+          found.broken_ladders.get(product) == conflict
       }
     }
 
@@ -160,7 +161,9 @@ pub fn of(sheet: Sheet, detail: Detail) -> Survey {
 
   broken.sort_by(conflict => match conflict {
     :over_ceiling(rule) => place_of(sheet, rule)
-    :off_ladder(_, product, _) => (product, "", 0)  // No ceiling that reads this product is broken.
+
+    // No ceiling that reads this product is broken, so its place is its own.
+    :off_ladder(_, product, _) | :too_dear_today(product, _) => (product, "", 0)
   })
 
   unchecked.sort_by(rule => place_of(sheet, rule))

@@ -43,7 +43,7 @@ test "lifting the ceilings named settles the file, and lifting fewer doesn't" (a
   sheet = sample.sheet()
   survey = of(sheet, :ends_of_loops)
   expect survey.broken.is_empty() == (solver.settle(sheet, :ends_of_loops).conflict is none)
-  if survey.broken.any(conflict => conflict is :off_ladder(..)) { return }
+  if survey.broken.any(conflict => conflict is not :over_ceiling(_)) { return }
 
   named = survey.broken.filter_map(conflict => conflict.rule())
   lifted = solver.settle(without(sheet, named), :ends_of_loops)
