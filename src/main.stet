@@ -6,7 +6,7 @@ import ./loader { Refusal }
 import ./report
 import ./sheet { Sheet }
 import ./solver
-import ./survey
+import ./survey { Survey }
 import ./today
 
 table Exit    | code: u8 {
@@ -63,10 +63,16 @@ fn run(options: Options) -> Exit {
   }
 
   if options.all_conflicts {
-    print_survey(sheet, named, options)
-  } else {
-    print_outcome(sheet, named, options)
+    return print_survey(sheet, survey.of(sheet, options.detail()), named, options)
   }
+
+  var outcome = solver.settle(sheet, options.detail())
+  if outcome.conflict is some(conflict) {
+    print(report.first_conflict(sheet, conflict, outcome.climb.chain_to(sheet, conflict)))
+    return :conflict
+  }
+
+  print_survey(sheet, survey.of_settled(take outcome.climb), named, options)
 }
 
 data Refused { message: Text }
@@ -106,34 +112,15 @@ fn products_named(sheet: Sheet, names: [Text]) -> List<Size> {
   })
 }
 
-fn print_outcome(sheet: Sheet, named: [Size], options: Options) -> Exit {
-  var outcome = solver.settle(sheet, options.detail())
-  if outcome.conflict is some(conflict) {
-    print(report.conflict(sheet, edit outcome.climb, conflict))
-    return :conflict
-  }
-
-  products = List.filled_by(sheet.products.size, product => Size(product))
-  print(report.price_list(sheet, outcome.climb.prices, products))
-  if not options.list {
-    for product in if named.is_empty() { products } else { named } {
-      print("\n" + report.reasons(sheet, edit outcome.climb, product))
-    }
-  }
-
-  :settled
-}
-
-fn print_survey(sheet: Sheet, named: [Size], options: Options) -> Exit {
-  var found = survey.of(sheet, options.detail())
+fn print_survey(sheet: Sheet, take found: Survey, named: [Size], options: Options) -> Exit {
   print(report.summary(sheet, found))
   if not options.list {
     for conflict in copy found.broken {
-      print("\n" + report.surveyed_conflict(sheet, edit found, conflict))
+      print("\n" + report.why_broken(sheet, edit found, conflict))
     }
 
     for product in if named.is_empty() { found.cleared() } else { named } {
-      print("\n" + report.surveyed_reasons(sheet, edit found, product))
+      print("\n" + report.why_priced(sheet, edit found, product))
     }
   }
 

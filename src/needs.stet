@@ -4,7 +4,7 @@ part proofs/needs
 
 import ./agenda { Agenda }
 import ./constraint { Constraint, never_pushes_down }
-import ./history { Detail, usual_room }
+import ./history { Detail, Link, usual_room }
 import ./links { Links, is_closed, is_marked, is_within }
 import ./money { Cents }
 import ./sheet { Rule, Sheet }
@@ -127,13 +127,19 @@ pub fn Needs.can_check(self, rule: Rule) -> Bool {
   rule.constraint.inputs.all(input => not @has_no_price[input.product])
 }
 
-// The climb that has the fullest chains for the products that have a price.
-pub fn Needs.priced_climb(self) -> edit Climb { @retraced else @climb }
-
-// The one that has the fullest chain behind this rule's inputs.
-pub fn Needs.climb_into(self, rule: Rule) -> edit Climb {
-  if @can_check(rule) { @priced_climb() } else { @climb }
+pub fn Needs.chain_behind(edit self, product: Size) -> List<Link> {
+  @priced_climb().chain_behind(product)
 }
+
+// Only the first climb has the pushes of products with no price.
+pub fn Needs.chain_to(edit self, sheet: Sheet, conflict: Conflict) -> List<Link> {
+  has_prices = conflict.rule() is some(rule) and @can_check(sheet.rules[rule])
+  edit climb = if has_prices { @priced_climb() } else { @climb }
+  climb.chain_to(sheet, conflict)
+}
+
+// The climb that has the fullest chains for the products that have a price.
+fn Needs.priced_climb(self) -> edit Climb { @retraced else @climb }
 
 // The products that are left out count as having no price from the start.
 fn find_without(

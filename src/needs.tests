@@ -125,6 +125,6 @@ test "a loop that runs away takes no room from the chains of other products" {
   alone = rows(settled.climb.chain_behind(3))
   var needs = find(sheet, :ends_of_loops, room: 100)
   expect rows(needs.climb.chain_behind(3)) != alone  // The room did run out.
-  expect rows(needs.priced_climb().chain_behind(3)) == alone
-  expect rows(needs.climb_into(sheet.rules[3]).chain_into(sheet.rules[3])) == alone
+  expect rows(needs.chain_behind(3)) == alone
+  expect rows(needs.chain_to(sheet, :over_ceiling(3))) == alone
 }

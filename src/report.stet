@@ -3,29 +3,20 @@ import unicode
 import ./history { Link }
 import ./money { Cents }
 import ./sheet { Product, Rule, Sheet }
-import ./solver { Climb, Conflict }
+import ./solver { Conflict }
 import ./survey { Survey }
 
 type Row = List<Text>
 
 const todays_price = "today's price"
 
-pub fn price_list(sheet: Sheet, prices: [Cents], products: [Size]) -> Text {
-  rows: List<Row> = products.map(at => [sheet.products[at].name, money.format(prices[at])])
-  unicode.format_table(rows, [:left, :right])
-}
-
-pub fn reasons(sheet: Sheet, edit climb: Climb, product: Size, verb: Str = "is") -> Text {
-  "Why {sheet.products[product].name} {verb} {money.format(climb.prices[product])}:\n"
-    + chain_table(climb.chain_behind(product).flat_map(link => link_rows(sheet, link)))
-}
-
-pub fn conflict(sheet: Sheet, edit climb: Climb, conflict: Conflict) -> Text {
+// Without --all-conflicts, this is all that's printed for a conflict.
+pub fn first_conflict(sheet: Sheet, conflict: Conflict, chain: [Link]) -> Text {
   "No prices meet every rule. This ceiling breaks:\n  {ceiling(sheet, conflict)}\n\n"
-    + "The chain that broke it:\n{chain_to(sheet, edit climb, conflict)}"
+    + "The chain that broke it:\n{conflict_table(sheet, conflict, chain)}"
 }
 
-// All that --all-conflicts prints above its chains. With no conflict, that's just the list.
+// All that's printed above the chains. With no conflict, that's just the list.
 pub fn summary(sheet: Sheet, survey: Survey) -> Text {
   broken = survey.broken.map(conflict => "  {ceiling(sheet, conflict)}\n")
   unchecked = survey.unchecked.map(rule => "  {cite(sheet.rules[rule])}\n")
@@ -40,6 +31,31 @@ pub fn summary(sheet: Sheet, survey: Survey) -> Text {
     .filter(((_, body)) => not body.is_empty())
     .map(((heading, body)) => heading + body)
     .join("\n")
+}
+
+// The chain behind one of the summary's broken ceilings.
+pub fn why_broken(sheet: Sheet, edit survey: Survey, conflict: Conflict) -> Text {
+  harm = match conflict {
+    :over_ceiling(rule) => "broke line {sheet.rules[rule].line}"
+    :off_ladder(_, product, _) | :too_dear_today(product, _) =>
+      "took {sheet.products[product].name} off its ladder"
+  }
+
+  chain = survey.needs.chain_to(sheet, conflict)
+  "The chain that {harm}:\n{conflict_table(sheet, conflict, chain)}"
+}
+
+pub fn why_priced(sheet: Sheet, edit survey: Survey, product: Size) -> Text {
+  name = sheet.products[product].name
+  if survey.needs.has_no_price[product] { return "{name} has no price.\n" }
+  verb = if survey.is_held[product] { "needs" } else { "is" }
+  "Why {name} {verb} {money.format(survey.needs.climb.prices[product])}:\n"
+    + chain_table(chain_rows(sheet, survey.needs.chain_behind(product)))
+}
+
+fn price_list(sheet: Sheet, prices: [Cents], products: [Size]) -> Text {
+  rows: List<Row> = products.map(at => [sheet.products[at].name, money.format(prices[at])])
+  unicode.format_table(rows, [:left, :right])
 }
 
 fn held_list(sheet: Sheet, survey: Survey) -> Text {
@@ -58,28 +74,6 @@ fn held_list(sheet: Sheet, survey: Survey) -> Text {
   unicode.format_table(rows, [:left, :left, :right])
 }
 
-pub fn surveyed_conflict(sheet: Sheet, edit survey: Survey, conflict: Conflict) -> Text {
-  harm = match conflict {
-    :over_ceiling(rule) => "broke line {sheet.rules[rule].line}"
-    :off_ladder(_, product, _) | :too_dear_today(product, _) =>
-      "took {sheet.products[product].name} off its ladder"
-  }
-
-  edit climb = if conflict.rule() is some(rule) {
-    survey.needs.climb_into(sheet.rules[rule])
-  } else {
-    survey.needs.climb
-  }
-
-  "The chain that {harm}:\n{chain_to(sheet, edit climb, conflict)}"
-}
-
-pub fn surveyed_reasons(sheet: Sheet, edit survey: Survey, product: Size) -> Text {
-  if survey.needs.has_no_price[product] { return "{sheet.products[product].name} has no price.\n" }
-  verb = if survey.is_held[product] { "needs" } else { "is" }
-  reasons(sheet, edit survey.needs.priced_climb(), product, verb)
-}
-
 fn ceiling(sheet: Sheet, conflict: Conflict) -> Text {
   match conflict {
     :over_ceiling(rule) => cite(sheet.rules[rule])
@@ -90,12 +84,9 @@ fn ceiling(sheet: Sheet, conflict: Conflict) -> Text {
   }
 }
 
-fn chain_to(sheet: Sheet, edit climb: Climb, conflict: Conflict) -> Text {
-  var rows = List<Row>()
-  if conflict.rule() is some(rule) {
-    rows = climb.chain_into(sheet.rules[rule]).flat_map(link => link_rows(sheet, link))
-  }
-
+// If it's a ladder that broke, a last row says what was needed.
+fn conflict_table(sheet: Sheet, conflict: Conflict, chain: [Link]) -> Text {
+  var rows = chain_rows(sheet, chain)
   match conflict {
     :over_ceiling(_) => {}
     :off_ladder(rule, product, need) =>
@@ -105,6 +96,10 @@ fn chain_to(sheet: Sheet, edit climb: Climb, conflict: Conflict) -> Text {
   }
 
   chain_table(rows)
+}
+
+fn chain_rows(sheet: Sheet, chain: [Link]) -> List<Row> {
+  chain.flat_map(link => link_rows(sheet, link))
 }
 
 fn link_rows(sheet: Sheet, link: Link) -> List<Row> {

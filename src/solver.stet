@@ -199,7 +199,7 @@ pub fn Climb.chain_behind(edit self, product: Size) -> List<Link> {
   @history.chain([@history.reading(product, @prices)])
 }
 
-// The chain behind the inputs of a rule, such as the one that couldn't be met.
+// The chain behind the inputs of a rule.
 pub fn Climb.chain_into(edit self, rule: Rule) -> List<Link> {
   claim @is_explained_by(result)
   claim every input in rule.constraint.inputs { @is_shown_by(result, input.product) }
@@ -209,6 +209,12 @@ pub fn Climb.chain_into(edit self, rule: Rule) -> List<Link> {
   )
 
   @history.chain(@history.inputs(rule.constraint, @prices))
+}
+
+// The chain that led to a conflict. No push leads to today's price.
+pub fn Climb.chain_to(edit self, sheet: Sheet, conflict: Conflict) -> List<Link> {
+  rule = conflict.rule() else return []
+  @chain_into(sheet.rules[rule])
 }
 
 // Each link really happened, and follows from the ones above it.

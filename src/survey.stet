@@ -6,7 +6,7 @@ import ./links { Links, is_closed, is_marked, is_within }
 import ./money { Cents }
 import ./needs { Needs, Partial }
 import ./sheet { Rule, Sheet }
-import ./solver { Conflict }
+import ./solver { Climb, Conflict }
 
 // The conflicts and the unchecked rules are in the order that they're reported in.
 pub data Survey {
@@ -168,6 +168,17 @@ pub fn of(sheet: Sheet, detail: Detail) -> Survey {
 
   unchecked.sort_by(rule => place_of(sheet, rule))
   Survey { needs: found, broken, unchecked, is_held: with_families(sheet, is_troubled) }
+}
+
+// What `of` would find, for a climb that has settled with no conflict.
+pub fn of_settled(take climb: Climb) -> Survey {
+  nothing = List.filled(climb.prices.size, false)
+  Survey {
+    needs: Needs { climb, has_no_price: nothing, broken_ladders: Map() },
+    broken: [],
+    unchecked: [],
+    is_held: nothing,
+  }
 }
 
 fn mark_inputs(edit marks: [Bool], rule: Rule) {
