@@ -3,24 +3,19 @@
 part proofs/loader
 
 import graph
-import unicode
 import ./constraint { Constraint, all_hold }
 import ./expression { Expression, Values }
 import ./formula { Formula, agree }
 import ./kind
 import ./ladder { Ladder }
+import ./lines { BadLine, Line, Refusal, refusal }
 import ./money { Cents }
 import ./sheet { Product, Rule, Sheet }
+import ./source { Parsed, pass }
 import ./statement { Statement }
 import ./tokens { Mistake }
 import ./translate
 
-// A line that isn't blank, without its comment and with single spaces.
-pub data Line { number: Int, text: Text }
-pub data BadLine { line: Line, message: Text }
-pub type Refusal = bad_lines(List<BadLine>) | no_products | bad_change(change: Text, message: Text)
-
-data Parsed { line: Line, statement: Statement }
 data Definition { line: Line, expression: Expression }
 
 // What the file's names stand for. Ladders have names of their own, apart from these.
@@ -32,14 +27,9 @@ type Scope {
 
 // Each change, such as "beans=0.71", takes the place of that value's `let`.
 pub fn load(text: Str, changes: [Text] = []) -> Sheet {
-  var file = parse_lines(text)
+  var file = source.parse(text)
   percentages = percentages_in(file)  // The file decides this, so it comes before the changes.
-  for change in changes {
-    apply_change(edit file, change) catch mistake {
-      fail Refusal.bad_change(change, mistake.message)
-    }
-  }
-
+  source.apply_changes(edit file, changes)
   sheet_of(file, percentages)
 }
 
@@ -130,34 +120,6 @@ fn Scope.rules(self, file: [Parsed], percentages: Set<Text>) -> List<Rule> {
   rules
 }
 
-fn parse_lines(text: Str) -> List<Parsed> {
-  var file = List<Parsed>(), bad_lines = List<BadLine>()
-  for line in lines_of(text) {
-    file.push(Parsed { line, statement: statement.parse(line.text) }) catch mistake {
-      bad_lines.push(BadLine { line, message: mistake.message })
-    }
-  }
-
-  if not bad_lines.is_empty() { fail Refusal.bad_lines(bad_lines) }
-  file
-}
-
-pub fn lines_of(text: Str) -> List<Line> {
-  var lines = List<Line>()
-  unix_text = text.trim_prefix("\u{feff}").replace("\r\n", "\n")
-  for index, written in unicode.split_where(unix_text, is_line_break) {
-    line = Line { number: index + 1, text: written.cut('#').0.words().list().join(" ") }
-    if not line.text.is_empty() { lines.push(line) }
-  }
-
-  lines
-}
-
-// Whatever may be shown as a new line has to end a comment, or it would hide the rule below.
-fn is_line_break(c: Char) -> Bool {
-  c is '\n' | '\r' | '\u{b}' | '\u{c}' | '\u{85}' | '\u{2028}' | '\u{2029}'
-}
-
 // The `let`s that the file makes percentages. This refuses nothing, not even a `let` that's defined
 // by itself, since a change may yet replace the line that's wrong.
 fn percentages_in(file: [Parsed]) -> Set<Text> {
@@ -176,25 +138,6 @@ fn percentages_in(file: [Parsed]) -> Set<Text> {
   }
 
   percentages
-}
-
-fn apply_change(edit file: [Parsed], change: Str) {
-  replacement = statement.parse("let {change}")
-  :value(name, _) = replacement else panic("a line that starts with `let` declares a value")
-  edit parsed = file.first_where(it => it.statement is :value(declared, _) and declared == name)
-    else fail Mistake { message: "the file has no `let {name}`" }
-  parsed = Parsed { line: Line { ..parsed.line, text: "--set {change}" }, statement: replacement }
-}
-
-fn pass(file: [Parsed], visit: fn(Line, Statement) fails Mistake) {
-  var bad_lines = List<BadLine>()
-  for Parsed { line, statement } in file {
-    visit(line, statement) catch mistake {
-      bad_lines.push(BadLine { line, message: mistake.message })
-    }
-  }
-
-  if not bad_lines.is_empty() { fail Refusal.bad_lines(bad_lines) }
 }
 
 fn ladders_in(file: [Parsed]) -> Map<Text, Frozen<Ladder>> {
@@ -348,8 +291,6 @@ fn uses_among(definitions: Map<Text, Definition>) -> List<(Text, Text)> {
 
   uses
 }
-
-fn refusal(line: Line, message: Str) -> Refusal { :bad_lines([BadLine { line, message }]) }
 
 fn Scope.constraints(self, statement: Statement, percentages: Set<Text>) -> List<Constraint> {
   claim every prices: List<Cents> {

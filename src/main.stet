@@ -2,7 +2,8 @@ import cli
 import io
 import system { Stdout }
 import ./history { Detail }
-import ./loader { Refusal }
+import ./lines { Refusal }
+import ./loader
 import ./report
 import ./sheet { Sheet }
 import ./solver

@@ -1,5 +1,5 @@
 // Reads a list of today's shelf prices, in the form that --list prints.
-import ./loader { BadLine, Line, Refusal }
+import ./lines { BadLine, Line, Refusal }
 import ./money { Cents }
 import ./sheet { Product, Sheet }
 import ./statement
@@ -11,7 +11,7 @@ data Entry { name: Text, price: Cents }
 pub fn load(text: Str, take sheet: Sheet) -> Sheet {
   claim if succeeds { result.rules == old sheet.rules }
 
-  products = with_prices(sheet.products, loader.lines_of(text))
+  products = with_prices(sheet.products, lines.of(text))
   Sheet { ..sheet, products }
 }
 

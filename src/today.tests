@@ -1,3 +1,5 @@
+import ./loader
+
 const file =
   "ladder shelf = 0.49 to 4.99 ending 9\nlet beans = 0.60\nproduct can, thé, pack on shelf"
 
