@@ -16,24 +16,29 @@ import ./statement { Statement }
 import ./tokens { Mistake }
 import ./translate
 
-data Definition { line: Line, expression: Expression }
+// A `let`. If --set has changed it, `replaced` is the value that the file itself gives it.
+data Definition { line: Line, expression: Expression, replaced: Expression? }
+
+fn Definition.as_written(self) -> read Expression { @replaced else @expression }
 
 // What the file's names stand for. Ladders have names of their own, apart from these.
 type Scope {
   products: List<Product> = [],
   definitions: Map<Text, Definition> = Map(),
+  percentages: Set<Text> = Set(),  // The `let`s that the file makes percentages.
   formulas: Map<Text, Formula> = Map(),
 }
 
 // Each change, such as "beans=0.71", takes the place of that value's `let`.
 pub fn load(text: Str, changes: [Text] = []) -> Sheet {
   var file = source.parse(text)
-  percentages = percentages_in(file)  // The file decides this, so it comes before the changes.
   source.apply_changes(edit file, changes)
-  sheet_of(file, percentages)
+  sheet_of(file, declare(file))
 }
 
-fn sheet_of(file: [Parsed], percentages: Set<Text>) -> Sheet {
+fn sheet_of(file: [Parsed], take scope: Scope) -> Sheet {
+  proved require scope.comes_from(file)
+
   // Each product has the ladder that the file gives it.
   claim if succeeds {
     every product in result.products { declares(file, product) }
@@ -61,18 +66,17 @@ fn sheet_of(file: [Parsed], percentages: Set<Text>) -> Sheet {
 
   // No rule adds a percentage to an amount, or compares it with one.
   claim if succeeds {
-    every parsed in file { mixes_nothing(parsed.statement, percentages) }
+    every parsed in file { mixes_nothing(parsed.statement, (old scope).percentages) }
   }
 
-  var scope = declare(file)
   if scope.products.is_empty() { fail Refusal.no_products }
-  pass(file, (_, statement) => scope.check_names(statement))
-  scope.evaluate_definitions(scope.definition_order(), scope.subtotals(file), percentages)
-  rules = scope.rules(file, percentages)
+  pass(file, parsed => scope.check_names(parsed.statement))
+  scope.evaluate_definitions(scope.definition_order(), scope.subtotals(file))
+  rules = scope.rules(file)
   Sheet { products: scope.products, rules }
 }
 
-fn Scope.rules(self, file: [Parsed], percentages: Set<Text>) -> List<Rule> {
+fn Scope.rules(self, file: [Parsed]) -> List<Rule> {
   claim every prices: List<Cents> {
     every values: Values {
       if succeeds and agree(@formulas, prices, values) {
@@ -86,12 +90,12 @@ fn Scope.rules(self, file: [Parsed], percentages: Set<Text>) -> List<Rule> {
   }
 
   claim if succeeds {
-    every parsed in file { mixes_nothing(parsed.statement, percentages) }
+    every parsed in file { mixes_nothing(parsed.statement, @percentages) }
   }
 
   // This is `pass` written out, since the invariant has to know whether a line was refused.
   var rules = List<Rule>(), bad_lines = List<BadLine>()
-  for at, Parsed { line, statement } in file {
+  for at, Parsed { line, statement, .. } in file {
     invariant every prices: List<Cents> {
       every values: Values {
         if bad_lines.is_empty() and agree(@formulas, prices, values) {
@@ -101,10 +105,10 @@ fn Scope.rules(self, file: [Parsed], percentages: Set<Text>) -> List<Rule> {
     }
 
     invariant if bad_lines.is_empty() {
-      every parsed in file[..at] { mixes_nothing(parsed.statement, percentages) }
+      every parsed in file[..at] { mixes_nothing(parsed.statement, @percentages) }
     }
 
-    constraints = @constraints(statement, percentages) catch mistake {
+    constraints = @constraints(statement) catch mistake {
       bad_lines.push(BadLine { line, message: mistake.message })
       continue
     }
@@ -120,18 +124,16 @@ fn Scope.rules(self, file: [Parsed], percentages: Set<Text>) -> List<Rule> {
   rules
 }
 
-// The `let`s that the file makes percentages. This refuses nothing, not even a `let` that's defined
-// by itself, since a change may yet replace the line that's wrong.
-fn percentages_in(file: [Parsed]) -> Set<Text> {
-  var definitions = Map<Text, Definition>(), percentages = Set<Text>()
-  for Parsed { line, statement } in file {
-    :value(name, expression) = statement else continue
-    definitions[name] = Definition { line, expression }
-  }
-
-  for names in graph.strongly_connected_components(definitions.keys(), uses_among(definitions)) {
+// The file decides which `let`s are percentages, whatever --set says. This refuses nothing, not
+// even a `let` that's defined by itself, since --set may have replaced the line that's wrong.
+fn percentages_among(definitions: Map<Text, Definition>) -> Set<Text> {
+  var percentages = Set<Text>()
+  uses = uses_among(definitions, definition => definition.as_written().names())
+  for names in graph.strongly_connected_components(definitions.keys(), uses) {
     found = names.filter(name => {
-      (kind.of(definitions[name].expression, percentages) is :percentage) catch Mistake(_) { false }
+      (kind.of(definitions[name].as_written(), percentages) is :percentage) catch Mistake(_) {
+        false
+      }
     })
 
     percentages.extend(found)
@@ -144,8 +146,8 @@ fn ladders_in(file: [Parsed]) -> Map<Text, Frozen<Ladder>> {
   claim if succeeds { are_declared(result, file) }
 
   var ladders = Map<Text, Frozen<Ladder>>()
-  pass(file, (_, statement) => {
-    :ladder(ladder) = statement else return
+  pass(file, parsed => {
+    :ladder(ladder) = parsed.statement else return
     if ladders.has(ladder.name) { fail declared_twice(ladder.name) }
     ladders[ladder.name] = Frozen.of(ladder)
   })
@@ -158,13 +160,17 @@ fn declare(file: [Parsed]) -> Scope {
 
   ladders = ladders_in(file)
   var scope = Scope {}
-  pass(file, (line, statement) => {
+  pass(file, parsed => {
     invariant scope.comes_from(file)
 
-    match statement {
+    match parsed.statement {
       :value(name, expression) => {
         if scope.has(name) { fail declared_twice(name) }
-        scope.definitions[name] = Definition { line, expression }
+        scope.definitions[name] = Definition {
+          line: parsed.line,
+          expression,
+          replaced: parsed.replaced,
+        }
       }
       :products(names, ladder_name) => {
         ladder = ladders.get(ladder_name)
@@ -179,6 +185,7 @@ fn declare(file: [Parsed]) -> Scope {
     }
   })
 
+  scope.percentages = percentages_among(scope.definitions)
   scope
 }
 
@@ -226,13 +233,8 @@ fn Scope.subtotals(self, file: [Parsed]) -> Set<Text> {
 
 // This stops at the first mistake, since later values may depend on that one. A subtotal's formula
 // is only kept until the `let` that uses it takes it over.
-fn Scope.evaluate_definitions(
-  edit self,
-  order: [Text],
-  subtotals: Set<Text>,
-  percentages: Set<Text>,
-) {
-  claim identical(@products, old @products)
+fn Scope.evaluate_definitions(edit self, order: [Text], subtotals: Set<Text>) {
+  claim identical(@products, old @products) and identical(@percentages, old @percentages)
   claim every prices: List<Cents> {
     every values: Values {
       if agree(old @formulas, prices, values) and defines(old @definitions, values) {
@@ -245,7 +247,7 @@ fn Scope.evaluate_definitions(
   claim if succeeds {
     every name, definition in @definitions {
       if order.has(name) or (@formulas.has(name) and not (old @formulas).has(name)) {
-        kind.is_pure(definition.expression, percentages.has(name), percentages)
+        kind.is_pure(definition.expression, @percentages.has(name), @percentages)
       }
     }
   }
@@ -264,7 +266,7 @@ fn Scope.evaluate_definitions(
     {
       value = formula.evaluate_taking(definition.expression, @formulas, edit spare)
       if subtotals.has(name) { spare[name] = value } else { @formulas[name] = value }
-      kind.check_value(name, definition.expression, percentages)
+      kind.check_value(name, definition.expression, @percentages)
     } catch mistake {
       fail refusal(definition.line, mistake.message)
     }
@@ -272,7 +274,8 @@ fn Scope.evaluate_definitions(
 }
 
 fn Scope.definition_order(self) -> List<Text> {
-  match graph.dependency_order(@definitions.keys(), uses_among(@definitions)) {
+  uses = uses_among(@definitions, definition => definition.expression.names())
+  match graph.dependency_order(@definitions.keys(), uses) {
     :sorted(names) => names
     :cycle(names) => fail refusal(
       @definitions[names[0]].line,
@@ -281,10 +284,13 @@ fn Scope.definition_order(self) -> List<Text> {
   }
 }
 
-fn uses_among(definitions: Map<Text, Definition>) -> List<(Text, Text)> {
+fn uses_among(
+  definitions: Map<Text, Definition>,
+  names_used_by: fn(Definition) -> List<Text>,
+) -> List<(Text, Text)> {
   var uses = List<(Text, Text)>()
   for name, definition in definitions {
-    for used in definition.expression.names() {
+    for used in names_used_by(definition) {
       if definitions.has(used) { uses.push((name, used)) }
     }
   }
@@ -292,7 +298,7 @@ fn uses_among(definitions: Map<Text, Definition>) -> List<(Text, Text)> {
   uses
 }
 
-fn Scope.constraints(self, statement: Statement, percentages: Set<Text>) -> List<Constraint> {
+fn Scope.constraints(self, statement: Statement) -> List<Constraint> {
   claim every prices: List<Cents> {
     every values: Values {
       if succeeds and agree(@formulas, prices, values) {
@@ -301,17 +307,17 @@ fn Scope.constraints(self, statement: Statement, percentages: Set<Text>) -> List
     }
   }
 
-  claim if succeeds { mixes_nothing(statement, percentages) }
+  claim if succeeds { mixes_nothing(statement, @percentages) }
 
   match statement {
     :rule(left, comparison, right) => {
       sides = (@evaluate(left), @evaluate(right))
-      kind.check_comparable(left, right, percentages)
+      kind.check_comparable(left, right, @percentages)
       translate.rule(sides.0, comparison, sides.1, @products)
     }
     :margin(price, comparison, rate, cost) => {
       parts = (@evaluate(price), @evaluate(rate), @evaluate(cost))
-      kind.check_margin(price, rate, cost, percentages)
+      kind.check_margin(price, rate, cost, @percentages)
       translate.margin(parts.0, comparison, parts.1, parts.2, @products)
     }
     :ladder(_) | :value(..) | :products(..) => []

@@ -1,9 +1,11 @@
 // The statements of a pricing file, each with its line, and the changes that --set makes to them.
+import ./expression { Expression }
 import ./lines { Line, Refusal }
 import ./statement { Statement }
 import ./tokens { Mistake }
 
-pub data Parsed { line: Line, statement: Statement }
+// If --set has changed a `let`, `replaced` is the value that the file itself gives it.
+pub data Parsed { line: Line, statement: Statement, replaced: Expression? = none }
 
 pub fn parse(text: Str) -> List<Parsed> {
   var file = List<Parsed>()
@@ -32,9 +34,11 @@ fn apply_change(edit file: [Parsed], change: Str) {
   :value(name, _) = replacement else panic("a line that starts with `let` declares a value")
   edit parsed = file.first_where(it => it.statement is :value(declared, _) and declared == name)
     else fail Mistake { message: "the file has no `let {name}`" }
-  parsed = Parsed { line: Line { ..parsed.line, text: "--set {change}" }, statement: replacement }
+  if parsed.replaced is none and parsed.statement is :value(_, value) { parsed.replaced = value }
+  parsed.line.text = "--set {change}"
+  parsed.statement = replacement
 }
 
-pub fn pass(file: [Parsed], visit: fn(Line, Statement) fails Mistake) {
-  lines.pass(file, parsed => parsed.line, parsed => visit(parsed.line, parsed.statement))
+pub fn pass(file: [Parsed], visit: fn(Parsed) fails Mistake) {
+  lines.pass(file, parsed => parsed.line, visit)
 }
