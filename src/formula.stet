@@ -83,21 +83,21 @@ pub fn evaluate(expression: Expression, known: Map<Text, Formula>) -> Formula {
     }
   }
 
-  var spare = Map<Text, Formula>()
-  evaluate_taking(expression, known, edit spare)
+  var subtotals = Map<Text, Formula>()
+  evaluate_taking(expression, known, edit subtotals)
 }
 
-// A name may be in `spare` instead, if this is its only use. Its formula is then taken from there
-// and not copied, so adding a price to a long total costs no more than adding it to a short one.
+// A name may be in `subtotals` instead, if this is its only use. Its formula is then taken and not
+// copied, so adding a price to a long total costs no more than adding it to a short one.
 pub fn evaluate_taking(
   expression: Expression,
   known: Map<Text, Formula>,
-  edit spare: Map<Text, Formula>,
+  edit subtotals: Map<Text, Formula>,
 ) -> Formula {
   claim every prices: List<Cents> {
     every values: Values {
-      if succeeds and agree(known, prices, values) and agree(old spare, prices, values) {
-        agree(spare, prices, values) and result.value(prices) == expression.value(values)
+      if succeeds and agree(known, prices, values) and agree(old subtotals, prices, values) {
+        agree(subtotals, prices, values) and result.value(prices) == expression.value(values)
       }
     }
   }
@@ -105,13 +105,13 @@ pub fn evaluate_taking(
   match expression {
     :number(number, _) => Formula.number(number)
     :percentage(percent) => Formula.percentage(percent)
-    :name(name) => spare.swap_remove(name)
+    :name(name) => subtotals.swap_remove(name)
       else known.get(name)
       else panic("names are checked before they're evaluated")
-    :negated(inner) => evaluate_taking(inner, known, edit spare).negated()
-    :reciprocal(inner) => evaluate_taking(inner, known, edit spare).reciprocal()
+    :negated(inner) => evaluate_taking(inner, known, edit subtotals).negated()
+    :reciprocal(inner) => evaluate_taking(inner, known, edit subtotals).reciprocal()
     :sum(parts) => {
-      var total = evaluate_taking(parts[0], known, edit spare)
+      var total = evaluate_taking(parts[0], known, edit subtotals)
       prove every values: Values { sum_of_first(1, parts, values) == parts[0].value(values) } by {
         ratio.zero_and_one(parts[0].value(values))
       }
@@ -119,20 +119,20 @@ pub fn evaluate_taking(
       for at in 1..parts.size {
         invariant every prices: List<Cents> {
           every values: Values {
-            if agree(known, prices, values) and agree(old spare, prices, values) {
-              agree(spare, prices, values)
+            if agree(known, prices, values) and agree(old subtotals, prices, values) {
+              agree(subtotals, prices, values)
                 and total.value(prices) == sum_of_first(at, parts, values)
             }
           }
         }
 
-        total = total.plus(evaluate_taking(parts[at], known, edit spare))
+        total = total.plus(evaluate_taking(parts[at], known, edit subtotals))
       }
 
       total
     }
     :multiple(factors) => {
-      var total = evaluate_taking(factors[0], known, edit spare)
+      var total = evaluate_taking(factors[0], known, edit subtotals)
       prove every values: Values {
         product_of_first(1, factors, values) == factors[0].value(values)
       } by {
@@ -142,14 +142,14 @@ pub fn evaluate_taking(
       for at in 1..factors.size {
         invariant every prices: List<Cents> {
           every values: Values {
-            if agree(known, prices, values) and agree(old spare, prices, values) {
-              agree(spare, prices, values)
+            if agree(known, prices, values) and agree(old subtotals, prices, values) {
+              agree(subtotals, prices, values)
                 and total.value(prices) == product_of_first(at, factors, values)
             }
           }
         }
 
-        total = total.times(evaluate_taking(factors[at], known, edit spare))
+        total = total.times(evaluate_taking(factors[at], known, edit subtotals))
       }
 
       total

@@ -36,54 +36,16 @@ spec fn breaks_line(file: [Parsed], rule: Rule, values: Values) -> Bool {
   }
 }
 
-spec fn Scope.cites_its_line(self, rule: Rule, file: [Parsed]) -> Bool {
+spec fn cites_its_line(rule: Rule, file: [Parsed], scope: Scope) -> Bool {
   any parsed in file {
     rule.line == parsed.line.number
       and rule.text == parsed.line.text
       and every prices: List<Cents> {
         every values: Values {
-          if agree(@formulas, prices, values) and parsed.statement.is_met(values) {
+          if agree(scope.formulas, prices, values) and parsed.statement.is_met(values) {
             rule.constraint.holds(prices)
           }
         }
       }
   }
-}
-
-spec fn are_declared(ladders: Map<Text, Frozen<Ladder>>, file: [Parsed]) -> Bool {
-  every name, ladder in ladders { ladder.name == name and declares_ladder(file, ladder) }
-}
-
-spec fn declares_ladder(file: [Parsed], ladder: Ladder) -> Bool {
-  any parsed in file { parsed.statement is :ladder(declared) and declared == ladder }
-}
-
-// A line puts the product on a ladder of that name, and another gives that ladder its prices.
-spec fn declares(file: [Parsed], product: Product) -> Bool {
-  declares_ladder(file, product.ladder) and any parsed in file {
-    parsed.statement is :products(names, ladder)
-      and names.has(product.name)
-      and ladder == product.ladder.name
-  }
-}
-
-// The products and definitions are the file's, and the only formulas so far are the prices.
-spec fn Scope.comes_from(self, file: [Parsed]) -> Bool {
-  (every product in @products { declares(file, product) })
-    and (every name, definition in @definitions { has_let(file, name, definition.expression) })
-    and every name, known in @formulas {
-      any at, product in @products { product.name == name and known.is_price_of(at) }
-    }
-}
-
-spec fn has_let(file: [Parsed], name: Text, expression: Expression) -> Bool {
-  any parsed in file {
-    parsed.statement is :value(declared, value)
-      and declared == name
-      and identical(value, expression)
-  }
-}
-
-spec fn defines(definitions: Map<Text, Definition>, values: Values) -> Bool {
-  every name, definition in definitions { values.get(name) == definition.expression.value(values) }
 }
