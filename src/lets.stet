@@ -2,9 +2,11 @@
 part of scope
 
 // A `let`. If --set has changed it, `replaced` is the value that the file itself gives it.
-data Definition { line: Line, expression: Expression, replaced: Expression? }
+data Definition { line: Line, expression: Expression, replaced: Frozen<Expression>? }
 
-fn Definition.as_written(self) -> read Expression { @replaced else @expression }
+fn Definition.as_written(self) -> read Expression {
+  if @replaced is some(value) { value } else { @expression }
+}
 
 // The file decides which `let`s are percentages, whatever --set says. This refuses nothing, not
 // even a `let` that's defined by itself, since --set may have replaced the line that's wrong.

@@ -5,7 +5,7 @@ import ./statement { Statement }
 import ./tokens { Mistake }
 
 // If --set has changed a `let`, `replaced` is the value that the file itself gives it.
-pub data Parsed { line: Line, statement: Statement, replaced: Expression? = none }
+pub data Parsed { line: Line, statement: Statement, replaced: Frozen<Expression>? = none }
 
 pub fn parse(text: Str) -> List<Parsed> {
   var file = List<Parsed>()
@@ -34,7 +34,10 @@ fn apply_change(edit file: [Parsed], change: Str) {
   :value(name, _) = replacement else panic("a line that starts with `let` declares a value")
   edit parsed = file.first_where(it => it.statement is :value(declared, _) and declared == name)
     else fail Mistake { message: "the file has no `let {name}`" }
-  if parsed.replaced is none and parsed.statement is :value(_, value) { parsed.replaced = value }
+  if parsed.replaced is none and parsed.statement is :value(_, value) {
+    parsed.replaced = Frozen.of(value)
+  }
+
   parsed.line.text = "--set {change}"
   parsed.statement = replacement
 }
