@@ -1,6 +1,6 @@
 // What a chain should say, worked out from the sheet with no code shared with the history.
 import ./constraint { Constraint }
-import ./history { Detail, Link, Reading }
+import ./history { Detail, Link, Standing }
 import ./samples { Rise, Row }
 import ./sheet { Sheet }
 
@@ -10,15 +10,15 @@ pub fn replay(sheet: Sheet, chain: [Link], detail: Detail) -> List<Int?> {
   var shown = List<Int?>.filled(sheet.products.size, none)
   for link in chain {
     match link {
-      :start(reading) => {
-        expect shown[reading.product] is none
-        expect reading.price == sheet.products[reading.product].ladder.runs[0].first
-        shown[reading.product] = reading.price
+      :start(standing) => {
+        expect shown[standing.product] is none
+        expect standing.price == sheet.products[standing.product].ladder.runs[0].first
+        shown[standing.product] = standing.price
       }
-      :skip(reading, count) => {
+      :skip(standing, count) => {
         expect detail == :ends_of_loops and count > 0
-        expect shown[reading.product] is some(before) and before + count <= reading.price
-        shown[reading.product] = reading.price
+        expect shown[standing.product] is some(before) and before + count <= standing.price
+        shown[standing.product] = standing.price
       }
       :push(push) => {
         constraint = sheet.rules[push.rule].constraint
@@ -56,7 +56,7 @@ pub fn shortened(sheet: Sheet, whole: [Row], ends: [Size]) -> List<Row> {
   for push in pushes_in(whole) { totals.increment(push.raised.product) }
   for link in whole {
     match link {
-      :start(reading) => summary.actual[reading.product] = reading
+      :start(standing) => summary.actual[standing.product] = standing
       :skip(..) => panic("--every-push skips nothing")
       :push(push) => {
         product = push.raised.product
@@ -78,13 +78,13 @@ pub fn shortened(sheet: Sheet, whole: [Row], ends: [Size]) -> List<Row> {
 
 type Summary {
   links: List<Row> = [],
-  actual: Map<Size, Reading> = Map(),
+  actual: Map<Size, Standing> = Map(),
   shown: Map<Size, Int> = Map(),
 }
 
 fn Summary.show(edit self, sheet: Sheet, products: [Size]) {
   for product in products {
-    foot = Reading { product, price: sheet.products[product].ladder.lowest(), pushes: 0 }
+    foot = Standing { product, price: sheet.products[product].ladder.lowest(), pushes: 0 }
     if not @shown.has(product) { @links.push(:start(foot)) }
     actual = @actual[product]
     skipped = actual.pushes - (@shown.get(product) else 0)

@@ -2,9 +2,9 @@
 part log, proofs/history, proofs/log, proofs/chain
 
 import ./constraint { Constraint }
-import ./marks { Marks }
+import ./bit_set { BitSet }
 import ./money { Cents }
-import ./reads { Reads }
+import ./input_index { InputIndex }
 import ./sheet { Sheet }
 
 // Rules in a loop can push each other up every rung of a tall ladder. So that a chain doesn't grow
@@ -19,18 +19,18 @@ pub const usual_room = 2_000_000
 pub type Detail = ends_of_loops | every_push
 
 // A product's price at some moment, and how many times it had been pushed by then.
-pub data Reading { product: Size, price: Cents, pushes: Int }
+pub data Standing { product: Size, price: Cents, pushes: Int }
 
 // A rule needed a price of at least `need` for these inputs, and the ladder's next was `raised`.
-pub data Push { rule: Size, inputs: ProofOnly<List<Reading>>, need: i128, raised: Reading }
+pub data Push { rule: Size, inputs: ProofOnly<List<Standing>>, need: i128, raised: Standing }
 
 pub type Link =
-  | start(Reading)  // An input that hadn't been pushed yet.
+  | start(Standing)  // An input that hadn't been pushed yet.
   | push(Push)
-  | skip(Reading, count: Int)  // An input that got here by pushes that aren't shown.
+  | skip(Standing, count: Int)  // An input that got here by pushes that aren't shown.
 
 // A push that's in the log needs no copy of its inputs, since the log says where each one stood.
-data Event { time: Int, push: Push, inputs: List<Reading> = [] }
+data Event { time: Int, push: Push, inputs: List<Standing> = [] }
 
 // How often a product was pushed, and those of its first and last few pushes that aren't logged.
 type Trail { count: Int = 0, early: List<Event> = [], late: Deque<Event> = Deque() }
@@ -45,42 +45,42 @@ pub type History {
   pub readonly past: ProofOnly<Past>,
 }
   claim @time == @past.pushes.size and @past.is_in_order()
-  claim @past.starts_with(@log.past) and @trails.size == @past.feet.size
+  claim @past.starts_with(@log.past) and @trails.size == @past.starts.size
   claim if @detail is :every_push or @room > 0 { @log.past == @past }
   claim every product, trail in @trails {
     trail.count == @past.now(product).pushes
       and trail.is_kept_from(@past, product, @log.pushes.size)
   }
 
-pub fn History.new(sheet: Sheet, feet: [Cents], detail: Detail, room: Int) -> History {
-  claim result.past == Past { feet, pushes: [] } and result.detail == detail
-  claim result.reads() == reads.products_in(sheet)
+pub fn History.new(sheet: Sheet, starts: [Cents], detail: Detail, room: Int) -> History {
+  claim result.past == Past { starts, pushes: [] } and result.detail == detail
+  claim result.rule_inputs() == input_index.products_in(sheet)
 
   History {
     detail,
-    log: Log.new(sheet, feet),
-    trails: List.filled(feet.size, Trail {}),
+    log: Log.new(sheet, starts),
+    trails: List.filled(starts.size, Trail {}),
     room,
-    past: proof_only(Past { feet, pushes: [] }),
+    past: proof_only(Past { starts, pushes: [] }),
   }
 }
 
 // `prices` has to be the prices as they stand now, here and below.
-pub fn History.reading(self, product: Size, prices: [Cents]) -> Reading {
+pub fn History.standing(self, product: Size, prices: [Cents]) -> Standing {
   claim result.product == product and result.price == prices[product]
   claim if @past.ends_at(prices) { @past.has_now(result) }
 
-  Reading { product, price: prices[product], pushes: @trails[product].count }
+  Standing { product, price: prices[product], pushes: @trails[product].count }
 }
 
-pub fn History.inputs(self, constraint: Constraint, prices: [Cents]) -> List<Reading> {
+pub fn History.inputs(self, constraint: Constraint, prices: [Cents]) -> List<Standing> {
   claim are_inputs_of(result, constraint)
   claim demand_at(result, constraint) == constraint.exact_demand(prices)
   claim if @past.ends_at(prices) {
-    every reading in result { @past.has_now(reading) }
+    every standing in result { @past.has_now(standing) }
   }
 
-  constraint.inputs.map(input => @reading(input.product, prices))
+  constraint.inputs.map(input => @standing(input.product, prices))
 }
 
 pub fn History.record(
@@ -94,9 +94,9 @@ pub fn History.record(
 ) {
   proved require @past.ends_at(prices), constraint.is_within(prices.size)
   proved require @past.now(product).price < price
-  proved require @reads().get(rule) == constraint.inputs.map(input => input.product)
+  proved require @rule_inputs().get(rule) == constraint.inputs.map(input => input.product)
 
-  claim @detail == old @detail and @reads() == old @reads()
+  claim @detail == old @detail and @rule_inputs() == old @rule_inputs()
   claim @past.pushes.last() is some(push)
     and @past == (old @past).then(push)
     and (push.rule, push.need) == (rule, need)
@@ -107,7 +107,7 @@ pub fn History.record(
     @past.now(other).price == if other == product { price } else { (old @past).now(other).price }
   }
 
-  raised = Reading { product, price, pushes: @trails[product].count + 1 }
+  raised = Standing { product, price, pushes: @trails[product].count + 1 }
   spec inputs = constraint.inputs.map(input => @past.now(input.product))
   push = Push { rule, inputs: proof_only(inputs), need, raised }
   if @detail is :every_push or @room > 0 {
@@ -137,16 +137,16 @@ fn Trail.keep(edit self, take event: Event) {
   if @late.size > kept_at_each_end { _ = @late.pop_front() }
 }
 
-// The pushes that led to these readings, in the order that they were made. Each input of a push is
+// The pushes that led to these standings, in the order that they were made. Each input of a push is
 // at the price that the chain last gave it.
-pub fn History.chain(edit self, ends: [Reading]) -> List<Link> {
+pub fn History.chain(edit self, ends: [Standing]) -> List<Link> {
   proved require every end in ends { @past.has_now(end) }
 
   claim @past.is_chain(result, @detail) and every end in ends { shows(result, end) }
   claim @past.blames_fairly(result, ends)
   claim @past == old @past and @detail == old @detail
 
-  var chain = Chain { past: @past, detail: proof_only(@detail) }, reader = Reader {}
+  var chain = Chain { past: @past, detail: proof_only(@detail) }, cursor = Cursor {}
   causes = @causes(ends)
   events = match @detail {
     :every_push => causes
@@ -163,8 +163,8 @@ pub fn History.chain(edit self, ends: [Reading]) -> List<Link> {
     // Nor does it lag them, so an input that was pushed is never said to be at its start.
     invariant every done in events[..at] { chain.has_reached(done.push.raised) }
 
-    invariant every reading: Reading {
-      if @log.has_given(reader, reading) { chain.has_reached(reading) }
+    invariant every standing: Standing {
+      if @log.has_given(cursor, standing) { chain.has_reached(standing) }
     }
 
     spec time = event.time - 1
@@ -178,22 +178,22 @@ pub fn History.chain(edit self, ends: [Reading]) -> List<Link> {
     }
 
     inputs = if event.time <= @log.pushes.size {
-      @log.new_inputs(event.time, edit reader)
+      @log.new_inputs(event.time, edit cursor)
     } else {
       event.inputs
     }
 
-    chain.catch_up(inputs, @log.feet, proof_only(time))
+    chain.catch_up(inputs, @log.starts, proof_only(time))
     prove every input in event.push.inputs { shows(chain.links, input) }
     chain.add_push(event)
   }
 
-  chain.catch_up(ends, @log.feet, proof_only(@time))
+  chain.catch_up(ends, @log.starts, proof_only(@time))
   chain.links
 }
 
-// The pushes that these readings rest on, as far back as they were kept.
-fn History.causes(edit self, ends: [Reading]) -> List<Event> {
+// The pushes that these standings rest on, as far back as they were kept.
+fn History.causes(edit self, ends: [Standing]) -> List<Event> {
   proved require every end in ends { @past.has_now(end) }
 
   claim @past == old @past and @detail == old @detail and @log.past == old @log.past
@@ -217,9 +217,9 @@ fn History.causes(edit self, ends: [Reading]) -> List<Event> {
   logged.map(time => Event { time, push: @log.pushes[time - 1] }) + later
 }
 
-// Follows these readings back through the pushes that came after the log was full. It returns the
+// Follows these standings back through the pushes that came after the log was full. It returns the
 // times at which that leads into the log, and those pushes.
-fn History.back_to_log(self, ends: [Reading]) -> (List<Int>, List<Event>) {
+fn History.back_to_log(self, ends: [Standing]) -> (List<Int>, List<Event>) {
   proved require every end in ends { @past.has_now(end) }
 
   claim every time in result.0 {
@@ -236,7 +236,7 @@ fn History.back_to_log(self, ends: [Reading]) -> (List<Int>, List<Event>) {
 
   prove every end in ends { @past.rests_on(ends, end) } by { @past.rests_on_end(ends, end) }
   var found = Map<Int, Event>(), times = List<Int>(), unexplained = copy ends
-  while unexplained.pop() is some(reading) {
+  while unexplained.pop() is some(standing) {
     invariant every time, event in found {
       event.time == time and @past.has_kept(event, @log.pushes.size)
     }
@@ -251,17 +251,17 @@ fn History.back_to_log(self, ends: [Reading]) -> (List<Int>, List<Event>) {
       every end in ends { unexplained.has(end) or @log.past.is_made_by(end, times) }
     }
 
-    if reading.pushes == 0 { continue }
-    proof @past.is_not_ahead(reading)
-    if @log.time_of(reading) is some(time) {
-      proof @past.made_by(reading, time)
+    if standing.pushes == 0 { continue }
+    proof @past.is_not_ahead(standing)
+    if @log.time_of(standing) is some(time) {
+      proof @past.made_by(standing, time)
       times.push(time)
       continue
     }
 
-    event = @trails[reading.product].get(reading.pushes) else continue
+    event = @trails[standing.product].get(standing.pushes) else continue
     prove @past.has_kept(event, @log.pushes.size)
-    proof @past.made_by(reading, event.time)
+    proof @past.made_by(standing, event.time)
     if found.has(event.time) { continue }
     prove every input in event.push.inputs {
       @past.ever_had(input) and @past.rests_on(ends, input)
@@ -319,16 +319,16 @@ type Chain {
     @pushes_shown.get(product) == last_shown(@links, product)?.pushes
   }
 
-fn Chain.add(edit self, reading: Reading, take link: Link) {
-  proved require link.reading() == reading, @past.may_follow(@links, link, @detail)
+fn Chain.add(edit self, standing: Standing, take link: Link) {
+  proved require link.standing() == standing, @past.may_follow(@links, link, @detail)
 
   claim @past == old @past and @detail == old @detail and @links == old @links + [old link]
   claim every product: Size {
     last_shown(@links, product)
-      == if product == reading.product { reading } else { last_shown(old @links, product) }
+      == if product == standing.product { standing } else { last_shown(old @links, product) }
   }
 
-  @pushes_shown[reading.product] = reading.pushes
+  @pushes_shown[standing.product] = standing.pushes
   @links.push(link)
 }
 
@@ -343,26 +343,28 @@ fn Chain.add_push(edit self, event: Event) {
   @add(event.push.raised, :push(event.push))
 }
 
-// Adds a link for each reading that the chain doesn't account for yet.
-fn Chain.catch_up(edit self, readings: [Reading], feet: [Cents], time: ProofOnly<Int>) {
-  proved require feet == @past.feet, 0 <= time <= @past.pushes.size, @is_behind(time)
-  proved require every reading in readings { @past.had(time, reading) and @is_ready_for(reading) }
+// Adds a link for each standing that the chain doesn't account for yet.
+fn Chain.catch_up(edit self, standings: [Standing], starts: [Cents], time: ProofOnly<Int>) {
+  proved require starts == @past.starts, 0 <= time <= @past.pushes.size, @is_behind(time)
+  proved require every standing in standings {
+    @past.had(time, standing) and @is_ready_for(standing)
+  }
 
-  claim @is_ahead_of(old self) and @is_behind(time) and @only_adds(old self, readings)
-  claim every reading in readings { shows(@links, reading) }
+  claim @is_ahead_of(old self) and @is_behind(time) and @only_adds(old self, standings)
+  claim every standing in standings { shows(@links, standing) }
 
-  for at, reading in readings {
-    invariant @is_ahead_of(old self) and @is_behind(time) and @only_adds(old self, readings)
-    invariant every done in readings[..at] { shows(@links, done) }
+  for at, standing in standings {
+    invariant @is_ahead_of(old self) and @is_behind(time) and @only_adds(old self, standings)
+    invariant every done in standings[..at] { shows(@links, done) }
 
-    product = reading.product
+    product = standing.product
     proof @past.only_rises(0, time, product)
     if not @pushes_shown.has(product) {
-      foot = Reading { product, price: feet[product], pushes: 0 }
-      @add(foot, :start(foot))
+      start = Standing { product, price: starts[product], pushes: 0 }
+      @add(start, :start(start))
     }
 
-    skipped = reading.pushes - @pushes_shown[product]
-    if skipped > 0 { @add(reading, :skip(reading, skipped)) }
+    skipped = standing.pushes - @pushes_shown[product]
+    if skipped > 0 { @add(standing, :skip(standing, skipped)) }
   }
 }

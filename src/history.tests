@@ -34,7 +34,7 @@ fn chains_of(sheet: Sheet, take outcome: Outcome) -> List<List<Row>> {
 }
 
 fn push_count(climb: Climb) -> Int {
-  List.filled_by(climb.prices.size, at => climb.history.reading(at, climb.prices).pushes).sum()
+  List.filled_by(climb.prices.size, at => climb.history.standing(at, climb.prices).pushes).sum()
 }
 
 fn check_skips(sheet: Sheet, whole: Outcome, room: Int) {

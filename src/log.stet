@@ -9,36 +9,36 @@ const long_trail = 32
 const shortcut_room = 1_000_000
 
 type Log {
-  feet: List<Cents>,
-  reads: Reads,
+  starts: List<Cents>,  // Each product's price before any push.
+  index: InputIndex,
   pushes: List<Push> = [],
   times: List<List<Int>>,                        // Those of each product's pushes.
   shortcuts: Map<List<Int>, List<Int>> = Map(),  // What earlier chains found in long loops.
   shortcuts_size: Int = 0,
   past: ProofOnly<Past>,
 }
-  claim @past.is_in_order() and @feet == @past.feet and @pushes == @past.pushes
-  claim every push in @pushes { push.has_inputs_in(@reads.products) }
-  claim @times.size == @feet.size
+  claim @past.is_in_order() and @starts == @past.starts and @pushes == @past.pushes
+  claim every push in @pushes { push.has_inputs_in(@index.products) }
+  claim @times.size == @starts.size
     and every product, times in @times { @past.has_times(product, times) }
   claim every ends, times in @shortcuts { @past.are_causes(times, ends) }
 
-fn Log.new(sheet: Sheet, feet: [Cents]) -> Log {
-  claim result.past == Past { feet, pushes: [] }
-    and result.reads.products == reads.products_in(sheet)
+fn Log.new(sheet: Sheet, starts: [Cents]) -> Log {
+  claim result.past == Past { starts, pushes: [] }
+    and result.index.products == input_index.products_in(sheet)
 
   Log {
-    feet,
-    reads: Reads.of(sheet),
-    times: List.filled(feet.size, List<Int>()),
-    past: proof_only(Past { feet, pushes: [] }),
+    starts,
+    index: InputIndex.of(sheet),
+    times: List.filled(starts.size, List<Int>()),
+    past: proof_only(Past { starts, pushes: [] }),
   }
 }
 
 fn Log.add(edit self, push: Push) {
-  proved require @past.then(push).is_in_order(), push.has_inputs_in(@reads.products)
+  proved require @past.then(push).is_in_order(), push.has_inputs_in(@index.products)
 
-  claim @past == (old @past).then(push) and identical(@reads, old @reads)
+  claim @past == (old @past).then(push) and identical(@index, old @index)
 
   @pushes.push(push)
   @times[push.raised.product].push(@pushes.size)
@@ -46,12 +46,12 @@ fn Log.add(edit self, push: Push) {
   @past = proof_only(@past.then(push))
 }
 
-// The time of the push that made this reading, if it's in the log.
-fn Log.time_of(self, reading: Reading) -> Int? {
-  claim (result is not none) == (0 < reading.pushes <= @past.now(reading.product).pushes)
-  claim if result is some(time) { @past.numbers(time, reading.product, reading.pushes) }
+// The time of the push that made this standing, if it's in the log.
+fn Log.time_of(self, standing: Standing) -> Int? {
+  claim (result is not none) == (0 < standing.pushes <= @past.now(standing.product).pushes)
+  claim if result is some(time) { @past.numbers(time, standing.product, standing.pushes) }
 
-  @times[reading.product].get(reading.pushes - 1)
+  @times[standing.product].get(standing.pushes - 1)
 }
 
 // The pushes that these rest on, themselves included, in order. With `:ends_of_loops`, it may leave
@@ -62,7 +62,7 @@ fn Log.time_of(self, reading: Reading) -> Int? {
 fn Log.causes(edit self, ends: [Int], detail: Detail, stride: Int = 1) -> List<Int> {
   proved require @past.are_times(ends)
 
-  claim @past == old @past and identical(@reads, old @reads)
+  claim @past == old @past and identical(@index, old @index)
   claim are_rising(result) and @past.are_causes(result, ends)
   claim if detail is :every_push {
     (every end in ends { result.has(end) }) and every time in result {
@@ -71,7 +71,7 @@ fn Log.causes(edit self, ends: [Int], detail: Detail, stride: Int = 1) -> List<I
   }
 
   stop = (ends.max() else 0) / stride * stride
-  var pending = Pending {}, reader = Reader {}
+  var pending = Pending {}, cursor = Cursor {}
   var found = List<Int>(), stopped = List<Int>()
   pending.add(ends)
   spec var met = copy ends
@@ -85,8 +85,8 @@ fn Log.causes(edit self, ends: [Int], detail: Detail, stride: Int = 1) -> List<I
     }
 
     invariant every end in ends { met.has(end) }
-    invariant every reading: Reading {
-      if detail is :every_push and @has_given(reader, reading) { @past.is_made_by(reading, met) }
+    invariant every standing: Standing {
+      if detail is :every_push and @has_given(cursor, standing) { @past.is_made_by(standing, met) }
     }
 
     invariant if detail is :every_push {
@@ -102,7 +102,7 @@ fn Log.causes(edit self, ends: [Int], detail: Detail, stride: Int = 1) -> List<I
     }
 
     found.push(time)
-    causes = @new_causes(time, edit reader, proof_only(copy ends))
+    causes = @new_causes(time, edit cursor, proof_only(copy ends))
     spec met = met + causes
     pending.add(causes)
   }
@@ -119,8 +119,10 @@ fn Log.causes(edit self, ends: [Int], detail: Detail, stride: Int = 1) -> List<I
   found.sort()
   found.dedup()
   prove every time in unsorted { found.has(time) }
-  prove every reading: Reading {
-    if @past.is_made_by(reading, met) and detail is :every_push { @past.is_made_by(reading, found) }
+  prove every standing: Standing {
+    if @past.is_made_by(standing, met) and detail is :every_push {
+      @past.is_made_by(standing, found)
+    }
   }
 
   found
@@ -150,18 +152,18 @@ fn Pending.pop(edit self) -> Int? {
 fn is_later(a: Int, b: Int) -> Bool { a > b }
 
 // The pushes that made this one's new inputs.
-fn Log.new_causes(self, time: Int, edit reader: Reader, ends: ProofOnly<List<Int>>) -> List<Int> {
+fn Log.new_causes(self, time: Int, edit cursor: Cursor, ends: ProofOnly<List<Int>>) -> List<Int> {
   proved require @past.is_cause(time, ends)
 
   claim @past.are_causes(result, ends)
-  claim every reading: Reading {
-    if @past.push_at(time).inputs.has(reading) or @has_given(reader, reading) {
-      @has_given(old reader, reading) or @past.is_made_by(reading, result)
+  claim every standing: Standing {
+    if @past.push_at(time).inputs.has(standing) or @has_given(cursor, standing) {
+      @has_given(old cursor, standing) or @past.is_made_by(standing, result)
     }
   }
 
   var causes = List<Int>()
-  inputs = @new_inputs(time, edit reader)
+  inputs = @new_inputs(time, edit cursor)
   for at, input in inputs {
     invariant every done in inputs[..at] { @past.is_made_by(done, causes) }
 
@@ -180,7 +182,7 @@ fn Log.new_causes(self, time: Int, edit reader: Reader, ends: ProofOnly<List<Int
 fn Log.shortcut(edit self, stopped: [Int], stride: Int, ends: ProofOnly<List<Int>>) -> List<Int> {
   proved require @past.are_causes(stopped, ends)
 
-  claim @past == old @past and identical(@reads, old @reads)
+  claim @past == old @past and identical(@index, old @index)
   claim every time in result { @past.is_cause(time, ends) } by {
     @past.rests_through(
       @past,
@@ -204,57 +206,57 @@ fn Log.shortcut(edit self, stopped: [Int], stride: Int, ends: ProofOnly<List<Int
 }
 
 // Where many rules read much the same products, one push's inputs are nearly all the last one's. So
-// this remembers which products' readings at `time` have been given out.
-type Reader { time: Int = 0, given: Marks = Marks.new(), widest_rule: Size = 0 }
+// this remembers which products' standings at `time` have been given out.
+type Cursor { time: Int = 0, given: BitSet = BitSet.new(), widest_rule: Size = 0 }
 
-// A push's inputs, but for any that the reader knows it has been given. It's quickest if the pushes
+// A push's inputs, but for any that the cursor knows it has been given. It's quickest if the pushes
 // are taken in order, either forward or backward.
-fn Log.new_inputs(self, time: Int, edit reader: Reader) -> List<Reading> {
+fn Log.new_inputs(self, time: Int, edit cursor: Cursor) -> List<Standing> {
   proved require 0 < time <= @pushes.size
 
   claim every input in result { @past.push_at(time).inputs.has(input) }
-  claim every reading: Reading {
-    if @past.push_at(time).inputs.has(reading) or @has_given(reader, reading) {
-      @has_given(old reader, reading) or result.has(reading)
+  claim every standing: Standing {
+    if @past.push_at(time).inputs.has(standing) or @has_given(cursor, standing) {
+      @has_given(old cursor, standing) or result.has(standing)
     }
   }
 
   rule = @pushes[time - 1].rule
   prove @past.could_make(time - 1, @pushes[time - 1])
-  @move(edit reader, time - 1)
-  reader.widest_rule = max(reader.widest_rule, @reads.products[rule].size)
-  @reads.unmarked(rule, edit reader.given).map(product => @reading_at(time - 1, product))
+  @move(edit cursor, time - 1)
+  cursor.widest_rule = max(cursor.widest_rule, @index.products[rule].size)
+  @index.give(rule, edit cursor.given).map(product => @standing_at(time - 1, product))
 }
 
 // Forgets the products that were pushed in between, or all of them if that's less work.
-fn Log.move(self, edit reader: Reader, time: Int) {
-  claim reader.time == time
-  claim every reading: Reading {
-    if @has_given(reader, reading) { @has_given(old reader, reading) }
+fn Log.move(self, edit cursor: Cursor, time: Int) {
+  claim cursor.time == time
+  claim every standing: Standing {
+    if @has_given(cursor, standing) { @has_given(old cursor, standing) }
   }
 
-  (earlier, later) = (min(reader.time, time), max(reader.time, time))
-  if later - earlier > reader.widest_rule {
-    reader = Reader { time }
+  (earlier, later) = (min(cursor.time, time), max(cursor.time, time))
+  if later - earlier > cursor.widest_rule {
+    cursor = Cursor { time }
     return
   }
 
   for at in earlier..later {
     invariant every product: Size {
-      if @reads.is_marked(product, reader.given) {
-        @reads.is_marked(product, (old reader).given)
+      if @index.is_given(product, cursor.given) {
+        @index.is_given(product, (old cursor).given)
           and @past.at(at, product) == @past.at(earlier, product)
       }
     }
 
-    @reads.unmark(@pushes[at].raised.product, edit reader.given)
+    @index.take_back(@pushes[at].raised.product, edit cursor.given)
   }
 
-  reader.time = time
+  cursor.time = time
 }
 
 // Where a product stood after this many pushes.
-fn Log.reading_at(self, time: Int, product: Size) -> Reading {
+fn Log.standing_at(self, time: Int, product: Size) -> Standing {
   proved require 0 <= time <= @pushes.size
 
   claim result == @past.at(time, product)
@@ -264,7 +266,7 @@ fn Log.reading_at(self, time: Int, product: Size) -> Reading {
   proof @past.only_rises(0, time, product)
   proof @past.only_rises(time, @pushes.size, product)
   proof if pushes < times.size { @past.only_rises(time, times[pushes] - 1, product) }
-  if pushes == 0 { return Reading { product, price: @feet[product], pushes } }
+  if pushes == 0 { return Standing { product, price: @starts[product], pushes } }
   proof @past.only_rises(times[pushes - 1], time, product)
   @pushes[times[pushes - 1] - 1].raised
 }

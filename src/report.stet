@@ -104,7 +104,7 @@ fn chain_rows(sheet: Sheet, chain: [Link]) -> List<Row> {
 
 fn link_rows(sheet: Sheet, link: Link) -> List<Row> {
   match link {
-    :start(reading) => start_rows(sheet.products[reading.product], reading.price)
+    :start(standing) => start_rows(sheet.products[standing.product], standing.price)
     :push(push) => [
       row(
         sheet.products[push.raised.product].name,
@@ -113,11 +113,11 @@ fn link_rows(sheet: Sheet, link: Link) -> List<Row> {
         "{cite(sheet.rules[push.rule])} (needs {money.format(push.need)})",
       ),
     ]
-    :skip(reading, count) => [
+    :skip(standing, count) => [
       row(
-        sheet.products[reading.product].name,
+        sheet.products[standing.product].name,
         "climbs to",
-        reading.price,
+        standing.price,
         "... by {count.with_noun("more push", "more pushes")} round a loop",
       ),
     ]

@@ -1,6 +1,6 @@
 // Small sheets for tests. The generated ones have few enough prices to be searched exhaustively.
 import ./constraint { Constraint, Term }
-import ./history { Link, Reading }
+import ./history { Link, Standing }
 import ./ladder { Ladder, Run }
 import ./loader
 import ./sheet { Product, Rule, Sheet }
@@ -69,13 +69,13 @@ pub fn sheet_of(rules: [Text]) -> Sheet {
 }
 
 // A link in a form that can be compared, since a push's inputs only exist in proofs.
-pub type Row = start(Reading) | push(Rise) | skip(Reading, count: Int)
-pub data Rise { rule: Size, need: i128, raised: Reading }
+pub type Row = start(Standing) | push(Rise) | skip(Standing, count: Int)
+pub data Rise { rule: Size, need: i128, raised: Standing }
 
 pub fn rows(chain: [Link]) -> List<Row> {
   chain.map(link => match link {
-    :start(reading) => Row.start(reading)
+    :start(standing) => Row.start(standing)
     :push(push) => :push(Rise { rule: push.rule, need: push.need, raised: push.raised })
-    :skip(reading, count) => :skip(reading, count)
+    :skip(standing, count) => :skip(standing, count)
   })
 }

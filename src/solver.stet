@@ -5,7 +5,7 @@ import ./constraint { is_at_most, never_pushes_down, only_inputs_count }
 import ./history { Detail, History, Link, last_shown, usual_room }
 import ./links
 import ./money { Cents }
-import ./reads
+import ./input_index
 import ./sheet { Product, Rule, Sheet }
 
 pub type Conflict =
@@ -119,7 +119,8 @@ pub fn Climb.new(sheet: Sheet, detail: Detail, room: Int) -> Climb {
 // Pushes the rule's product as far as the rule needs, and makes the rules that read it due. If the
 // rule can't be met, nothing changes.
 pub inline fn Climb.enforce(edit self, sheet: Sheet, rule: Size, edit agenda: Agenda) -> Conflict? {
-  proved require @prices.size == sheet.products.size, @history.reads() == reads.products_in(sheet)
+  proved require @prices.size == sheet.products.size,
+    @history.rule_inputs() == input_index.products_in(sheet)
 
   constraint = sheet.rules[rule].constraint
   match constraint.check(@prices) {
@@ -155,7 +156,7 @@ pub spec fn Climb.follows(self, sheet: Sheet, detail: Detail) -> Bool {
   sheet.permits(@prices)
     and @history.past.obeys(sheet)
     and @history.detail == detail
-    and @history.reads() == reads.products_in(sheet)
+    and @history.rule_inputs() == input_index.products_in(sheet)
 }
 
 proof fn no_rise_mends(conflict: Conflict, sheet: Sheet, prices: [Cents], higher: [Cents]) {
@@ -196,7 +197,7 @@ pub fn Climb.chain_behind(edit self, product: Size) -> List<Link> {
   claim @is_explained_by(result) and @is_shown_by(result, product)
   claim @history.past.blames_fairly(result, [@history.past.now(product)])
 
-  @history.chain([@history.reading(product, @prices)])
+  @history.chain([@history.standing(product, @prices)])
 }
 
 // The chain behind the inputs of a rule.
@@ -224,5 +225,5 @@ pub spec fn Climb.is_explained_by(self, chain: [Link]) -> Bool {
 
 // The last price that the chain gives this product is the one that it ended with.
 pub spec fn Climb.is_shown_by(self, chain: [Link], product: Size) -> Bool {
-  last_shown(chain, product) is some(reading) and @prices.get(product) == reading.price
+  last_shown(chain, product) is some(standing) and @prices.get(product) == standing.price
 }

@@ -1,22 +1,22 @@
 // What it means for a chain to be true, and why the one that's built is.
 part of history
 
-pub spec fn Link.reading(self) -> Reading {
+pub spec fn Link.standing(self) -> Standing {
   match self {
-    :start(reading) | :skip(reading, _) => reading
+    :start(standing) | :skip(standing, _) => standing
     :push(push) => push.raised
   }
 }
 
 // Where someone who has read these links would take the product to stand.
-pub spec fn last_shown(links: [Link], product: Size) -> Reading? {
+pub spec fn last_shown(links: [Link], product: Size) -> Standing? {
   last = links.last() else return none
-  if last.reading().product == product { return last.reading() }
+  if last.standing().product == product { return last.standing() }
   last_shown(links[..links.size - 1], product)
 }
 
-pub spec fn shows(links: [Link], reading: Reading) -> Bool {
-  last_shown(links, reading.product) == reading
+pub spec fn shows(links: [Link], standing: Standing) -> Bool {
+  last_shown(links, standing.product) == standing
 }
 
 pub spec fn Past.is_chain(self, links: [Link], detail: Detail) -> Bool {
@@ -26,40 +26,40 @@ pub spec fn Past.is_chain(self, links: [Link], detail: Detail) -> Bool {
 }
 
 pub spec fn Past.may_follow(self, above: [Link], link: Link, detail: Detail) -> Bool {
-  shown = last_shown(above, link.reading().product)
+  shown = last_shown(above, link.standing().product)
   match link {
-    :start(reading) => shown is none and @had(0, reading)
+    :start(standing) => shown is none and @had(0, standing)
     :push(push) => @pushes.has(push)
       and (every input in push.inputs { shows(above, input) })
       and (shown is none or (shown is some(before) and before.price < push.raised.price))
-    :skip(reading, count) => detail is :ends_of_loops
-      and @ever_had(reading)
+    :skip(standing, count) => detail is :ends_of_loops
+      and @ever_had(standing)
       and shown is some(before)
-      and before.price < reading.price
-      and count == reading.pushes - before.pushes
+      and before.price < standing.price
+      and count == standing.pushes - before.pushes
   }
 }
 
-// It's one of the ends, or it was read by the push that made a reading which they rest on.
-pub spec fn Past.rests_on(self, ends: [Reading], reading: Reading) -> Bool {
-  any steps: Steps { @leads_to(ends, reading, steps.count) }
+// It's one of the ends, or it was read by the push that made a standing which they rest on.
+pub spec fn Past.rests_on(self, ends: [Standing], standing: Standing) -> Bool {
+  any steps: Steps { @leads_to(ends, standing, steps.count) }
 }
 
 spec data Steps { count: Int }
 
-spec fn Past.leads_to(self, ends: [Reading], reading: Reading, steps: Int) -> Bool {
-  if steps <= 0 { return ends.has(reading) }
+spec fn Past.leads_to(self, ends: [Standing], standing: Standing, steps: Int) -> Bool {
+  if steps <= 0 { return ends.has(standing) }
   any push in @pushes {
-    push.inputs.has(reading) and @leads_to(ends, push.raised, steps - 1)
+    push.inputs.has(standing) and @leads_to(ends, push.raised, steps - 1)
   }
 }
 
 // No push gets the blame for a price that doesn't rest on it.
-pub spec fn Past.blames_fairly(self, links: [Link], ends: [Reading]) -> Bool {
-  every link in links { link is :start(_) or @rests_on(ends, link.reading()) }
+pub spec fn Past.blames_fairly(self, links: [Link], ends: [Standing]) -> Bool {
+  every link in links { link is :start(_) or @rests_on(ends, link.standing()) }
 }
 
-spec fn Reading.is_at_or_before(self, later: Reading) -> Bool {
+spec fn Standing.is_at_or_before(self, later: Standing) -> Bool {
   self == later or (@pushes < later.pushes and @price < later.price)
 }
 
@@ -77,12 +77,12 @@ spec fn are_in_order(events: [Event]) -> Bool {
   }
 }
 
-proof fn Past.rests_on_end(self, ends: [Reading], end: Reading) {
+proof fn Past.rests_on_end(self, ends: [Standing], end: Standing) {
   require ends.has(end)
   claim @rests_on(ends, end)
 }
 
-proof fn Past.rests_on_input(self, ends: [Reading], push: Push, input: Reading) {
+proof fn Past.rests_on_input(self, ends: [Standing], push: Push, input: Standing) {
   require @pushes.has(push), push.inputs.has(input), @rests_on(ends, push.raised)
   claim @rests_on(ends, input)
 
@@ -93,46 +93,46 @@ proof fn Past.rests_on_input(self, ends: [Reading], push: Push, input: Reading) 
   }
 }
 
-proof fn Past.rests_after(self, ends: [Reading], reading: Reading, steps: Steps) {
-  require @leads_to(ends, reading, steps.count)
-  claim @rests_on(ends, reading)
+proof fn Past.rests_after(self, ends: [Standing], standing: Standing, steps: Steps) {
+  require @leads_to(ends, standing, steps.count)
+  claim @rests_on(ends, standing)
 }
 
-proof fn Past.is_not_ahead(self, reading: Reading) {
-  require @is_in_order(), @ever_had(reading)
-  claim 0 <= reading.pushes <= @now(reading.product).pushes
+proof fn Past.is_not_ahead(self, standing: Standing) {
+  require @is_in_order(), @ever_had(standing)
+  claim 0 <= standing.pushes <= @now(standing.product).pushes
 
   prove every time in 0..=@pushes.size {
-    if @had(time, reading) { 0 <= reading.pushes <= @now(reading.product).pushes }
+    if @had(time, standing) { 0 <= standing.pushes <= @now(standing.product).pushes }
   } by {
-    @only_rises(0, time, reading.product)
-    @only_rises(time, @pushes.size, reading.product)
+    @only_rises(0, time, standing.product)
+    @only_rises(time, @pushes.size, standing.product)
   }
 }
 
 // A product's price is fixed by how many times it has been pushed.
-proof fn Past.made_by(self, reading: Reading, made: Int) {
-  require @is_in_order(), @ever_had(reading), @numbers(made, reading.product, reading.pushes)
-  claim @push_at(made).raised == reading
+proof fn Past.made_by(self, standing: Standing, made: Int) {
+  require @is_in_order(), @ever_had(standing), @numbers(made, standing.product, standing.pushes)
+  claim @push_at(made).raised == standing
 
   prove every time in 0..=@pushes.size {
-    if @had(time, reading) { @push_at(made).raised == reading }
+    if @had(time, standing) { @push_at(made).raised == standing }
   } by {
-    @only_rises(min(time, made), max(time, made), reading.product)
+    @only_rises(min(time, made), max(time, made), standing.product)
   }
 }
 
-// The push that made this reading is among the events, unless the chain is allowed to skip it.
-spec fn has_cause(events: [Event], reading: Reading, detail: Detail) -> Bool {
-  reading.pushes == 0
+// The push that made this standing is among the events, unless the chain is allowed to skip it.
+spec fn has_cause(events: [Event], standing: Standing, detail: Detail) -> Bool {
+  standing.pushes == 0
     or detail is :ends_of_loops
-    or any event in events { event.push.raised == reading }
+    or any event in events { event.push.raised == standing }
 }
 
-// Apart from starts, its new links are all for these readings.
-spec fn Chain.only_adds(self, before: Chain, readings: [Reading]) -> Bool {
+// Apart from starts, its new links are all for these standings.
+spec fn Chain.only_adds(self, before: Chain, standings: [Standing]) -> Bool {
   every link in @links {
-    before.links.has(link) or link is :start(_) or readings.has(link.reading())
+    before.links.has(link) or link is :start(_) or standings.has(link.standing())
   }
 }
 
@@ -145,8 +145,8 @@ spec fn Chain.is_behind(self, time: Int) -> Bool {
   }
 }
 
-spec fn Chain.has_reached(self, reading: Reading) -> Bool {
-  last_shown(@links, reading.product) is some(shown) and shown.pushes >= reading.pushes
+spec fn Chain.has_reached(self, standing: Standing) -> Bool {
+  last_shown(@links, standing.product) is some(shown) and shown.pushes >= standing.pushes
 }
 
 spec fn Chain.is_ahead_of(self, before: Chain) -> Bool {
@@ -157,9 +157,9 @@ spec fn Chain.is_ahead_of(self, before: Chain) -> Bool {
   }
 }
 
-// A start would be true of this reading, or a skip would, or neither is needed.
-spec fn Chain.is_ready_for(self, reading: Reading) -> Bool {
-  reading.pushes == 0 or @has_reached(reading) or @detail is :ends_of_loops
+// A start would be true of this standing, or a skip would, or neither is needed.
+spec fn Chain.is_ready_for(self, standing: Standing) -> Bool {
+  standing.pushes == 0 or @has_reached(standing) or @detail is :ends_of_loops
 }
 
 proof fn Chain.stays_behind(self, earlier: Int, later: Int) {
@@ -173,17 +173,17 @@ proof fn Chain.stays_behind(self, earlier: Int, later: Int) {
   }
 }
 
-// What led to a reading came before it, so it's among the events that are done.
-proof fn Chain.has_shown_cause(self, events: [Event], done: Int, time: Int, reading: Reading) {
+// What led to a standing came before it, so it's among the events that are done.
+proof fn Chain.has_shown_cause(self, events: [Event], done: Int, time: Int, standing: Standing) {
   require 0 <= done <= events.size, 0 <= time <= @past.pushes.size
   require every event in events { @past.has_event(event) }
   require every event in events[..done] { @has_reached(event.push.raised) }
   require every at in done..events.size { events[at].time > time }
-  require @past.had(time, reading), has_cause(events, reading, @detail)
-  claim @is_ready_for(reading)
+  require @past.had(time, standing), has_cause(events, standing, @detail)
+  claim @is_ready_for(standing)
 
-  if events.find_where(event => event.push.raised == reading) is some(at) {
+  if events.find_where(event => event.push.raised == standing) is some(at) {
     cause = events[at]
-    if at >= done { @past.only_rises(time, cause.time - 1, reading.product) }
+    if at >= done { @past.only_rises(time, cause.time - 1, standing.product) }
   }
 }

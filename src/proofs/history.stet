@@ -2,38 +2,38 @@
 part of history
 
 // The prices at the start, and every push since. A time is a number of pushes.
-pub spec data Past { feet: List<Cents>, pushes: List<Push> }
+pub spec data Past { starts: List<Cents>, pushes: List<Push> }
 
 pub spec fn Past.then(self, push: Push) -> Past { Past { ..self, pushes: @pushes + [push] } }
 
-pub spec fn Past.at(self, time: Int, product: Size) -> Reading {
+pub spec fn Past.at(self, time: Int, product: Size) -> Standing {
   claim result.product == product
 
   if not 0 < time <= @pushes.size {
-    return Reading { product, price: @feet.get(product) else 0, pushes: 0 }
+    return Standing { product, price: @starts.get(product) else 0, pushes: 0 }
   }
 
   raised = @pushes[time - 1].raised
   if raised.product == product { raised } else { @at(time - 1, product) }
 }
 
-pub spec fn Past.now(self, product: Size) -> Reading {
+pub spec fn Past.now(self, product: Size) -> Standing {
   opaque
   @at(@pushes.size, product)
 }
 
-pub spec fn Past.had(self, time: Int, reading: Reading) -> Bool {
-  reading.product < @feet.size and reading == @at(time, reading.product)
+pub spec fn Past.had(self, time: Int, standing: Standing) -> Bool {
+  standing.product < @starts.size and standing == @at(time, standing.product)
 }
 
-pub spec fn Past.has_now(self, reading: Reading) -> Bool { @had(@pushes.size, reading) }
+pub spec fn Past.has_now(self, standing: Standing) -> Bool { @had(@pushes.size, standing) }
 
-spec fn Past.ever_had(self, reading: Reading) -> Bool {
-  any time in 0..=@pushes.size { @had(time, reading) }
+spec fn Past.ever_had(self, standing: Standing) -> Bool {
+  any time in 0..=@pushes.size { @had(time, standing) }
 }
 
 pub spec fn Past.ends_at(self, prices: [Cents]) -> Bool {
-  prices.size == @feet.size and every product: Size {
+  prices.size == @starts.size and every product: Size {
     if product < prices.size { @now(product).price == prices[product] }
   }
 }
@@ -46,7 +46,7 @@ pub spec fn Past.is_in_order(self) -> Bool {
 
 spec fn Past.could_make(self, time: Int, push: Push) -> Bool {
   before = @at(time, push.raised.product)
-  push.raised.product < @feet.size
+  push.raised.product < @starts.size
     and push.raised.pushes == before.pushes + 1
     and push.raised.price > before.price
     and every input in push.inputs { @had(time, input) }
@@ -54,8 +54,8 @@ spec fn Past.could_make(self, time: Int, push: Push) -> Bool {
 
 // Every product starts where it should, and every push is one that its rule called for.
 pub spec fn Past.obeys(self, sheet: Sheet) -> Bool {
-  @feet.size == sheet.products.size
-    and (every at, product in sheet.products { product.starts_at(@feet[at]) })
+  @starts.size == sheet.products.size
+    and (every at, product in sheet.products { product.starts_at(@starts[at]) })
     and every push in @pushes { push.is_called_for(sheet) }
 }
 
@@ -69,14 +69,14 @@ pub spec fn Push.is_called_for(self, sheet: Sheet) -> Bool {
     and sheet.products[@raised.product].ladder.is_lowest_from(@need, @raised.price)
 }
 
-pub spec fn are_inputs_of(readings: [Reading], constraint: Constraint) -> Bool {
-  readings.size == constraint.inputs.size
-    and every at, input in constraint.inputs { readings[at].product == input.product }
+pub spec fn are_inputs_of(standings: [Standing], constraint: Constraint) -> Bool {
+  standings.size == constraint.inputs.size
+    and every at, input in constraint.inputs { standings[at].product == input.product }
 }
 
-pub spec fn demand_at(readings: [Reading], constraint: Constraint) -> Int {
-  constraint.base + range_list(0, min(readings.size, constraint.inputs.size))
-    .sum(at => constraint.inputs[at].weight * readings[at].price)
+pub spec fn demand_at(standings: [Standing], constraint: Constraint) -> Int {
+  constraint.base + range_list(0, min(standings.size, constraint.inputs.size))
+    .sum(at => constraint.inputs[at].weight * standings[at].price)
 }
 
 spec fn Past.has_event(self, event: Event) -> Bool {
@@ -84,7 +84,7 @@ spec fn Past.has_event(self, event: Event) -> Bool {
 }
 
 spec fn Past.starts_with(self, start: Past) -> Bool {
-  @feet == start.feet
+  @starts == start.starts
     and start.pushes.size <= @pushes.size
     and @pushes[..start.pushes.size] == start.pushes
 }
@@ -103,7 +103,7 @@ spec fn Trail.is_kept_from(self, past: Past, product: Size, logged: Int) -> Bool
 }
 
 // The products that the history takes each rule to read.
-pub spec fn History.reads(self) -> List<List<Size>> { @log.reads.products }
+pub spec fn History.rule_inputs(self) -> List<List<Size>> { @log.index.products }
 
 proof fn past_is_unchanged(past: Past, push: Push, time: Int, product: Size) {
   require time <= past.pushes.size

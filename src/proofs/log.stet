@@ -9,10 +9,10 @@ spec fn Past.are_times(self, times: [Int]) -> Bool {
 
 spec fn Past.push_at(self, time: Int) -> Push {
   @pushes.get(time - 1)
-    else Push { rule: 0, inputs: [], need: 0, raised: Reading { product: 0, price: 0, pushes: 0 } }
+    else Push { rule: 0, inputs: [], need: 0, raised: Standing { product: 0, price: 0, pushes: 0 } }
 }
 
-spec fn Past.raised_at(self, times: [Int]) -> List<Reading> {
+spec fn Past.raised_at(self, times: [Int]) -> List<Standing> {
   times.map(time => @push_at(time).raised)
 }
 
@@ -28,9 +28,9 @@ spec fn Past.has_times(self, product: Size, times: [Int]) -> Bool {
   times.size == @now(product).pushes and every at, time in times { @numbers(time, product, at + 1) }
 }
 
-spec fn Push.has_inputs_in(self, reads: [List<Size>]) -> Bool {
+spec fn Push.has_inputs_in(self, rule_inputs: [List<Size>]) -> Bool {
   opaque
-  @rule < reads.size and reads[@rule] == @inputs.map(input => input.product)
+  @rule < rule_inputs.size and rule_inputs[@rule] == @inputs.map(input => input.product)
 }
 
 spec fn Past.is_cause(self, time: Int, ends: [Int]) -> Bool {
@@ -41,9 +41,9 @@ spec fn Past.are_causes(self, times: [Int], ends: [Int]) -> Bool {
   every time in times { @is_cause(time, ends) }
 }
 
-// One of these pushes made the reading, unless it's a start.
-spec fn Past.is_made_by(self, reading: Reading, times: [Int]) -> Bool {
-  reading.pushes == 0 or any time in times { @push_at(time).raised == reading }
+// One of these pushes made the standing, unless it's a start.
+spec fn Past.is_made_by(self, standing: Standing, times: [Int]) -> Bool {
+  standing.pushes == 0 or any time in times { @push_at(time).raised == standing }
 }
 
 spec fn are_rising(numbers: [Int]) -> Bool {
@@ -52,9 +52,9 @@ spec fn are_rising(numbers: [Int]) -> Bool {
   }
 }
 
-spec fn Log.has_given(self, reader: Reader, reading: Reading) -> Bool {
-  @reads.is_marked(reading.product, reader.given)
-    and reading == @past.at(reader.time, reading.product)
+spec fn Log.has_given(self, cursor: Cursor, standing: Standing) -> Bool {
+  @index.is_given(standing.product, cursor.given)
+    and standing == @past.at(cursor.time, standing.product)
 }
 
 proof fn Past.is_own_cause(self, end: Int, ends: [Int]) {
@@ -66,43 +66,43 @@ proof fn Past.is_own_cause(self, end: Int, ends: [Int]) {
 proof fn Past.rests_through(
   self,
   piece: Past,
-  ends: [Reading],
-  middle: [Reading],
-  reading: Reading,
+  ends: [Standing],
+  middle: [Standing],
+  standing: Standing,
 ) {
   require every push in piece.pushes { @pushes.has(push) }
   require every each in middle { @rests_on(ends, each) }
-  require piece.rests_on(middle, reading)
-  claim @rests_on(ends, reading)
+  require piece.rests_on(middle, standing)
+  claim @rests_on(ends, standing)
 
   prove every steps: Steps {
-    if piece.leads_to(middle, reading, steps.count) { @rests_on(ends, reading) }
+    if piece.leads_to(middle, standing, steps.count) { @rests_on(ends, standing) }
   } by {
-    @leads_through(piece, ends, middle, reading, steps.count)
+    @leads_through(piece, ends, middle, standing, steps.count)
   }
 }
 
 proof fn Past.leads_through(
   self,
   piece: Past,
-  ends: [Reading],
-  middle: [Reading],
-  reading: Reading,
+  ends: [Standing],
+  middle: [Standing],
+  standing: Standing,
   steps: Int,
 ) {
   require every push in piece.pushes { @pushes.has(push) }
   require every each in middle { @rests_on(ends, each) }
-  require piece.leads_to(middle, reading, steps)
+  require piece.leads_to(middle, standing, steps)
   decreases steps
-  claim @rests_on(ends, reading)
+  claim @rests_on(ends, standing)
 
   if steps <= 0 { return }
   prove every push in piece.pushes {
-    if push.inputs.has(reading) and piece.leads_to(middle, push.raised, steps - 1) {
-      @rests_on(ends, reading)
+    if push.inputs.has(standing) and piece.leads_to(middle, push.raised, steps - 1) {
+      @rests_on(ends, standing)
     }
   } by {
     @leads_through(piece, ends, middle, push.raised, steps - 1)
-    @rests_on_input(ends, push, reading)
+    @rests_on_input(ends, push, standing)
   }
 }

@@ -1,13 +1,15 @@
-// Which products each rule reads, in a form that's quick to check against a set of marks.
-import ./marks { Group, Marks }
+// Which products each rule reads, in a form that makes it quick to give out just those that a
+// caller hasn't had. The caller keeps a BitSet of the ones that it's been given.
+import ./bit_set { BitSet, Group }
 import ./sheet { Sheet }
 
-// Marks can take a bit for each product in the store, which doesn't pay for fewer inputs than this.
+// A BitSet can take a bit for each product in the store, which doesn't pay for fewer inputs than
+// this.
 const many_inputs = 8
 
 // Products get their numbers in the order that rules read them. So those that are read together
-// share a few words of marks, however far apart they're declared.
-pub type Reads {
+// share a few words of the set, however far apart they're declared.
+pub type InputIndex {
   pub readonly products: List<List<Size>>,  // By rule.
   groups: List<Group?>,                     // Their numbers, if there are many.
   numbering: Numbering,
@@ -43,13 +45,13 @@ pub spec fn products_in(sheet: Sheet) -> List<List<Size>> {
   sheet.rules.map(rule => rule.constraint.inputs.map(input => input.product))
 }
 
-pub spec fn Reads.is_marked(self, product: Size, marked: Marks) -> Bool {
+pub spec fn InputIndex.is_given(self, product: Size, given: BitSet) -> Bool {
   product < @numbering.numbers.size
     and @numbering.numbers[product] is some(number)
-    and marked.has(number)
+    and given.has(number)
 }
 
-pub fn Reads.of(sheet: Sheet) -> Reads {
+pub fn InputIndex.of(sheet: Sheet) -> InputIndex {
   claim result.products == products_in(sheet)
 
   products = sheet.rules.map(rule => rule.constraint.inputs.map(input => input.product))
@@ -61,7 +63,7 @@ pub fn Reads.of(sheet: Sheet) -> Reads {
     groups.push(if inputs.size < many_inputs { none } else { numbering.group(inputs) })
   }
 
-  Reads { products, groups, numbering }
+  InputIndex { products, groups, numbering }
 }
 
 fn Numbering.group(edit self, products: [Size]) -> Group {
@@ -88,24 +90,24 @@ fn Numbering.number(edit self, product: Size) -> Size {
   @products.size - 1
 }
 
-// The products that the rule reads, but for any that were marked. If it reads many, they all are
-// from now on.
-pub fn Reads.unmarked(self, rule: Size, edit marked: Marks) -> List<Size> {
+// The products that the rule reads, but for any that were given before. It only notes them as given
+// if the rule reads many.
+pub fn InputIndex.give(self, rule: Size, edit given: BitSet) -> List<Size> {
   claim every product in result { @products[rule].has(product) }
   claim every product: Size {
-    if @products[rule].has(product) or @is_marked(product, marked) {
-      @is_marked(product, old marked) or result.has(product)
+    if @products[rule].has(product) or @is_given(product, given) {
+      @is_given(product, old given) or result.has(product)
     }
   }
 
   group = @groups[rule] else return @products[rule]
-  marked.add(group).map(number => @numbering.products[number]).sorted()
+  given.add(group).map(number => @numbering.products[number]).sorted()
 }
 
-pub fn Reads.unmark(self, product: Size, edit marked: Marks) {
+pub fn InputIndex.take_back(self, product: Size, edit given: BitSet) {
   claim every each: Size {
-    @is_marked(each, marked) == (@is_marked(each, old marked) and each != product)
+    @is_given(each, given) == (@is_given(each, old given) and each != product)
   }
 
-  if @numbering.numbers[product] is some(number) { marked.remove(number) }
+  if @numbering.numbers[product] is some(number) { given.remove(number) }
 }

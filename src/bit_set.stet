@@ -1,4 +1,4 @@
-// Finds which of many numbers aren't marked yet, by looking at 64 of them at a time.
+// A set of numbers that can tell which of a whole group are new to it, 64 at a time.
 import masks
 
 // Bit k stands for the number 64 * at + k.
@@ -31,20 +31,20 @@ fn bit_of(number: Size) -> u64 {
   u64(1) <<% (number % 64)
 }
 
-pub type Marks { words: List<u64> = [] }
+pub type BitSet { words: List<u64> = [] }
 
-pub spec fn Marks.has(self, number: Size) -> Bool {
+pub spec fn BitSet.has(self, number: Size) -> Bool {
   has_bit(@words.get(number / 64) else 0, number % 64)
 }
 
-pub fn Marks.new() -> Marks {
+pub fn BitSet.new() -> BitSet {
   claim every number: Size { not result.has(number) }
 
-  Marks {}
+  BitSet {}
 }
 
-// Marks the group's numbers, and returns those that weren't marked.
-pub fn Marks.add(edit self, group: Group) -> List<Size> {
+// Returns those of the group's numbers that are new.
+pub fn BitSet.add(edit self, group: Group) -> List<Size> {
   claim every number: Size {
     @has(number) == ((old self).has(number) or group.has(number))
       and result.has(number) == (group.has(number) and not (old self).has(number))
@@ -56,17 +56,17 @@ pub fn Marks.add(edit self, group: Group) -> List<Size> {
   added
 }
 
-// Returns the part of the word that wasn't marked.
-fn Marks.add_word(edit self, word: Word) -> Word {
+// Returns the part of the word that's new.
+fn BitSet.add_word(edit self, word: Word) -> Word {
   claim every number: Size {
     @has(number) == ((old self).has(number) or word.has(number))
       and result.has(number) == (word.has(number) and not (old self).has(number))
   }
 
   if word.at >= @words.size { @words.grow_to(word.at + 1, 0) }
-  unmarked = word.bits & ~@words[word.at]
+  new_bits = word.bits & ~@words[word.at]
   @words[word.at] |= word.bits
-  Word { at: word.at, bits: unmarked }
+  Word { at: word.at, bits: new_bits }
 }
 
 fn Word.list_in(self, edit numbers: List<Size>) {
@@ -87,7 +87,7 @@ fn Word.list_in(self, edit numbers: List<Size>) {
   }
 }
 
-pub fn Marks.remove(edit self, number: Size) {
+pub fn BitSet.remove(edit self, number: Size) {
   claim every each: Size { @has(each) == ((old self).has(each) and each != number) }
 
   if number / 64 < @words.size { @words[number / 64] &= ~bit_of(number) }
