@@ -1,0 +1,213 @@
+// Traces prices back to the pushes that they rest on.
+part of history
+
+// A push that's in the log needs no copy of its inputs, since the log says where each one stood.
+data Event { time: Int, push: Push, inputs: List<Standing> = [] }
+
+// The pushes that these standings rest on, as far back as they were kept.
+fn History.causes(edit self, ends: [Standing]) -> List<Event> {
+  proved require every end in ends { @past.has_now(end) }
+
+  claim @past == old @past and @detail == old @detail and @log.past == old @log.past
+  claim are_in_order(result) and every event in result { @past.has_event(event) }
+  claim every event in result {
+    event.time <= @log.pushes.size or event.inputs == event.push.inputs
+  }
+
+  claim every event in result { @past.rests_on(ends, event.push.raised) }
+  claim every end in ends { has_cause(result, end, @detail) }
+  claim every event in result {
+    every input in event.push.inputs { has_cause(result, input, @detail) }
+  }
+
+  (times, later) = @back_to_log(ends)
+  logged = @log.causes(times, @detail)
+  prove every time in logged { @past.rests_on(ends, @log.past.push_at(time).raised) } by {
+    @past.rests_through(@log.past, ends, @log.past.raised_at(times), @log.past.push_at(time).raised)
+  }
+
+  logged.map(time => Event { time, push: @log.pushes[time - 1] }) + later
+}
+
+// Follows these standings back through the pushes that came after the log was full. It returns the
+// times at which that leads into the log, and those pushes.
+fn History.back_to_log(self, ends: [Standing]) -> (List<Int>, List<Event>) {
+  proved require every end in ends { @past.has_now(end) }
+
+  claim every time in result.0 {
+    @log.past.is_time(time) and @past.rests_on(ends, @log.past.push_at(time).raised)
+  }
+
+  claim are_in_order(result.1) and every event in result.1 {
+    @past.has_kept(event, @log.pushes.size) and @past.rests_on(ends, event.push.raised)
+  }
+
+  claim if @detail is :every_push {
+    every end in ends { @log.past.is_made_by(end, result.0) }
+  }
+
+  prove every end in ends { @past.rests_on(ends, end) } by { @past.rests_on_end(ends, end) }
+  var found = Map<Int, Event>(), times = List<Int>(), unexplained = copy ends
+  while unexplained.pop() is some(standing) {
+    invariant every time, event in found {
+      event.time == time and @past.has_kept(event, @log.pushes.size)
+    }
+
+    invariant every _, event in found { @past.rests_on(ends, event.push.raised) }
+    invariant every each in unexplained { @past.ever_had(each) and @past.rests_on(ends, each) }
+    invariant every time in times {
+      @log.past.is_time(time) and @past.rests_on(ends, @log.past.push_at(time).raised)
+    }
+
+    invariant if @detail is :every_push {
+      every end in ends { unexplained.has(end) or @log.past.is_made_by(end, times) }
+    }
+
+    if standing.pushes == 0 { continue }
+    proof @past.is_not_ahead(standing)
+    if @log.time_of(standing) is some(time) {
+      proof @past.made_by(standing, time)
+      times.push(time)
+      continue
+    }
+
+    event = @trails[standing.product].get(standing.pushes) else continue
+    prove @past.has_kept(event, @log.pushes.size)
+    proof @past.made_by(standing, event.time)
+    if found.has(event.time) { continue }
+    prove every input in event.push.inputs {
+      @past.ever_had(input) and @past.rests_on(ends, input)
+    } by {
+      prove @past.had(event.time - 1, input)
+      @past.rests_on_input(ends, event.push, input)
+    }
+
+    found[event.time] = event
+    unexplained.extend(event.inputs)
+  }
+
+  (times, found.values().sorted_by(event => event.time))
+}
+
+// The pushes that these rest on, themselves included, in order. With `:ends_of_loops`, it may leave
+// out any that lie between a product's first few and its last few.
+//
+// Many chains can lead into one long loop, and soon run together there. So this only goes back
+// through such a loop as far as a multiple of `stride`, and takes a shortcut from there.
+fn Log.causes(edit self, ends: [Int], detail: Detail, stride: Int = 1) -> List<Int> {
+  proved require @past.are_times(ends)
+
+  claim @past == old @past and identical(@index, old @index)
+  claim are_rising(result) and @past.are_causes(result, ends)
+  claim if detail is :every_push {
+    (every end in ends { result.has(end) }) and every time in result {
+      every input in @past.push_at(time).inputs { @past.is_made_by(input, result) }
+    }
+  }
+
+  stop = (ends.max() else 0) / stride * stride
+  var pending = Pending {}, cursor = Cursor {}
+  var found = List<Int>(), stopped = List<Int>()
+  pending.add(ends)
+  spec var met = copy ends
+  prove every end in ends { @past.is_cause(end, ends) } by { @past.is_own_cause(end, ends) }
+  while pending.pop() is some(time) {
+    invariant @past.are_causes(pending.times.items(), ends)
+    invariant @past.are_causes(found, ends) and @past.are_causes(stopped, ends)
+    invariant if detail is :every_push {
+      stopped.is_empty()
+        and every each in met { found.has(each) or pending.times.items().has(each) }
+    }
+
+    invariant every end in ends { met.has(end) }
+    invariant every standing: Standing {
+      if detail is :every_push and @has_given(cursor, standing) { @past.is_made_by(standing, met) }
+    }
+
+    invariant if detail is :every_push {
+      every done in found {
+        every input in @past.push_at(done).inputs { @past.is_made_by(input, met) }
+      }
+    }
+
+    if found.last() == time or stopped.last() == time { continue }
+    if detail is :ends_of_loops and time <= stop and @pushes[time - 1].raised.pushes > long_trail {
+      stopped.push(time)
+      continue
+    }
+
+    found.push(time)
+    causes = @new_causes(time, edit cursor, proof_only(copy ends))
+    spec met = met + causes
+    pending.add(causes)
+  }
+
+  if stopped.first() is some(latest) {
+    // The latest loop gets its own shortcut, since chains that share it may not share the others.
+    start = @times[@pushes[latest - 1].raised.product][0]
+    count = stopped.count(time => time >= start)
+    found.append(@shortcut(stopped[..count], stride * 16, proof_only(copy ends)))
+    found.append(@shortcut(stopped[count..], stride * 16, proof_only(copy ends)))
+  }
+
+  spec unsorted = found
+  found.sort()
+  found.dedup()
+  prove every time in unsorted { found.has(time) }
+  prove every standing: Standing {
+    if @past.is_made_by(standing, met) and detail is :every_push {
+      @past.is_made_by(standing, found)
+    }
+  }
+
+  found
+}
+
+// The pushes that made this one's new inputs.
+fn Log.new_causes(self, time: Int, edit cursor: Cursor, ends: ProofOnly<List<Int>>) -> List<Int> {
+  proved require @past.is_cause(time, ends)
+
+  claim @past.are_causes(result, ends)
+  claim every standing: Standing {
+    if @past.push_at(time).inputs.has(standing) or @has_given(cursor, standing) {
+      @has_given(old cursor, standing) or @past.is_made_by(standing, result)
+    }
+  }
+
+  var causes = List<Int>()
+  inputs = @new_inputs(time, edit cursor)
+  for at, input in inputs {
+    invariant every done in inputs[..at] { @past.is_made_by(done, causes) }
+
+    proof @past.is_not_ahead(input)
+    cause = @time_of(input) else continue
+    proof @past.made_by(input, cause)
+    proof @past.rests_on_input(@past.raised_at(ends), @past.push_at(time), input)
+    causes.push(cause)
+  }
+
+  causes
+}
+
+// The pushes that are still to be looked at, which come out latest first.
+type Pending { times: Heap<Int> = Heap() }
+
+fn Pending.add(edit self, times: [Int]) {
+  claim every time: Int {
+    @times.items().has(time) == ((old @times).items().has(time) or times.has(time))
+  }
+
+  for time in times { @times.push(time, is_later) }
+}
+
+fn Pending.pop(edit self) -> Int? {
+  claim every time: Int {
+    (old @times).items().has(time) == (@times.items().has(time) or result == time)
+  }
+
+  claim result is not none or @times.items().size == 0
+
+  @times.pop(is_later)
+}
+
+fn is_later(a: Int, b: Int) -> Bool { a > b }
