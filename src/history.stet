@@ -6,10 +6,10 @@
 part history/log, history/cursor, history/trail, history/causes, history/loops, history/chain
 part proofs/history, proofs/log, proofs/chain
 
-import ./constraint { Constraint }
 import ./bit_set { BitSet }
-import ./money { Cents }
+import ./constraint { Constraint }
 import ./input_index { InputIndex }
+import ./money { Cents }
 import ./sheet { Sheet }
 
 // Memory shouldn't grow with the height of a ladder. Any push may turn out to be a cause, so all
@@ -104,9 +104,9 @@ pub fn History.record(
     @room -= if constraint.inputs.is_empty() { 1 } else { 2 }
     @log.add(push)
   } else {
-    event = Event { time: @time + 1, push, inputs: @inputs(constraint, prices) }
-    prove @past.then(push).has_kept(event, @log.pushes.size)
-    @trails[product].keep(event)
+    unlogged = Unlogged { time: @time + 1, push, inputs: @inputs(constraint, prices) }
+    prove @past.then(push).has_kept(unlogged, @log.pushes.size)
+    @trails[product].keep(unlogged)
   }
 
   @trails[product].count += 1

@@ -3,9 +3,9 @@
 import ./agenda { Agenda }
 import ./constraint { is_at_most, never_pushes_down, only_inputs_count }
 import ./history { Detail, History, Link, last_shown, usual_room }
+import ./input_index
 import ./links
 import ./money { Cents }
-import ./input_index
 import ./sheet { Product, Rule, Sheet }
 
 pub type Conflict =

@@ -1,8 +1,15 @@
 // Traces prices back to the pushes that they rest on.
 part of history
 
-// A push that's in the log needs no copy of its inputs, since the log says where each one stood.
-data Event { time: Int, push: Push, inputs: List<Standing> = [] }
+// A push that a price rests on, in the form that it was kept in.
+type Event = logged(time: Int, Push) | unlogged(Unlogged)
+
+fn Event.push(self) -> Push {
+  match self {
+    :logged(_, push) => push
+    :unlogged(unlogged) => unlogged.push
+  }
+}
 
 // The pushes that these standings rest on, as far back as they were kept.
 fn History.causes(edit self, ends: [Standing]) -> List<Event> {
@@ -10,14 +17,11 @@ fn History.causes(edit self, ends: [Standing]) -> List<Event> {
 
   claim @past == old @past and @detail == old @detail and @log.past == old @log.past
   claim are_in_order(result) and every event in result { @past.has_event(event) }
-  claim every event in result {
-    event.time <= @log.pushes.size or event.inputs == event.push.inputs
-  }
-
-  claim every event in result { @past.rests_on(ends, event.push.raised) }
+  claim every event in result { event.has_inputs(@log.pushes.size) }
+  claim every event in result { @past.rests_on(ends, event.push().raised) }
   claim every end in ends { has_cause(result, end, @detail) }
   claim every event in result {
-    every input in event.push.inputs { has_cause(result, input, @detail) }
+    every input in event.push().inputs { has_cause(result, input, @detail) }
   }
 
   (times, later) = @back_to_log(ends)
@@ -26,20 +30,22 @@ fn History.causes(edit self, ends: [Standing]) -> List<Event> {
     @past.rests_through(@log.past, ends, @log.past.raised_at(times), @log.past.push_at(time).raised)
   }
 
-  logged.map(time => Event { time, push: @log.pushes[time - 1] }) + later
+  logged.map(time => Event.logged(time, @log.pushes[time - 1]))
+    + later.map(each => Event.unlogged(each))
 }
 
 // Follows these standings back through the pushes that came after the log was full. It returns the
 // times at which that leads into the log, and those pushes.
-fn History.back_to_log(self, ends: [Standing]) -> (List<Int>, List<Event>) {
+fn History.back_to_log(self, ends: [Standing]) -> (List<Int>, List<Unlogged>) {
   proved require every end in ends { @past.has_now(end) }
 
   claim every time in result.0 {
     @log.past.is_time(time) and @past.rests_on(ends, @log.past.push_at(time).raised)
   }
 
-  claim are_in_order(result.1) and every event in result.1 {
-    @past.has_kept(event, @log.pushes.size) and @past.rests_on(ends, event.push.raised)
+  claim are_rising(result.1.map(unlogged => unlogged.time))
+  claim every unlogged in result.1 {
+    @past.has_kept(unlogged, @log.pushes.size) and @past.rests_on(ends, unlogged.push.raised)
   }
 
   claim if @detail is :every_push {
@@ -47,13 +53,13 @@ fn History.back_to_log(self, ends: [Standing]) -> (List<Int>, List<Event>) {
   }
 
   prove every end in ends { @past.rests_on(ends, end) } by { @past.rests_on_end(ends, end) }
-  var found = Map<Int, Event>(), times = List<Int>(), unexplained = copy ends
+  var found = Map<Int, Unlogged>(), times = List<Int>(), unexplained = copy ends
   while unexplained.pop() is some(standing) {
-    invariant every time, event in found {
-      event.time == time and @past.has_kept(event, @log.pushes.size)
+    invariant every time, unlogged in found {
+      unlogged.time == time and @past.has_kept(unlogged, @log.pushes.size)
     }
 
-    invariant every _, event in found { @past.rests_on(ends, event.push.raised) }
+    invariant every _, unlogged in found { @past.rests_on(ends, unlogged.push.raised) }
     invariant every each in unexplained { @past.ever_had(each) and @past.rests_on(ends, each) }
     invariant every time in times {
       @log.past.is_time(time) and @past.rests_on(ends, @log.past.push_at(time).raised)
@@ -71,22 +77,22 @@ fn History.back_to_log(self, ends: [Standing]) -> (List<Int>, List<Event>) {
       continue
     }
 
-    event = @trails[standing.product].get(standing.pushes) else continue
-    prove @past.has_kept(event, @log.pushes.size)
-    proof @past.made_by(standing, event.time)
-    if found.has(event.time) { continue }
-    prove every input in event.push.inputs {
+    unlogged = @trails[standing.product].get(standing.pushes) else continue
+    prove @past.has_kept(unlogged, @log.pushes.size)
+    proof @past.made_by(standing, unlogged.time)
+    if found.has(unlogged.time) { continue }
+    prove every input in unlogged.push.inputs {
       @past.ever_had(input) and @past.rests_on(ends, input)
     } by {
-      prove @past.had(event.time - 1, input)
-      @past.rests_on_input(ends, event.push, input)
+      prove @past.had(unlogged.time - 1, input)
+      @past.rests_on_input(ends, unlogged.push, input)
     }
 
-    found[event.time] = event
-    unexplained.extend(event.inputs)
+    found[unlogged.time] = unlogged
+    unexplained.extend(unlogged.inputs)
   }
 
-  (times, found.values().sorted_by(event => event.time))
+  (times, found.values().sorted_by(unlogged => unlogged.time))
 }
 
 // The pushes that these rest on, themselves included, in order. With `:ends_of_loops`, it may leave

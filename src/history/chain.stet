@@ -20,40 +20,39 @@ pub fn History.chain(edit self, ends: [Standing]) -> List<Link> {
   events = match @detail {
     :every_push => causes
     :ends_of_loops =>
-      ends_of_loops(causes.map(event => event.push.raised.product)).map(at => causes[at])
+      ends_of_loops(causes.map(event => event.push().raised.product)).map(at => causes[at])
   }
 
   for at, event in events {
     invariant @past.blames_fairly(chain.links, ends)
 
     // The chain never runs ahead of the events, so it shows no input above what the push read.
-    invariant chain.is_behind(if at == 0 { 0 } else { events[at - 1].time })
+    invariant chain.is_behind(if at == 0 { 0 } else { events[at - 1].time() })
 
     // Nor does it lag them, so an input that was pushed is never said to be at its start.
-    invariant every done in events[..at] { chain.has_reached(done.push.raised) }
+    invariant every done in events[..at] { chain.has_reached(done.push().raised) }
 
     invariant every standing: Standing {
       if @log.has_given(cursor, standing) { chain.has_reached(standing) }
     }
 
-    spec time = event.time - 1
-    proof chain.stays_behind(if at == 0 { 0 } else { events[at - 1].time }, time)
-    prove every input in event.push.inputs { chain.is_ready_for(input) } by {
+    spec time = event.time() - 1
+    proof chain.stays_behind(if at == 0 { 0 } else { events[at - 1].time() }, time)
+    prove every input in event.push().inputs { chain.is_ready_for(input) } by {
       chain.has_shown_cause(events, at, time, input)
     }
 
-    prove every input in event.push.inputs { @past.rests_on(ends, input) } by {
-      @past.rests_on_input(ends, event.push, input)
+    prove every input in event.push().inputs { @past.rests_on(ends, input) } by {
+      @past.rests_on_input(ends, event.push(), input)
     }
 
-    inputs = if event.time <= @log.pushes.size {
-      @log.new_inputs(event.time, edit cursor)
-    } else {
-      event.inputs
+    inputs = match event {
+      :logged(made_at, _) => @log.new_inputs(made_at, edit cursor)
+      :unlogged(unlogged) => unlogged.inputs
     }
 
     chain.catch_up(inputs, @log.starts, proof_only(time))
-    prove every input in event.push.inputs { shows(chain.links, input) }
+    prove every input in event.push().inputs { shows(chain.links, input) }
     chain.add_push(event)
   }
 
@@ -86,14 +85,14 @@ fn Chain.add(edit self, standing: Standing, take link: Link) {
 }
 
 fn Chain.add_push(edit self, event: Event) {
-  proved require @past.has_event(event), @is_behind(event.time - 1)
-  proved require every input in event.push.inputs { shows(@links, input) }
+  proved require @past.has_event(event), @is_behind(event.time() - 1)
+  proved require every input in event.push().inputs { shows(@links, input) }
 
-  claim @is_ahead_of(old self) and @is_behind(event.time) and @has_reached(event.push.raised)
-  claim @only_adds(old self, [event.push.raised])
+  claim @is_ahead_of(old self) and @is_behind(event.time()) and @has_reached(event.push().raised)
+  claim @only_adds(old self, [event.push().raised])
 
-  proof @past.only_rises(0, event.time, event.push.raised.product)
-  @add(event.push.raised, :push(event.push))
+  proof @past.only_rises(0, event.time(), event.push().raised.product)
+  @add(event.push().raised, :push(event.push()))
 }
 
 // Adds a link for each standing that the chain doesn't account for yet.

@@ -73,7 +73,7 @@ proof fn Past.only_rises(self, earlier: Int, later: Int, product: Size) {
 
 spec fn are_in_order(events: [Event]) -> Bool {
   every later in 0..events.size {
-    every earlier in 0..later { events[earlier].time < events[later].time }
+    every earlier in 0..later { events[earlier].time() < events[later].time() }
   }
 }
 
@@ -126,7 +126,7 @@ proof fn Past.made_by(self, standing: Standing, made: Int) {
 spec fn has_cause(events: [Event], standing: Standing, detail: Detail) -> Bool {
   standing.pushes == 0
     or detail is :ends_of_loops
-    or any event in events { event.push.raised == standing }
+    or any event in events { event.push().raised == standing }
 }
 
 // Apart from starts, its new links are all for these standings.
@@ -177,13 +177,13 @@ proof fn Chain.stays_behind(self, earlier: Int, later: Int) {
 proof fn Chain.has_shown_cause(self, events: [Event], done: Int, time: Int, standing: Standing) {
   require 0 <= done <= events.size, 0 <= time <= @past.pushes.size
   require every event in events { @past.has_event(event) }
-  require every event in events[..done] { @has_reached(event.push.raised) }
-  require every at in done..events.size { events[at].time > time }
+  require every event in events[..done] { @has_reached(event.push().raised) }
+  require every at in done..events.size { events[at].time() > time }
   require @past.had(time, standing), has_cause(events, standing, @detail)
   claim @is_ready_for(standing)
 
-  if events.find_where(event => event.push.raised == standing) is some(at) {
+  if events.find_where(event => event.push().raised == standing) is some(at) {
     cause = events[at]
-    if at >= done { @past.only_rises(time, cause.time - 1, standing.product) }
+    if at >= done { @past.only_rises(time, cause.time() - 1, standing.product) }
   }
 }

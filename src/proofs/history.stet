@@ -79,8 +79,25 @@ pub spec fn demand_at(standings: [Standing], constraint: Constraint) -> Int {
     .sum(at => constraint.inputs[at].weight * standings[at].price)
 }
 
-spec fn Past.has_event(self, event: Event) -> Bool {
-  0 < event.time <= @pushes.size and @pushes[event.time - 1] == event.push
+spec fn Event.time(self) -> Int {
+  match self {
+    :logged(time, _) => time
+    :unlogged(unlogged) => unlogged.time
+  }
+}
+
+spec fn Past.has_push(self, time: Int, push: Push) -> Bool {
+  0 < time <= @pushes.size and @pushes[time - 1] == push
+}
+
+spec fn Past.has_event(self, event: Event) -> Bool { @has_push(event.time(), event.push()) }
+
+// Its inputs are where its case says that they are.
+spec fn Event.has_inputs(self, logged: Int) -> Bool {
+  match self {
+    :logged(time, _) => time <= logged
+    :unlogged(unlogged) => unlogged.inputs == unlogged.push.inputs
+  }
 }
 
 spec fn Past.starts_with(self, start: Past) -> Bool {
@@ -90,15 +107,17 @@ spec fn Past.starts_with(self, start: Past) -> Bool {
 }
 
 // It came after the pushes that were logged, and has its own copy of its inputs.
-spec fn Past.has_kept(self, event: Event, logged: Int) -> Bool {
-  @has_event(event) and event.time > logged and event.inputs == event.push.inputs
+spec fn Past.has_kept(self, unlogged: Unlogged, logged: Int) -> Bool {
+  @has_push(unlogged.time, unlogged.push)
+    and unlogged.time > logged
+    and unlogged.inputs == unlogged.push.inputs
 }
 
-spec fn Trail.events(self) -> List<Event> { @early + @late.items() }
+spec fn Trail.kept(self) -> List<Unlogged> { @early + @late.items() }
 
 spec fn Trail.is_kept_from(self, past: Past, product: Size, logged: Int) -> Bool {
-  every event in @events() {
-    past.has_kept(event, logged) and event.push.raised.product == product
+  every unlogged in @kept() {
+    past.has_kept(unlogged, logged) and unlogged.push.raised.product == product
   }
 }
 
