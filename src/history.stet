@@ -13,9 +13,16 @@ import ./money { Cents }
 import ./sheet { Sheet }
 
 // Memory shouldn't grow with the height of a ladder. Any push may turn out to be a cause, so all
-// are logged until they've used this much room. One that reads no price uses 1 and any other 2, so
-// it lasts for a million at least. After that only the ends of each product's trail are kept.
+// are logged until they've used this much room, which lasts for a million at least. After that only
+// the ends of each product's trail are kept.
 pub const usual_room = 2_000_000
+
+// All pushes take the same memory, but one that reads no price is charged half. Its rule can only
+// push once, so such pushes can't run away. These rates fix the push at which the log is full, so
+// changing them would change the chains of runs that get that far.
+fn room_for_push(constraint: Constraint) -> Int {
+  if constraint.inputs.is_empty() { 1 } else { 2 }
+}
 
 pub type Detail = ends_of_loops | every_push
 
@@ -101,7 +108,7 @@ pub fn History.record(
   spec inputs = constraint.inputs.map(input => @past.now(input.product))
   push = Push { rule, inputs: proof_only(inputs), need, raised }
   if @detail is :every_push or @room > 0 {
-    @room -= if constraint.inputs.is_empty() { 1 } else { 2 }
+    @room -= room_for_push(constraint)
     @log.add(push)
   } else {
     unlogged = Unlogged { time: @time + 1, push, inputs: @inputs(constraint, prices) }

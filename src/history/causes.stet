@@ -95,23 +95,51 @@ fn History.back_to_log(self, ends: [Standing]) -> (List<Int>, List<Unlogged>) {
   (times, found.values().sorted_by(unlogged => unlogged.time))
 }
 
-// The pushes that these rest on, themselves included, in order. With `:ends_of_loops`, it may leave
-// out any that lie between a product's first few and its last few.
-//
-// Many chains can lead into one long loop, and soon run together there. So this only goes back
-// through such a loop as far as a multiple of `stride`, and takes a shortcut from there.
-fn Log.causes(edit self, ends: [Int], detail: Detail, stride: Int = 1) -> List<Int> {
+// The logged pushes that these rest on, themselves included, in order. With `:ends_of_loops`, it
+// may leave out any that lie between a product's first few and its last few.
+fn Log.causes(edit self, ends: [Int], detail: Detail) -> List<Int> {
   proved require @past.are_times(ends)
 
   claim @past == old @past and identical(@index, old @index)
   claim are_rising(result) and @past.are_causes(result, ends)
-  claim if detail is :every_push {
-    (every end in ends { result.has(end) }) and every time in result {
-      every input in @past.push_at(time).inputs { @past.is_made_by(input, result) }
-    }
-  }
+  claim if detail is :every_push { @past.has_every_cause(result, ends) }
 
-  stop = (ends.max() else 0) / stride * stride
+  match detail {
+    :every_push => {
+      found = @search(ends, stop: 0).found
+      times = in_order(found)
+      prove every time in found { times.has(time) }
+      prove every standing: Standing {
+        if @past.is_made_by(standing, found) { @past.is_made_by(standing, times) }
+      }
+
+      times
+    }
+    :ends_of_loops => @causes_by_shortcuts(ends, stride: 1)
+  }
+}
+
+fn in_order(take times: List<Int>) -> List<Int> {
+  claim are_rising(result)
+  claim every time: Int { result.has(time) == (old times).has(time) }
+
+  times.sort()
+  times.dedup()
+  times
+}
+
+// The pushes that a search went through, and those that it stopped at. Each list has the latest
+// first.
+data Search { found: List<Int>, stopped: List<Int> }
+
+// Goes back from these pushes through all that they rest on. It stops at any push of a long loop
+// that was made at or before the time `stop`, so with 0 it stops at none.
+fn Log.search(self, ends: [Int], stop: Int) -> Search {
+  proved require @past.are_times(ends)
+
+  claim @past.are_causes(result.found, ends) and @past.are_causes(result.stopped, ends)
+  claim if stop == 0 { @past.has_every_cause(result.found, ends) }
+
   var pending = Pending {}, cursor = Cursor {}
   var found = List<Int>(), stopped = List<Int>()
   pending.add(ends)
@@ -120,24 +148,24 @@ fn Log.causes(edit self, ends: [Int], detail: Detail, stride: Int = 1) -> List<I
   while pending.pop() is some(time) {
     invariant @past.are_causes(pending.times.items(), ends)
     invariant @past.are_causes(found, ends) and @past.are_causes(stopped, ends)
-    invariant if detail is :every_push {
+    invariant if stop == 0 {
       stopped.is_empty()
         and every each in met { found.has(each) or pending.times.items().has(each) }
     }
 
     invariant every end in ends { met.has(end) }
     invariant every standing: Standing {
-      if detail is :every_push and @has_given(cursor, standing) { @past.is_made_by(standing, met) }
+      if stop == 0 and @has_given(cursor, standing) { @past.is_made_by(standing, met) }
     }
 
-    invariant if detail is :every_push {
+    invariant if stop == 0 {
       every done in found {
         every input in @past.push_at(done).inputs { @past.is_made_by(input, met) }
       }
     }
 
     if found.last() == time or stopped.last() == time { continue }
-    if detail is :ends_of_loops and time <= stop and @pushes[time - 1].raised.pushes > long_trail {
+    if time <= stop and @is_in_long_loop(time) {
       stopped.push(time)
       continue
     }
@@ -148,25 +176,11 @@ fn Log.causes(edit self, ends: [Int], detail: Detail, stride: Int = 1) -> List<I
     pending.add(causes)
   }
 
-  if stopped.first() is some(latest) {
-    // The latest loop gets its own shortcut, since chains that share it may not share the others.
-    start = @times[@pushes[latest - 1].raised.product][0]
-    count = stopped.count(time => time >= start)
-    found.append(@shortcut(stopped[..count], stride * 16, proof_only(copy ends)))
-    found.append(@shortcut(stopped[count..], stride * 16, proof_only(copy ends)))
-  }
-
-  spec unsorted = found
-  found.sort()
-  found.dedup()
-  prove every time in unsorted { found.has(time) }
   prove every standing: Standing {
-    if @past.is_made_by(standing, met) and detail is :every_push {
-      @past.is_made_by(standing, found)
-    }
+    if @past.is_made_by(standing, met) and stop == 0 { @past.is_made_by(standing, found) }
   }
 
-  found
+  Search { found, stopped }
 }
 
 // The pushes that made this one's new inputs.

@@ -6,16 +6,17 @@ type Log {
   starts: List<Cents>,  // Each product's price before any push.
   index: InputIndex,
   pushes: List<Push> = [],
-  times: List<List<Int>>,                        // Those of each product's pushes.
-  shortcuts: Map<List<Int>, List<Int>> = Map(),  // What earlier chains found in long loops.
-  shortcuts_size: Int = 0,
+  times: List<List<Int>>,  // Those of each product's pushes.
+  shortcuts: Shortcuts = Shortcuts {},
   past: ProofOnly<Past>,
 }
   claim @past.is_in_order() and @starts == @past.starts and @pushes == @past.pushes
   claim every push in @pushes { push.has_inputs_in(@index.products) }
   claim @times.size == @starts.size
     and every product, times in @times { @past.has_times(product, times) }
-  claim every ends, times in @shortcuts { @past.are_causes(times, ends) }
+  claim every ends, times in @shortcuts.by_ends {
+    @past.are_times(ends) and @past.are_causes(times, ends)
+  }
 
 fn Log.new(sheet: Sheet, starts: [Cents]) -> Log {
   claim result.past == Past { starts, pushes: [] }
@@ -34,9 +35,12 @@ fn Log.add(edit self, push: Push) {
 
   claim @past == (old @past).then(push) and identical(@index, old @index)
 
+  prove every ends, times in @shortcuts.by_ends { @past.then(push).are_causes(times, ends) } by {
+    @past.keeps_causes(push, times, ends)
+  }
+
   @pushes.push(push)
   @times[push.raised.product].push(@pushes.size)
-  @shortcuts.clear()
   @past = proof_only(@past.then(push))
 }
 

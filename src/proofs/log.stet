@@ -46,6 +46,13 @@ spec fn Past.is_made_by(self, standing: Standing, times: [Int]) -> Bool {
   standing.pushes == 0 or any time in times { @push_at(time).raised == standing }
 }
 
+// The ends are among these pushes, and so is whatever made an input of any of them.
+spec fn Past.has_every_cause(self, times: [Int], ends: [Int]) -> Bool {
+  (every end in ends { times.has(end) }) and every time in times {
+    every input in @push_at(time).inputs { @is_made_by(input, times) }
+  }
+}
+
 spec fn are_rising(numbers: [Int]) -> Bool {
   every later in 0..numbers.size {
     every earlier in 0..later { numbers[earlier] < numbers[later] }
@@ -60,6 +67,22 @@ spec fn Log.has_given(self, cursor: Cursor, standing: Standing) -> Bool {
 proof fn Past.is_own_cause(self, end: Int, ends: [Int]) {
   require @is_time(end), ends.has(end)
   claim @is_cause(end, ends)
+}
+
+// Another push changes nothing that earlier ones rest on, so a shortcut stays true.
+proof fn Past.keeps_causes(self, push: Push, times: [Int], ends: [Int]) {
+  require @are_times(ends), @are_causes(times, ends)
+  claim @then(push).are_causes(times, ends)
+
+  spec raised = @raised_at(ends)
+  prove @then(push).raised_at(ends) == raised
+  prove every end in raised { @then(push).rests_on(raised, end) } by {
+    @then(push).rests_on_end(raised, end)
+  }
+
+  prove every time in times { @then(push).rests_on(raised, @push_at(time).raised) } by {
+    @then(push).rests_through(self, raised, raised, @push_at(time).raised)
+  }
 }
 
 // If the ends rest on the middle, they rest on all that it does, in any part of the past.
