@@ -3,6 +3,7 @@
 // The order can't change the settled prices, but it decides which of several ceilings is named.
 // It's chosen to keep the work and the chains short: a rule waits until its inputs have settled,
 // unless they're in a loop with it, and the rules of a loop take turns.
+import hint
 import ./constraint { Constraint }
 import ./sheet { Sheet }
 
@@ -74,6 +75,7 @@ fn Agenda.add(edit self, rule: Size) {
 
   // No rule of an earlier stage reads this stage's products, and those of later ones are still due.
   if @is_due[rule] { return }
+  hint.cold_path()  // Where much of the store reads a loop, nearly all of its readers are due.
   @is_due[rule] = true
   @queue.push_back(rule)
 }

@@ -101,5 +101,6 @@ pub fn Constraint.check(self, prices: [Cents]) -> Verdict {
   demand = @demand(prices)
   target = @target else return if demand <= 0 { :met } else { :over_ceiling }
   if demand <= i128(target.weight) * prices[target.product] { return :met }
+  if target.weight == 1 { return :needs(target.product, demand) }  // Dividing is slow.
   :needs(target.product, (demand - 1) / target.weight + 1)
 }
