@@ -57,8 +57,8 @@ None.
   nest 200 deep.
 - If `--set` names a value twice, the last one wins, and only its kind is judged.
 - `--set` may replace a `let` that can't be worked out. Its kind still goes by how it's written, so
-  `100% / 0` is a percentage. One that mixes kinds isn't, and nor is a name that's undeclared or that
-  leads back to the `let`.
+  `100% / 0` is a percentage. One that mixes kinds isn't, and nor is a name that's undeclared or
+  that leads back to the `let`.
 - Mistakes go to standard error with their line numbers. Those in syntax are reported first, then
   those in names, and then those in arithmetic and rules.
 - Today's list is only read once the pricing file and `--set` are accepted. All of its bad lines are
