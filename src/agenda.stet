@@ -3,7 +3,6 @@
 // The order can't change the settled prices, but it decides which of several ceilings is named.
 // It's chosen to keep the work and the chains short: a rule waits until its inputs have settled,
 // unless they're in a loop with it, and the rules of a loop take turns.
-import hint
 import ./constraint { Constraint }
 import ./sheet { Sheet }
 
@@ -67,15 +66,27 @@ pub fn Agenda.add_readers(edit self, product: Size) {
     if was_due or @readers[product].has(rule) { @is_due[rule] }
   }
 
-  for at in 0..@readers[product].size { @add(@readers[product][at]) }
+  // If much of the store reads a loop, nearly all are due already. A search skips those quickest.
+  var at = 0
+  while @readers[product][at..].find_where(rule => not @is_due[rule]) is some(skipped) {
+    invariant @readers == old @readers and @is_due.size == old @is_due.size
+    invariant every rule, was_due in old @is_due {
+      if was_due { @is_due[rule] }
+    }
+
+    invariant every done in 0..at {
+      @readers.get(product)?.get(done) is some(rule) and @is_due.get(rule) == true
+    }
+
+    @add(@readers[product][at + skipped])
+    at += skipped + 1
+  }
 }
 
 fn Agenda.add(edit self, rule: Size) {
   claim @readers == old @readers and @is_due == (old @is_due).with_item_at(rule, true)
 
   // No rule of an earlier stage reads this stage's products, and those of later ones are still due.
-  if @is_due[rule] { return }
-  hint.cold_path()  // Where much of the store reads a loop, nearly all of its readers are due.
   @is_due[rule] = true
   @queue.push_back(rule)
 }
