@@ -69,15 +69,6 @@ pub fn Agenda.add_readers(edit self, product: Size) {
   // If much of the store reads a loop, nearly all are due already. A search skips those quickest.
   var at = 0
   while @readers[product][at..].find_where(rule => not @is_due[rule]) is some(skipped) {
-    invariant @readers == old @readers and @is_due.size == old @is_due.size
-    invariant every rule, was_due in old @is_due {
-      if was_due { @is_due[rule] }
-    }
-
-    invariant every done in 0..at {
-      @readers.get(product)?.get(done) is some(rule) and @is_due.get(rule) == true
-    }
-
     @add(@readers[product][at + skipped])
     at += skipped + 1
   }

@@ -74,12 +74,6 @@ pub fn Sheet.too_dear_today(self) -> List<(Size, Cents)> {
 
   var found = List<(Size, Cents)>()
   for at, product in @products {
-    invariant every done, each in @products[..at] {
-      if each.is_above_ladder() {
-        any entry in found { entry.0 == done }
-      }
-    }
-
     prove product.ladder.permits(product.ladder.lowest())
     today = product.today else continue
     if product.start() is none { found.push((at, today)) }

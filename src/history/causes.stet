@@ -108,7 +108,6 @@ fn Log.causes(edit self, ends: [Int], detail: Detail) -> List<Int> {
     :every_push => {
       found = @search(ends, stop: 0).found
       times = in_order(found)
-      prove every time in found { times.has(time) }
       prove every standing: Standing {
         if @past.is_made_by(standing, found) { @past.is_made_by(standing, times) }
       }

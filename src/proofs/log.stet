@@ -75,10 +75,7 @@ proof fn Past.keeps_causes(self, push: Push, times: [Int], ends: [Int]) {
   claim @then(push).are_causes(times, ends)
 
   spec raised = @raised_at(ends)
-  prove @then(push).raised_at(ends) == raised
-  prove every end in raised { @then(push).rests_on(raised, end) } by {
-    @then(push).rests_on_end(raised, end)
-  }
+  prove every end in raised { @then(push).rests_on(raised, end) }
 
   prove every time in times { @then(push).rests_on(raised, @push_at(time).raised) } by {
     @then(push).rests_through(self, raised, raised, @push_at(time).raised)
